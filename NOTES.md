@@ -1,0 +1,25 @@
+# Notes
+
+## Open questions
+SPEC.md is silent on these. Each says what the program does until the owner decides.
+
+- **Does the setting error count against the cover too?** Taken as yes: the cover has to hold with
+  the pipe set too high by the whole tolerance.
+- **Can the pipe's end at the tank be off as well?** Taken as yes, so the last section gets the same
+  margin as the others.
+- **Which pipe is chosen when several fit?** The shallowest, since it needs the least digging. There
+  is no limit on depth.
+- **Is the level at the house fixed?** Taken as no, since SPEC.md only gives the tank's inlet. The
+  contractor has to check that the house's outlet isn't below the first peg's invert.
+- **What closing error is excessive?** The book states its own limit. No limit, slope or cover is
+  built in, so the program doesn't vouch for any regulation.
+
+## Rules that must always hold
+1. The corrections cancel my closing error exactly, in whole millimeters, and no setup takes over a
+   millimeter more than another.
+2. If my closing error is over the limit, I get no plan.
+3. Every section's slope is within my limits, even if each end is set wrong by my whole tolerance.
+4. Every peg has all the cover that I asked for. A millimeter short is short.
+5. The pipe ends at the tank's inlet height.
+6. If the staff shows the reading that I was given, the pipe is at its planned level.
+7. I'm never told that no pipe fits when one does, or made to dig deeper than I have to.
