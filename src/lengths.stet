@@ -1,0 +1,26 @@
+// Every length in the program is a whole number of millimeters. This module reads and prints them.
+
+// A thousand kilometers is beyond any survey, and keeps every sum far from overflowing.
+pub const max_length = 1_000_000_000
+
+pub type Length = Int where 0 <= it <= max_length
+
+// A height above the survey's datum, or below it.
+pub type Level = Int where -max_length <= it <= max_length
+
+type Meters = Decimal(3)
+
+// Reads a number of meters, such as "1.425". A part of a millimeter is refused, never rounded.
+pub fn read_meters(word: Str) -> Int? {
+  value = try Meters.read(word)
+  value.units
+}
+
+// Reads a length that names its unit, such as "600mm" or "0.6m".
+pub fn read_with_unit(word: Str) -> Int? {
+  if word.strip_suffix("mm") is some(number) { return number.to_int() }
+  read_meters(try word.strip_suffix("m"))
+}
+
+// Prints a length in meters, with all three places.
+pub fn meters(millimeters: Int) -> Text { Meters.units(millimeters).text() }
