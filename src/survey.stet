@@ -1,0 +1,122 @@
+// Reduces a loop of staff readings to levels, by the height of collimation method.
+import ./lengths { Length, Level }
+
+pub data Sight { point: Text, reading: Length }
+
+// One position of the tripod. Its backsight is on the point of the previous setup's foresight.
+pub data Setup { back: Sight, intermediates: List<Sight>, fore: Sight }
+
+// A loop of setups, which starts and ends on the benchmark.
+pub data Survey { benchmark_level: Level, closing_limit: Length, setups: List<Setup> }
+  where setups.size > 0
+
+// `line_of_sight` is the level that the instrument looks along. It includes this setup's
+// correction, and those of the setups before it.
+pub data ReducedSetup { sights: Setup, correction: Int, line_of_sight: Int }
+
+// A survey that closed. Only `reduce` can make one, so a bad loop's levels are never used.
+pub type Reduction {
+  pub readonly closing_error: Int,
+  pub readonly closing_limit: Length,
+  pub readonly setups: List<ReducedSetup>,
+}
+  claim -@closing_limit <= @closing_error <= @closing_limit
+  claim @closing_error + @setups.sum(setup => setup.correction) == 0
+  claim @setups.size > 0
+
+pub data ExcessiveError { closing_error: Int, closing_limit: Length }
+
+// The corrected level of a point that was sighted from this setup.
+pub fn ReducedSetup.level_of(self, sight: Sight) -> Int {
+  claim result + sight.reading == @line_of_sight
+
+  @line_of_sight - sight.reading
+}
+
+// The backsights' total less the foresights', which is 0 for a loop that was read perfectly.
+pub spec fn misclosure(setups: [Setup]) -> Int {
+  setups.sum(setup => setup.back.reading) - setups.sum(setup => setup.fore.reading)
+}
+
+// Returns a correction for each setup. Rounding the running total, and not each share, spaces the
+// odd millimeters out along the loop.
+fn spread(closing_error: Int, setup_count: Size) -> List<Int> {
+  require setup_count > 0
+  claim result.size == setup_count
+  claim closing_error + result.sum() == 0
+
+  // Each is an equal share, rounded down or up.
+  claim every share in result {
+    -setup_count < share * setup_count + closing_error < setup_count
+  }
+
+  var corrections = List<Int>(), carry = setup_count / 2
+  for done in 0..setup_count {
+    invariant corrections.size == done and 0 <= carry < setup_count
+    invariant corrections.sum() * setup_count + carry == setup_count / 2 - closing_error * done
+
+    due = carry - closing_error
+    corrections.push(due.floor_div(setup_count))
+    carry = due.floor_mod(setup_count)
+  }
+
+  corrections
+}
+
+pub fn reduce(survey: Survey) -> Reduction {
+  claim succeeds == (-survey.closing_limit <= misclosure(survey.setups) <= survey.closing_limit)
+  claim if succeeds {
+    result.closing_error == misclosure(survey.setups)
+      and result.closing_limit == survey.closing_limit
+      and result.setups.map(setup => setup.sights) == survey.setups
+  }
+
+  claim if succeeds {
+    every a in result.setups {
+      every b in result.setups { a.correction - b.correction <= 1 }
+    }
+  }
+
+  claim if succeeds { is_carried_from(survey.benchmark_level, result.setups) }
+
+  // The corrected loop comes back to exactly the level that it left.
+  claim if succeeds {
+    level_after(survey.benchmark_level, result.setups) == survey.benchmark_level
+  }
+
+  closing_limit = survey.closing_limit
+  closing_error = survey.setups.sum(setup => setup.back.reading - setup.fore.reading)
+  if closing_error.abs() > closing_limit { fail ExcessiveError { closing_error, closing_limit } }
+
+  corrections = spread(closing_error, survey.setups.size)
+  var setups = List<ReducedSetup>(), level: Int = survey.benchmark_level
+  for at, sights in survey.setups {
+    invariant setups.map(setup => setup.sights) == survey.setups[..at]
+    invariant setups.map(setup => setup.correction) == corrections[..at]
+    invariant is_carried_from(survey.benchmark_level, setups)
+    invariant level == level_after(survey.benchmark_level, setups)
+    invariant level
+      == survey.benchmark_level + misclosure(survey.setups[..at]) + corrections[..at].sum()
+
+    correction = corrections[at]
+    line_of_sight = level + sights.back.reading + correction
+    setups.push(ReducedSetup { sights, correction, line_of_sight })
+    level = line_of_sight - sights.fore.reading
+  }
+
+  Reduction { closing_error, closing_limit, setups }
+}
+
+// The level of the last foresight's point.
+spec fn level_after(start: Int, setups: [ReducedSetup]) -> Int {
+  last = setups.last() else return start
+  last.line_of_sight - last.sights.fore.reading
+}
+
+// Each line of sight is its corrected backsight above the point where the last setup ended.
+spec fn is_carried_from(start: Int, setups: [ReducedSetup]) -> Bool {
+  every at, setup in setups {
+    setup.line_of_sight
+      == level_after(start, setups[..at]) + setup.sights.back.reading + setup.correction
+  }
+}

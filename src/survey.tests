@@ -1,0 +1,47 @@
+// A loop from a benchmark at 50 m with a limit of 10 mm, given each backsight and foresight.
+fn survey_of(readings: [(Length, Length)]) -> Survey {
+  setups = readings.map(((back, fore)) => Setup {
+    back: Sight { point: "back", reading: back },
+    intermediates: [],
+    fore: Sight { point: "fore", reading: fore },
+  })
+
+  Survey { benchmark_level: 50_000, closing_limit: 10, setups }
+}
+
+test "a loop that was reduced by hand" {
+  reduction = reduce(survey_of([(1425, 1980), (1210, 1655), (2105, 1100)]))
+  expect reduction.closing_error == 5
+  expect reduction.setups.map(setup => setup.correction) == [-2, -1, -2]
+  expect reduction.setups.map(setup => setup.line_of_sight) == [51_423, 50_652, 51_100]
+  expect reduction.setups.map(setup => setup.level_of(setup.sights.fore))
+    == [49_443, 48_997, 50_000]
+}
+
+test "an error at the limit is accepted, high or low" {
+  error = each(-10, 10)
+  expect reduce(survey_of([(1000 + error, 1000)])).setups[0].correction == -error
+}
+
+test "an error a millimeter over the limit is refused, high or low" {
+  error = each(-11, 11)
+  expect reduce(survey_of([(1000 + error, 1000)])) fails ExcessiveError { closing_limit: 10, .. }
+}
+
+test "odd millimeters are spaced out along the loop" {
+  expect spread(0, 3) == [0, 0, 0]
+  expect spread(1, 3) == [0, -1, 0]
+  expect spread(-2, 6) == [0, 1, 0, 0, 1, 0]
+  expect spread(-7, 3) == [2, 3, 2]
+}
+
+test "the correction so far is never over half a millimeter from its exact share" {
+  for count in 1..=12 {
+    for error in -30..=30 {
+      corrections = spread(error, count)
+      for done in 0..=count {
+        expect 2 * (corrections[..done].sum() * count + error * done).abs() <= count
+      }
+    }
+  }
+}
