@@ -1,0 +1,108 @@
+// A 6 m section may be planned to fall from 110 to 140 mm, and the invert is at least 712 mm deep.
+const usual = Design {
+  inlet: 49_000,
+  steepest: 40,
+  flattest: 60,
+  cover: 600,
+  pipe_height: 107,
+  tolerance: 5,
+}
+
+fn run_over(grounds: [Int], design: Design = usual, spacing: Int = 6000) -> Run {
+  pegs = List.filled_by(grounds.size, at => {
+    Peg { name: "P{at + 1}", distance: at * spacing, ground: grounds[at] }
+  })
+
+  Run { design, pegs }
+}
+
+test "a section's falls are rounded inward, with twice the tolerance off each limit" {
+  expect usual.safe_falls(6000) == Falls { least: 110, most: 140 }
+  expect usual.safe_falls(6001) == Falls { least: 111, most: 140 }
+  expect usual.safe_falls(5999) == Falls { least: 110, most: 139 }
+}
+
+test "under high ground, the pipe climbs from the tank as steeply as it may" {
+  expect choose_inverts(run_over([51_000, 51_000, 51_000])) == [49_280, 49_140, 49_000]
+}
+
+test "a hollow holds the pipe down on both sides of it" {
+  expect choose_inverts(run_over([51_000, 49_942, 51_000, 51_000]))
+    == [49_370, 49_230, 49_120, 49_000]
+}
+
+test "exact cover passes" {
+  expect choose_inverts(run_over([49_932, 49_822, 49_712])) == [49_220, 49_110, 49_000]
+}
+
+test "cover that's a millimeter short is refused, and its peg is named" {
+  at = each(0..3)
+  var grounds = [49_932, 49_822, 49_712]
+  grounds[at] -= 1
+  run = run_over(grounds)
+  _ = choose_inverts(run) catch InletTooHigh(refusal) {
+    expect refusal == InletTooHigh { peg: run.pegs[at], shortfall: 1, highest_inlet: 48_999 }
+    return
+  }
+
+  panic("the pipe was accepted")
+}
+
+test "a section is refused when the tolerance leaves it no fall" {
+  expect choose_inverts(run_over([51_000, 51_000], spacing: 2400)) == [49_050, 49_000]
+  expect choose_inverts(run_over([51_000, 51_000], spacing: 2399)) fails SectionTooShort { .. }
+}
+
+// The model tries every pipe in a small world, with every setting error.
+fn model_accepts(run: Run, inverts: [Int]) -> Bool {
+  design = run.design
+  for at, peg in run.pegs {
+    for error in -design.tolerance..=design.tolerance {
+      laid = inverts[at] + error
+      if peg.ground - (laid + design.pipe_height) < design.cover { return false }
+      if at == 0 { continue }
+
+      for upper_error in -design.tolerance..=design.tolerance {
+        slope =
+          F64(inverts[at - 1] + upper_error - laid) / F64(peg.distance - run.pegs[at - 1].distance)
+        if slope < 1.0 / F64(design.flattest) or slope > 1.0 / F64(design.steepest) { return false }
+      }
+    }
+  }
+
+  true
+}
+
+fn model_pipes(run: Run) -> List<List<Int>> {
+  var pipes = List<List<Int>>()
+  for first in -2..=24 {
+    for second in -2..=12 {
+      inverts: List<Int> = [first, second, 0]
+      if model_accepts(run, inverts) { pipes.push(inverts) }
+    }
+  }
+
+  pipes
+}
+
+test "the pipe is the highest that a search of every pipe finds" {
+  design = Design {
+    inlet: 0,
+    steepest: 2,
+    flattest: 5,
+    cover: 2,
+    pipe_height: 1,
+    tolerance: each(0, 1),
+  }
+
+  run = run_over([each(9, 14, 16, 19, 30), each(6, 9, 11, 20), each(3, 4)], design, each(9, 14, 21))
+  pipes = model_pipes(run)
+  if pipes.is_empty() {
+    expect choose_inverts(run) fails _
+    return
+  }
+
+  chosen = choose_inverts(run)
+  expect pipes.has(chosen)
+  expect pipes.all(other => other[0] <= chosen[0] and other[1] <= chosen[1])
+}
