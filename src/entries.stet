@@ -1,0 +1,92 @@
+// Splits a level book into entries, each a keyword and its values, and reads those values.
+import ./lengths { Length, Level }
+
+// An entry has as many values as its keyword's example.
+pub table Keyword | word: Str       | example: Str {
+  benchmark       | "benchmark"     | "TBM 50.000"
+  closing_limit   | "closing-limit" | "10mm"
+  backsight       | "bs"            | "TBM 1.425"
+  intermediate    | "is"            | "P1 1.310"
+  foresight       | "fs"            | "CP1 1.980"
+}
+
+pub data Entry { line: Int, keyword: Keyword, values: List<Text> } where values.size > 0
+
+// Something that has to be mended in the book. `line` is none if no one line is at fault.
+pub data Mistake { line: Int?, message: Text }
+
+pub fn parse(text: Str) -> List<Entry> {
+  var entries = List<Entry>()
+  for index, content in text.lines() {
+    line = index + 1
+    (written, _) = content.cut('#')
+    words: List<Text> = written.words().map(word => "{word}")
+    first = words.first() else continue
+    keyword = Keyword.all.first_where(known => first.equals_no_case_ascii(known.word)) else {
+      choices = Keyword.all.map(known => known.word).join(", ")
+      fail Mistake { line, message: "a line can't begin with \"{first}\". Use one of: {choices}" }
+    }
+
+    if words.size != 1 + keyword.example.words().count() {
+      fail Mistake { line, message: "expected a line like \"{keyword.sample_line()}\"" }
+    }
+
+    entries.push(Entry { line, keyword, values: words[1..] })
+  }
+
+  entries
+}
+
+// Returns the entry of a keyword that has to be given exactly once.
+pub fn only(entries: [Entry], keyword: Keyword) -> Entry {
+  found = entries.filter(entry => entry.keyword == keyword)
+  first = found.first() else fail missing(keyword)
+  if found.get(1) is some(second) {
+    fail second.mistake("{keyword.word} was already given on line {first.line}")
+  }
+
+  first
+}
+
+pub fn missing(keyword: Keyword) -> Mistake {
+  Mistake { line: none, message: "the book needs a line like \"{keyword.sample_line()}\"" }
+}
+
+fn Keyword.sample_line(self) -> Text { "{@word} {@example}" }
+
+pub fn Entry.mistake(self, message: Str) -> Mistake { Mistake { line: @line, message } }
+
+// In an entry about a point, its name comes first.
+pub fn Entry.point(self) -> Str { @values[0] }
+
+// Every entry ends with one figure.
+fn Entry.figure(self) -> Str { @values[@values.size - 1] }
+
+fn Entry.expected(self, wanted: Str) -> Mistake {
+  @mistake("expected {wanted}, but found \"{@figure()}\"")
+}
+
+pub fn Entry.level(self) -> Level {
+  millimeters = lengths.read_meters(@figure())
+    else fail @expected("meters to at most three places, such as 1.425")
+  @within_range(millimeters)
+}
+
+// A staff reading or a distance, in meters.
+pub fn Entry.length(self) -> Length { @not_negative(@level()) }
+
+// These need a unit, since a limit of 10 that was meant as millimeters would pass anything as
+// meters.
+pub fn Entry.length_with_unit(self) -> Length {
+  millimeters = lengths.read_with_unit(@figure())
+    else fail @expected("a whole number of millimeters with a unit, such as 600mm or 0.6m")
+  @not_negative(@within_range(millimeters))
+}
+
+fn Entry.within_range(self, millimeters: Int) -> Level {
+  Level.of(millimeters) else fail @expected("no more than 1,000 km")
+}
+
+fn Entry.not_negative(self, millimeters: Level) -> Length {
+  Length.of(millimeters) else fail @expected("0 or more")
+}

@@ -1,0 +1,38 @@
+fn entry(line: Str) -> Entry { parse(line)[0] }
+
+test "comments, blank lines, capitals and CR LF are allowed" {
+  expect parse("# Murphy's\r\n\r\n  BS\tTBM 1.425# the gate pier\r\n")
+    == [Entry { line: 3, keyword: :backsight, values: ["TBM", "1.425"] }]
+}
+
+test "each keyword's example is a valid line" (keyword: Keyword) {
+  expect entry(keyword.sample_line()).keyword == keyword
+}
+
+test "an unknown keyword, or a wrong number of values, is refused" {
+  line = each("sight P1 1.0", "bs", "bs 1.425", "bs TBM 1.425 1.430", "closing-limit 10 mm")
+  expect parse("\n{line}") fails Mistake { line: some(2), .. }
+}
+
+test "a setting has to be given exactly once" {
+  expect only(parse("bs A 1\nclosing-limit 1mm"), :closing_limit).line == 2
+  expect only(parse("bs A 1"), :closing_limit) fails Mistake { line: none, .. }
+  expect only(parse("closing-limit 1mm\nclosing-limit 9mm"), :closing_limit) fails Mistake {
+    line: some(2),
+    ..,
+  }
+}
+
+test "a level may be negative, but a reading or a limit may not" {
+  expect entry("benchmark A -1.5").level() == -1500
+  expect entry("bs A 0").length() == 0
+  expect entry("bs A -0.001").length() fails Mistake { .. }
+  expect entry("closing-limit -1mm").length_with_unit() fails Mistake { .. }
+}
+
+test "a figure may be as large as 1,000 km" {
+  expect entry("bs A 1000000").length() == 1_000_000_000
+  expect entry("bs A 1000000.001").length() fails Mistake { .. }
+  expect entry("benchmark A -1000000.001").level() fails Mistake { .. }
+  expect entry("closing-limit 1000000001mm").length_with_unit() fails Mistake { .. }
+}
