@@ -1,0 +1,78 @@
+// Puts a level book's entries together, and refuses those that don't agree with each other.
+import ./entries { Entry }
+import ./survey { Setup, Sight, Survey }
+
+pub fn read_survey(book: [Entry]) -> Survey {
+  benchmark = entries.only(book, :benchmark)
+  Survey {
+    benchmark_level: benchmark.level(),
+    closing_limit: entries.only(book, :closing_limit).length_with_unit(),
+    setups: read_loop(book, benchmark.point()),
+  }
+}
+
+// Each setup begins where the one before it ended, and the first begins on the benchmark.
+spec fn is_chain(setups: [Setup], benchmark: Str) -> Bool {
+  (setups.is_empty() or setups[0].back.point == benchmark)
+    and every at in 1..setups.size { setups[at].back.point == setups[at - 1].fore.point }
+}
+
+fn read_loop(book: [Entry], benchmark: Str) -> List<Setup> {
+  claim if succeeds {
+    is_chain(result, benchmark) and result.last() is some(last) and last.fore.point == benchmark
+  }
+
+  readings = book.filter(entry => entry.keyword is :backsight | :intermediate | :foresight)
+  if readings.is_empty() { fail entries.missing(:backsight) }
+
+  var setups = List<Setup>(), start: Text = benchmark, used = 0
+  loop {
+    invariant is_chain(setups, benchmark)
+    invariant if setups.last() is some(last) {
+      start == last.fore.point
+    } else {
+      start == benchmark
+    }
+
+    setup = read_setup(readings[used..], start)
+    used += setup.intermediates.size + 2
+    start = setup.fore.point
+    setups.push(setup)
+    if start == benchmark { break }
+    if used == readings.size {
+      fail readings[used - 1].mistake("the loop isn't closed: the last fs has to be on {benchmark}")
+    }
+  }
+
+  if readings.get(used) is some(extra) {
+    fail extra.mistake("this reading comes after the fs on {benchmark} that closed the loop")
+  }
+
+  setups
+}
+
+// Reads the first setup in these readings, which has to look back to the point `start`.
+fn read_setup(readings: [Entry], start: Str) -> Setup {
+  require readings.size > 0
+  claim if succeeds { result.back.point == start }
+
+  opening = readings[0]
+  back = read_sight(opening)
+  if opening.keyword != :backsight or back.point != start {
+    fail opening.mistake("this setup has to begin with a bs on {start}")
+  }
+
+  var intermediates = List<Sight>()
+  for entry in readings[1..] {
+    if entry.keyword == :backsight { break }
+    if entry.keyword == :foresight {
+      return Setup { back, intermediates, fore: read_sight(entry) }
+    }
+
+    intermediates.push(read_sight(entry))
+  }
+
+  fail opening.mistake("the setup that begins here has no fs")
+}
+
+fn read_sight(entry: Entry) -> Sight { Sight { point: entry.point(), reading: entry.length() } }
