@@ -15,6 +15,10 @@ pub data Entry { line: Int, keyword: Keyword, values: List<Text> } where values.
 // Something that has to be mended in the book. `line` is none if no one line is at fault.
 pub data Mistake { line: Int?, message: Text }
 
+pub fn Mistake.describe(self) -> Text {
+  if @line is some(line) { "line {line}: {@message}" } else { @message }
+}
+
 pub fn parse(text: Str) -> List<Entry> {
   var entries = List<Entry>()
   for index, content in text.lines() {

@@ -26,7 +26,12 @@ pub type Reduction {
 
 pub data ExcessiveError { closing_error: Int, closing_limit: Length }
 
-// The corrected level of a point that was sighted from this setup.
+// The level of the backsight's point, which this setup's correction doesn't move.
+pub fn ReducedSetup.starting_level(self) -> Int {
+  @line_of_sight - @correction - @sights.back.reading
+}
+
+// The corrected level of one of this setup's intermediate sights, or of its foresight.
 pub fn ReducedSetup.level_of(self, sight: Sight) -> Int {
   claim result + sight.reading == @line_of_sight
 
