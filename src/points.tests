@@ -1,0 +1,38 @@
+import ./book
+import ./entries
+
+// There and back through B, with a closing error of 3 mm.
+fn sample() -> Points {
+  text = """
+    benchmark A 50
+    closing-limit 5mm
+    bs A 1.501
+    is P 1.200
+    fs B 2.000
+    bs B 1.001
+    is Q 1.300
+    is A 0.502
+    fs B 1.000
+    bs B 2.001
+    is P 1.203
+    fs A 1.500
+    """
+  Points(survey.reduce(book.read_survey(entries.parse(text))))
+}
+
+test "a point has its corrected level, and the setup that it was sighted from" {
+  expect sample().find("Q") == Point { level: 49_200, setup: 1 }
+}
+
+test "a point may be sighted twice if the levels agree" {
+  expect sample().find("B") == Point { level: 49_500, setup: 0 }
+  expect sample().find("P") fails NoLevel {
+    message: "P has two levels, 50.300 and 50.297. Rename the sight that was only a check.",
+  }
+}
+
+test "the benchmark keeps its stated level" { expect sample().find("A").level == 50_000 }
+
+test "a name has to match exactly" {
+  expect sample().find("q") fails NoLevel { message: "no reading was taken on q" }
+}
