@@ -16,3 +16,17 @@ fs CP2   1.655
 
 bs CP2   2.105
 fs TBM   1.100
+
+steepest 1:40
+flattest 1:60
+cover 600mm
+pipe-diameter 110mm
+pipe-wall 3mm
+tolerance 5mm
+inlet 48.700
+
+peg HOUSE  0
+peg P1     6
+peg P2    12
+peg P3    18
+peg TANK  22.5

@@ -1,5 +1,7 @@
 // Puts a level book's entries together, and refuses those that don't agree with each other.
 import ./entries { Entry }
+import ./pipe { Design, Peg, Run }
+import ./points { Points }
 import ./survey { Setup, Sight, Survey }
 
 pub fn read_survey(book: [Entry]) -> Survey {
@@ -76,3 +78,60 @@ fn read_setup(readings: [Entry], start: Str) -> Setup {
 }
 
 fn read_sight(entry: Entry) -> Sight { Sight { point: entry.point(), reading: entry.length() } }
+
+pub fn read_run(book: [Entry], surveyed: Points) -> Run {
+  Run { design: read_design(book), pegs: read_pegs(book, surveyed) }
+}
+
+fn read_design(book: [Entry]) -> Design {
+  steepest = entries.only(book, :steepest).gradient()
+  flattest_entry = entries.only(book, :flattest)
+  flattest = flattest_entry.gradient()
+  if flattest < steepest {
+    fail flattest_entry.mistake("1:{flattest} is steeper than the steepest slope, 1:{steepest}")
+  }
+
+  diameter = entries.only(book, :diameter).length_with_unit()
+  wall_entry = entries.only(book, :wall)
+  wall = wall_entry.length_with_unit()
+  if 2 * wall >= diameter {
+    fail wall_entry.mistake("a wall this thick leaves the pipe no bore")
+  }
+
+  Design {
+    inlet: entries.only(book, :inlet).level(),
+    steepest,
+    flattest,
+    cover: entries.only(book, :cover).length_with_unit(),
+    pipe_height: diameter - wall,
+    tolerance: entries.only(book, :tolerance).length_with_unit(),
+  }
+}
+
+fn read_pegs(book: [Entry], surveyed: Points) -> List<Peg> {
+  var pegs = List<Peg>(), names = Set<Text>()
+  for entry in book {
+    if entry.keyword != :peg { continue }
+
+    name = entry.point()
+    if names.has(name) { fail entry.mistake("{name} is already a peg") }
+    names.add(name)
+
+    distance = entry.length()
+    if pegs.last() is some(previous) and distance <= previous.distance {
+      fail entry.mistake("{name} has to be further along the run than {previous.name}")
+    }
+
+    point = surveyed.find(name) catch e { fail entry.mistake(e.message) }
+    pegs.push(Peg { name, distance, ground: point.level })
+  }
+
+  if pegs.size < 2 {
+    fail entries.Mistake {
+      line: none,
+      message: "a run needs two or more lines like \"peg P1 6.0\"",
+    }
+  }
+
+  pegs
+}

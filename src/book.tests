@@ -55,3 +55,67 @@ test "a second loop can't cancel the error of the first" {
   expect mistake_in(() => survey_from("bs A 1.1\nfs A 1\nbs A 1\nfs A 1.1"))
     == (5, "this reading comes after the fs on A that closed the loop")
 }
+
+const sample: Str = embed "../examples/murphy.book"
+
+fn run_from(text: Str) -> Run {
+  book = entries.parse(text)
+  reduction = survey.reduce(read_survey(book)) catch survey.ExcessiveError(_) {
+    panic("the sample's loop closes")
+  }
+
+  read_run(book, Points(reduction))
+}
+
+fn mistake_after(written: Str, rewritten: Str) -> (Int?, Text) {
+  mistake_in(() => run_from(sample.replace(written, rewritten)))
+}
+
+test "a run has its design, and the corrected ground level at each peg" {
+  expect run_from(sample) == Run {
+    design: Design {
+      inlet: 48_700,
+      steepest: 40,
+      flattest: 60,
+      cover: 600,
+      pipe_height: 107,
+      tolerance: 5,
+    },
+    pegs: [
+      Peg { name: "HOUSE", distance: 0, ground: 50_113 },
+      Peg { name: "P1", distance: 6000, ground: 49_961 },
+      Peg { name: "P2", distance: 12_000, ground: 49_717 },
+      Peg { name: "P3", distance: 18_000, ground: 49_712 },
+      Peg { name: "TANK", distance: 22_500, ground: 49_547 },
+    ],
+  }
+}
+
+test "no part of the design has a default" {
+  word = each("steepest", "flattest", "cover", "pipe-diameter", "pipe-wall", "tolerance", "inlet")
+  expect mistake_after(word, "#").1.starts_with("the book needs a line like \"{word} ")
+}
+
+test "a slope is 1 in a whole number" {
+  slope = each("40", "1:0", "1:-40", "2:40", "1:40.5", "1:")
+  expect mistake_after("1:40", slope)
+    == (20, "expected a slope of 1 in a whole number, such as 1:60, but found \"{slope}\"")
+}
+
+test "a design that contradicts itself is refused" {
+  expect mistake_after("1:60", "1:39") == (21, "1:39 is steeper than the steepest slope, 1:40")
+  expect mistake_after("3mm", "55mm") == (24, "a wall this thick leaves the pipe no bore")
+}
+
+test "pegs are surveyed, distinct and in order" {
+  expect mistake_after("peg P2", "peg P9") == (30, "no reading was taken on P9")
+  expect mistake_after("peg P2", "peg HOUSE") == (30, "HOUSE is already a peg")
+  expect mistake_after("22.5", each("18", "4.5"))
+    == (32, "TANK has to be further along the run than P3")
+}
+
+test "a run has at least two pegs" {
+  text = sample.replace("peg ", "#") + each("", "peg TANK 0")
+  expect mistake_in(() => run_from(text))
+    == (none, "a run needs two or more lines like \"peg P1 6.0\"")
+}

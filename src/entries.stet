@@ -1,5 +1,6 @@
 // Splits a level book into entries, each a keyword and its values, and reads those values.
 import ./lengths { Length, Level }
+import ./pipe { Gradient }
 
 // An entry has as many values as its keyword's example.
 pub table Keyword | word: Str       | example: Str {
@@ -8,6 +9,14 @@ pub table Keyword | word: Str       | example: Str {
   backsight       | "bs"            | "TBM 1.425"
   intermediate    | "is"            | "P1 1.310"
   foresight       | "fs"            | "CP1 1.980"
+  steepest        | "steepest"      | "1:40"
+  flattest        | "flattest"      | "1:60"
+  cover           | "cover"         | "600mm"
+  diameter        | "pipe-diameter" | "110mm"
+  wall            | "pipe-wall"     | "3mm"
+  tolerance       | "tolerance"     | "5mm"
+  inlet           | "inlet"         | "48.700"
+  peg             | "peg"           | "P1 6.0"
 }
 
 pub data Entry { line: Int, keyword: Keyword, values: List<Text> } where values.size > 0
@@ -85,6 +94,15 @@ pub fn Entry.length_with_unit(self) -> Length {
   millimeters = lengths.read_with_unit(@figure())
     else fail @expected("a whole number of millimeters with a unit, such as 600mm or 0.6m")
   @not_negative(@within_range(millimeters))
+}
+
+pub fn Entry.gradient(self) -> Gradient {
+  read_gradient(@figure()) else fail @expected("a slope of 1 in a whole number, such as 1:60")
+}
+
+fn read_gradient(word: Str) -> Gradient? {
+  digits = try word.strip_prefix("1:")
+  Gradient.of(try digits.to_int())
 }
 
 fn Entry.within_range(self, millimeters: Int) -> Level {
