@@ -4,6 +4,9 @@ import io
 import system
 import ./book
 import ./entries
+import ./pipe
+import ./plan
+import ./points { Points }
 import ./report
 import ./survey
 
@@ -14,6 +17,7 @@ const exit_output_lost = 3
 // Reduces a book of level readings, and sets out a drain from it.
 type Command =
   | levels(book: cli.FileOrDash)  // check the loop, and print each point's corrected level
+  | plan(book: cli.FileOrDash)    // choose the pipe's levels, and print the readings to aim for
 
 Command is cli.Cli
 
@@ -23,10 +27,19 @@ fn read_book(file: cli.FileOrDash) -> List<entries.Entry> {
   entries.parse(text)
 }
 
+fn plan_drain(written: [entries.Entry]) -> Text {
+  reduction = survey.reduce(book.read_survey(written))
+  surveyed = Points(reduction)
+  drain = book.read_run(written, surveyed)
+  tripods = plan.survey_tripods(reduction, surveyed, drain.pegs)
+  report.setting_out(reduction, drain.design, plan.set_out(drain, tripods))
+}
+
 // Returns the whole output, so that a run that's refused prints no figures to work from.
 fn run(command: Command) -> Text {
   match command {
     :levels(file) => report.levels(survey.reduce(book.read_survey(read_book(file))))
+    :plan(file) => plan_drain(read_book(file))
   }
 }
 
@@ -40,7 +53,10 @@ fn main() -> u8 {
     return match failure {
       io.Error(e) => stop(exit_bad_input, "{e}")
       entries.Mistake(mistake) => stop(exit_bad_input, mistake.describe())
+      points.NoLevel(e) => stop(exit_bad_input, e.message)
       survey.ExcessiveError(refusal) => stop(exit_refused, report.excessive_error(refusal))
+      pipe.SectionTooShort(refusal) => stop(exit_refused, report.section_too_short(refusal))
+      pipe.InletTooHigh(refusal) => stop(exit_refused, report.inlet_too_high(refusal))
     }
   }
 

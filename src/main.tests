@@ -35,8 +35,9 @@ test "levels prints the reduced book" with scenarios {
 }
 
 test "an excessive closing error prints no figures" with scenarios {
+  command = each("levels -", "plan -")
   with_tool(() => {
-    expect run_command("levels -", input: sample.replace("1.100", "1.116")) == stopped(
+    expect run_command(command, input: sample.replace("1.100", "1.116")) == stopped(
       1,
       "the closing error is -11 mm, over the limit of 10 mm. "
         + "Check the readings, or level the loop again.",
@@ -56,5 +57,51 @@ test "a book that can't be read exits with 2" with scenarios {
 
     scenarios.write_file("latin1.book", [u8(0xe1)])
     expect run_command("levels latin1.book") == stopped(2, "the book isn't UTF-8 text")
+  })
+}
+
+test "plan prints the readings to aim for, and each section's slopes" with scenarios {
+  stdout = """
+    Closing error +5 mm over 3 setups, within the limit of 10 mm.
+    Least cover and worst slopes allow for setting the pipe 5 mm high or low.
+
+                                     Invert  Least         Staff on  Staff on
+    Peg    Distance  Ground  Invert   depth  cover  Setup    invert  pipe top
+    HOUSE     0.000  50.113  49.222   0.891  0.779      1     2.201     2.094
+    P1        6.000  49.961  49.082   0.879  0.767      1     2.341     2.234
+    P2       12.000  49.717  48.942   0.775  0.663      2     1.710     1.603
+    P3       18.000  49.712  48.802   0.910  0.798      2     1.850     1.743
+    TANK     22.500  49.547  48.700   0.847  0.735      2     1.952     1.845
+
+    From   To    Length   Fall   Slope  Worst steep  Worst flat
+    HOUSE  P1     6.000  0.140  1:42.9       1:40.0      1:46.2
+    P1     P2     6.000  0.140  1:42.9       1:40.0      1:46.2
+    P2     P3     6.000  0.140  1:42.9       1:40.0      1:46.2
+    P3     TANK   4.500  0.102  1:44.1       1:40.1      1:49.0
+
+    """
+  with_tool(() => {
+    expect run_command("plan murphy.book") == CommandResult { stdout }
+  })
+}
+
+test "an inlet that's too high is refused, with the highest one that works" with scenarios {
+  with_tool(() => {
+    expect run_command("plan -", input: sample.replace("48.700", "48.811")) == stopped(
+      1,
+      "the cover at P2 is 1 mm short, even at the flattest safe slope. "
+        + "The inlet has to be at 48.810 or lower.",
+    )
+    expect run_command("plan -", input: sample.replace("48.700", "48.810")).exit_code == 0
+  })
+}
+
+test "a section that's too short for the tolerance is refused" with scenarios {
+  with_tool(() => {
+    expect run_command("plan -", input: sample.replace("22.5", "20")) == stopped(
+      1,
+      "no fall from P3 to TANK keeps within the slope limits at the worst setting error. "
+        + "It needs pegs further apart, a smaller tolerance or wider limits.",
+    )
   })
 }

@@ -1,6 +1,8 @@
 // Words the results and the refusals for the contractor.
 import unicode
 import ./lengths { meters }
+import ./pipe { Design, InletTooHigh, SectionTooShort }
+import ./plan { Station }
 import ./survey { ExcessiveError, Reduction }
 
 // The reduced level book, with a row for each sight.
@@ -30,8 +32,79 @@ pub fn levels(reduction: Reduction) -> Text {
     rows.push(["", fore.point, "", "", meters(fore.reading), "", "", meters(setup.level_of(fore))])
   }
 
-  unicode.format_table(rows, [:left, :left, :right, :right, :right, :right, :right, :right])
-    + "\n{closure(reduction)}\n"
+  tabulate(rows, name_columns: 2) + "\n{closure(reduction)}\n"
+}
+
+// The sheet to lay the pipe from.
+pub fn setting_out(reduction: Reduction, design: Design, stations: [Station]) -> Text {
+  [
+    closure(reduction),
+    "Least cover and worst slopes allow for setting the pipe {design.tolerance} mm high or low.\n",
+    peg_table(stations),
+    section_table(design, stations),
+  ].join("\n")
+}
+
+fn peg_table(stations: [Station]) -> Text {
+  var rows: List<List<Text>> = [
+    ["", "", "", "", "Invert", "Least", "", "Staff on", "Staff on"],
+    ["Peg", "Distance", "Ground", "Invert", "depth", "cover", "Setup", "invert", "pipe top"],
+  ]
+  for station in stations {
+    peg = station.peg
+    rows.push([
+      peg.name,
+      meters(peg.distance),
+      meters(peg.ground),
+      meters(station.invert),
+      meters(peg.ground - station.invert),
+      meters(station.least_cover),
+      station.tripod.name,
+      meters(station.aim.on_invert),
+      meters(station.aim.on_top),
+    ])
+  }
+
+  tabulate(rows, name_columns: 1)
+}
+
+fn section_table(design: Design, stations: [Station]) -> Text {
+  var rows: List<List<Text>> = [
+    ["From", "To", "Length", "Fall", "Slope", "Worst steep", "Worst flat"],
+  ]
+  for at in 1..stations.size {
+    upper = stations[at - 1]
+    lower = stations[at]
+    length = lower.peg.distance - upper.peg.distance
+    fall = upper.invert - lower.invert
+
+    // The worst slopes are rounded outward, so that they never look better than they are.
+    rows.push([
+      upper.peg.name,
+      lower.peg.name,
+      meters(length),
+      meters(fall),
+      slope(length, fall, :half_up),
+      slope(length, fall + 2 * design.tolerance, :floor),
+      slope(length, fall - 2 * design.tolerance, :ceiling),
+    ])
+  }
+
+  tabulate(rows, name_columns: 2)
+}
+
+type Tenths = Decimal(1)
+
+fn slope(length: Int, fall: Int, rounding: Round) -> Text {
+  ratio = Tenths.from_ratio(length, fall, rounding) else panic("every section falls")
+  "1:{ratio}"
+}
+
+// The columns after the names hold figures, which line up on the right.
+fn tabulate(rows: [List<Text>], name_columns: Int) -> Text {
+  alignments: List<unicode.Align> =
+    List.filled_by(rows[0].size, column => if column < name_columns { :left } else { :right })
+  unicode.format_table(rows, alignments)
 }
 
 fn closure(reduction: Reduction) -> Text {
@@ -42,6 +115,16 @@ fn closure(reduction: Reduction) -> Text {
 pub fn excessive_error(refusal: ExcessiveError) -> Text {
   "the closing error is {signed(refusal.closing_error)}, over the limit of "
     + "{refusal.closing_limit} mm. Check the readings, or level the loop again."
+}
+
+pub fn section_too_short(refusal: SectionTooShort) -> Text {
+  "no fall from {refusal.upper.name} to {refusal.lower.name} keeps within the slope limits at the "
+    + "worst setting error. It needs pegs further apart, a smaller tolerance or wider limits."
+}
+
+pub fn inlet_too_high(refusal: InletTooHigh) -> Text {
+  "the cover at {refusal.peg.name} is {refusal.shortfall} mm short, even at the flattest safe slope. "
+    + "The inlet has to be at {meters(refusal.highest_inlet)} or lower."
 }
 
 fn signed(millimeters: Int) -> Text { "{if millimeters > 0 { "+" } else { "" }}{millimeters} mm" }

@@ -25,13 +25,25 @@ bs A 1.500
 fs B 2.000
 bs B 1.904
 fs A 1.400
+steepest 1:40
+flattest 1:60
+cover 600mm
+pipe-diameter 110mm
+pipe-wall 3mm
+tolerance 5mm
+inlet 48.7
+peg A 0
+peg B 6
 END
 
 expect_exit 0 "$PROGRAM" levels site.book
 expect_text out 'Closing error +4 mm over 2 setups'
 
+expect_exit 0 "$PROGRAM" plan site.book
+expect_text out 'B       6.000  49.498  48.700   0.798  0.686      1     2.798     2.691'
+
 sed 's/1.904/1.906/' site.book > bad.book
-expect_exit 1 "$PROGRAM" levels - < bad.book
+expect_exit 1 "$PROGRAM" plan - < bad.book
 expect_text err 'over the limit of 5 mm'
 test ! -s out
 

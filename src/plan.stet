@@ -1,0 +1,64 @@
+// Turns the chosen pipe into the staff readings that set it out.
+import ./pipe { Peg, Run }
+import ./points { Points }
+import ./survey { Reduction }
+
+// The setup that a peg is to be sighted from.
+pub data Tripod { name: Text, line_of_sight: Int }
+
+// The readings to aim for, with the staff standing on the invert or on top of the pipe.
+pub data Aim { on_invert: Int, on_top: Int }
+
+// `least_cover` is what's left if the pipe is set too high by the whole tolerance.
+pub data Station { peg: Peg, invert: Int, least_cover: Int, tripod: Tripod, aim: Aim }
+
+// The setups that the pegs were surveyed from.
+pub fn survey_tripods(reduction: Reduction, surveyed: Points, pegs: [Peg]) -> List<Tripod> {
+  pegs.map(peg => {
+    index = surveyed.find(peg.name).setup
+    Tripod { name: "{index + 1}", line_of_sight: reduction.setups[index].line_of_sight }
+  })
+}
+
+// Plans the run, given a tripod for each peg.
+pub fn set_out(run: Run, tripods: [Tripod]) -> List<Station> {
+  require tripods.size == run.pegs.size
+  claim if succeeds { pipe.fits(run, result.map(station => station.invert)) }
+  claim if succeeds {
+    every at, station in result {
+      station.peg == run.pegs[at]
+        and station.tripod == tripods[at]
+        and is_accurate(run.design, station)
+    }
+  }
+
+  // Waste runs downhill, even from an end that was set low to one that was set high.
+  claim if succeeds {
+    every at in 1..result.size {
+      result[at - 1].invert - run.design.tolerance > result[at].invert + run.design.tolerance
+    }
+  }
+
+  // The cover that's reported is never short.
+  claim if succeeds {
+    every station in result { station.least_cover >= run.design.cover }
+  }
+
+  inverts = pipe.choose_inverts(run)
+  List.filled_by(inverts.size, at => station_at(run.design, run.pegs[at], inverts[at], tripods[at]))
+}
+
+// Laying the pipe to either reading puts it at its planned level, with the cover that's reported.
+pub spec fn is_accurate(design: pipe.Design, station: Station) -> Bool {
+  laid_invert = station.tripod.line_of_sight - station.aim.on_invert
+  laid_top = station.tripod.line_of_sight - station.aim.on_top
+  laid_invert == station.invert
+    and laid_top == station.invert + design.pipe_height
+    and laid_top + design.tolerance + station.least_cover == station.peg.ground
+}
+
+fn station_at(design: pipe.Design, peg: Peg, invert: Int, tripod: Tripod) -> Station {
+  top = invert + design.pipe_height
+  aim = Aim { on_invert: tripod.line_of_sight - invert, on_top: tripod.line_of_sight - top }
+  Station { peg, invert, least_cover: peg.ground - top - design.tolerance, tripod, aim }
+}
