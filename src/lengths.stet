@@ -8,7 +8,7 @@ pub type Length = Int where 0 <= it <= max_length
 // A height above the survey's datum, or below it.
 pub type Level = Int where -max_length <= it <= max_length
 
-type Meters = Decimal(3)
+pub type Meters = Decimal(3)
 
 // Reads a number of meters, such as "1.425". A part of a millimeter is refused, never rounded.
 pub fn read_meters(word: Str) -> Int? {

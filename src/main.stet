@@ -4,6 +4,7 @@ import io
 import system
 import ./book
 import ./entries
+import ./lengths { Meters }
 import ./pipe
 import ./plan
 import ./points { Points }
@@ -17,9 +18,17 @@ const exit_output_lost = 3
 // Reduces a book of level readings, and sets out a drain from it.
 type Command =
   | levels(book: cli.FileOrDash)  // check the loop, and print each point's corrected level
-  | plan(book: cli.FileOrDash)    // choose the pipe's levels, and print the readings to aim for
+  // choose the pipe's levels, and print the readings to aim for
+  | plan(book: cli.FileOrDash, PlanOptions)
+
+data PlanOptions {
+  backsight: (Text, Reading)?,  // aim from a new setup, which reads this on a surveyed point
+}
+
+type Reading = Meters where 0 <= it.units <= lengths.max_length, "must be from 0 to 1,000 km"
 
 Command is cli.Cli
+PlanOptions is cli.Cli { backsight as "--backsight POINT METERS" }
 
 fn read_book(file: cli.FileOrDash) -> List<entries.Entry> {
   text = io.reader_or_stdin(file.path()).read_all().into_text()
@@ -27,11 +36,16 @@ fn read_book(file: cli.FileOrDash) -> List<entries.Entry> {
   entries.parse(text)
 }
 
-fn plan_drain(written: [entries.Entry]) -> Text {
+fn plan_drain(written: [entries.Entry], options: PlanOptions) -> Text {
   reduction = survey.reduce(book.read_survey(written))
   surveyed = Points(reduction)
   drain = book.read_run(written, surveyed)
-  tripods = plan.survey_tripods(reduction, surveyed, drain.pegs)
+  tripods = if options.backsight is some((point, reading)) {
+    List.filled(drain.pegs.size, plan.new_tripod(surveyed.find(point), reading.units))
+  } else {
+    plan.survey_tripods(reduction, surveyed, drain.pegs)
+  }
+
   report.setting_out(reduction, drain.design, plan.set_out(drain, tripods))
 }
 
@@ -39,7 +53,7 @@ fn plan_drain(written: [entries.Entry]) -> Text {
 fn run(command: Command) -> Text {
   match command {
     :levels(file) => report.levels(survey.reduce(book.read_survey(read_book(file))))
-    :plan(file) => plan_drain(read_book(file))
+    :plan(file, options) => plan_drain(read_book(file), options)
   }
 }
 

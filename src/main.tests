@@ -79,6 +79,9 @@ test "plan prints the readings to aim for, and each section's slopes" with scena
     P2     P3     6.000  0.140  1:42.9       1:40.0      1:46.2
     P3     TANK   4.500  0.102  1:44.1       1:40.1      1:49.0
 
+    A reading only holds until its tripod is moved. After that, sight a surveyed
+    point and run this again with --backsight POINT METERS.
+
     """
   with_tool(() => {
     expect run_command("plan murphy.book") == CommandResult { stdout }
@@ -103,5 +106,41 @@ test "a section that's too short for the tolerance is refused" with scenarios {
       "no fall from P3 to TANK keeps within the slope limits at the worst setting error. "
         + "It needs pegs further apart, a smaller tolerance or wider limits.",
     )
+  })
+}
+
+// The setup and the two readings that end this peg's row.
+fn aim_at(peg: Str, sheet: Str) -> Text {
+  row = sheet.lines().first_where(line => line.starts_with("{peg} ")) else panic("it has a row")
+  row.words().list().last_items(3).join(" ")
+}
+
+test "a new backsight gives readings from the new setup" with scenarios {
+  backsight = each("TBM 1.5", "CP2 2.503")
+  with_tool(() => {
+    sheet = run_command("plan murphy.book --backsight {backsight}").stdout
+    expect aim_at("HOUSE", sheet) == "new 2.278 2.171"
+    expect aim_at("TANK", sheet) == "new 2.800 2.693"
+    expect not sheet.contains("needs a higher setup")
+  })
+}
+
+test "a peg above the new line of sight gets no reading" with scenarios {
+  with_tool(() => {
+    sheet = run_command("plan murphy.book --backsight CP2 0.964").stdout
+    expect aim_at("HOUSE", sheet) == "new - -"
+    expect aim_at("P1", sheet) == "new 0.879 0.772"
+    expect sheet.contains("needs a higher setup")
+  })
+}
+
+test "a backsight needs a surveyed point and a real reading" with scenarios {
+  with_tool(() => {
+    expect run_command("plan murphy.book --backsight X 1")
+      == stopped(2, "no reading was taken on X")
+    for reading in ["-0.001", "1.2345", "high", "1000001"] {
+      expect run_command("plan murphy.book --backsight TBM {reading}")
+        is CommandResult { exit_code: 2, stdout: "", .. }
+    }
   })
 }

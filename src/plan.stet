@@ -1,6 +1,7 @@
 // Turns the chosen pipe into the staff readings that set it out.
+import ./lengths { Length }
 import ./pipe { Peg, Run }
-import ./points { Points }
+import ./points { Point, Points }
 import ./survey { Reduction }
 
 // The setup that a peg is to be sighted from.
@@ -9,8 +10,9 @@ pub data Tripod { name: Text, line_of_sight: Int }
 // The readings to aim for, with the staff standing on the invert or on top of the pipe.
 pub data Aim { on_invert: Int, on_top: Int }
 
-// `least_cover` is what's left if the pipe is set too high by the whole tolerance.
-pub data Station { peg: Peg, invert: Int, least_cover: Int, tripod: Tripod, aim: Aim }
+// `least_cover` is what's left if the pipe is set too high by the whole tolerance. `aim` is none
+// if the ground at the peg is above the line of sight, so that the staff can't be seen.
+pub data Station { peg: Peg, invert: Int, least_cover: Int, tripod: Tripod, aim: Aim? }
 
 // The setups that the pegs were surveyed from.
 pub fn survey_tripods(reduction: Reduction, surveyed: Points, pegs: [Peg]) -> List<Tripod> {
@@ -18,6 +20,11 @@ pub fn survey_tripods(reduction: Reduction, surveyed: Points, pegs: [Peg]) -> Li
     index = surveyed.find(peg.name).setup
     Tripod { name: "{index + 1}", line_of_sight: reduction.setups[index].line_of_sight }
   })
+}
+
+// A setup that was made after the survey, with this backsight reading on `mark`.
+pub fn new_tripod(mark: Point, reading: Length) -> Tripod {
+  Tripod { name: "new", line_of_sight: mark.level + reading }
 }
 
 // Plans the run, given a tripod for each peg.
@@ -48,17 +55,24 @@ pub fn set_out(run: Run, tripods: [Tripod]) -> List<Station> {
   List.filled_by(inverts.size, at => station_at(run.design, run.pegs[at], inverts[at], tripods[at]))
 }
 
-// Laying the pipe to either reading puts it at its planned level, with the cover that's reported.
+// The cover that's reported is exact, and laying the pipe to either reading puts it at its planned
+// level. Only a peg that's out of sight has no readings.
 pub spec fn is_accurate(design: pipe.Design, station: Station) -> Bool {
-  laid_invert = station.tripod.line_of_sight - station.aim.on_invert
-  laid_top = station.tripod.line_of_sight - station.aim.on_top
-  laid_invert == station.invert
-    and laid_top == station.invert + design.pipe_height
-    and laid_top + design.tolerance + station.least_cover == station.peg.ground
+  line_of_sight = station.tripod.line_of_sight
+  top = station.invert + design.pipe_height
+  if top + design.tolerance + station.least_cover != station.peg.ground { return false }
+
+  aim = station.aim else return line_of_sight < station.peg.ground
+  line_of_sight - aim.on_invert == station.invert and line_of_sight - aim.on_top == top
 }
 
 fn station_at(design: pipe.Design, peg: Peg, invert: Int, tripod: Tripod) -> Station {
   top = invert + design.pipe_height
-  aim = Aim { on_invert: tripod.line_of_sight - invert, on_top: tripod.line_of_sight - top }
+  aim: Aim? = if tripod.line_of_sight < peg.ground {
+    none
+  } else {
+    Aim { on_invert: tripod.line_of_sight - invert, on_top: tripod.line_of_sight - top }
+  }
+
   Station { peg, invert, least_cover: peg.ground - top - design.tolerance, tripod, aim }
 }

@@ -42,6 +42,7 @@ pub fn setting_out(reduction: Reduction, design: Design, stations: [Station]) ->
     "Least cover and worst slopes allow for setting the pipe {design.tolerance} mm high or low.\n",
     peg_table(stations),
     section_table(design, stations),
+    tripod_advice(stations),
   ].join("\n")
 }
 
@@ -60,12 +61,26 @@ fn peg_table(stations: [Station]) -> Text {
       meters(peg.ground - station.invert),
       meters(station.least_cover),
       station.tripod.name,
-      meters(station.aim.on_invert),
-      meters(station.aim.on_top),
+      reading(station.aim?.on_invert),
+      reading(station.aim?.on_top),
     ])
   }
 
   tabulate(rows, name_columns: 1)
+}
+
+fn reading(millimeters: Int?) -> Text {
+  if millimeters is some(seen) { meters(seen) } else { "-" }
+}
+
+fn tripod_advice(stations: [Station]) -> Text {
+  var advice = "A reading only holds until its tripod is moved. After that, sight a surveyed\n"
+    + "point and run this again with --backsight POINT METERS.\n"
+  if stations.any(station => station.aim is none) {
+    advice.add("A peg marked - is above the line of sight, and needs a higher setup.\n")
+  }
+
+  advice
 }
 
 fn section_table(design: Design, stations: [Station]) -> Text {
