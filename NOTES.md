@@ -23,3 +23,20 @@ SPEC.md is silent on these. Each says what the program does until the owner deci
 5. The pipe ends at the tank's inlet height.
 6. If the staff shows the reading that I was given, the pipe is at its planned level.
 7. I'm never told that no pipe fits when one does, or made to dig deeper than I have to.
+
+## Other rules
+- A figure with a part of a millimeter is refused, never rounded. So is one beyond 1,000 km, which
+  keeps the arithmetic from overflowing.
+- Levels may be negative. Readings may not, so there's no inverted staff.
+- A slope limit is 1 in a whole number, and a slope that's exactly at a limit passes.
+- Keywords may be in either case. A point's name is one word, and has to match exactly.
+- A setup's correction moves all that's sighted after its backsight. The odd millimeters are spaced
+  out along the loop, by rounding the running total to the nearest millimeter.
+- The first foresight on the benchmark closes the loop, and a reading after it is refused.
+- A point may be sighted twice. If its levels differ, it can't be a peg or a `--backsight` mark, and
+  if they agree, its first setup is used. The benchmark always has its stated level, and the last
+  setup.
+- A run that's refused prints nothing on standard output, and `levels` is refused for an excessive
+  closing error too.
+- A peg whose ground is above a new setup's line of sight gets no reading. The staff's length isn't
+  checked.

@@ -1,0 +1,42 @@
+#!/bin/sh
+# Runs a book of 100,000 setups and pegs, and one of the largest figures, through both commands.
+set -eu
+
+# The ground falls 120 mm to each peg. The first 1,000 backsights are a millimeter too large.
+awk 'BEGIN {
+  print "benchmark P0 12000\nclosing-limit 1m\nsteepest 1:40\nflattest 1:60\ncover 600mm"
+  print "pipe-diameter 110mm\npipe-wall 3mm\ntolerance 5mm\ninlet -1"
+  for (i = 1; i <= 100000; i++) {
+    printf "bs P%d %s\nfs P%d 1.120\npeg P%d %d\n", i - 1, i <= 1000 ? "1.001" : "1", i, i, 6 * i
+  }
+  print "bs P100000 12001\nfs P0 1"
+}' > long.book
+
+"$PROGRAM" levels long.book > out
+grep -qF 'Closing error +1000 mm over 100,001 setups' out
+"$PROGRAM" plan long.book > out
+grep -qE '^P100000 +600000.000 +0.000 +-1.000 ' out
+
+cat > extreme.book <<'END'
+benchmark A 1000000
+closing-limit 1000000m
+bs A 1000000
+is B 0
+fs A 0
+steepest 1:1
+flattest 1:1000000000
+cover 1000000m
+pipe-diameter 1000000m
+pipe-wall 0mm
+tolerance 0mm
+inlet -1000000
+peg A 0
+peg B 1000000
+END
+
+"$PROGRAM" levels extreme.book > out
+grep -qF 'Closing error +1000000000 mm' out
+if "$PROGRAM" plan extreme.book 2> err; then exit 1; fi
+grep -qF 'the cover at A is 1 mm short' err
+sed 's/^cover .*/cover 999999.999m/' extreme.book | "$PROGRAM" plan - > out
+grep -qF '1:1000000000.0' out
