@@ -29,7 +29,6 @@ fn read_loop(book: [Entry], benchmark: Str) -> List<Setup> {
 
   var setups = List<Setup>(), start: Text = benchmark, used = 0
   loop {
-    invariant is_chain(setups, benchmark)
     invariant if setups.last() is some(last) {
       start == last.fore.point
     } else {

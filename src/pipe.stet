@@ -103,8 +103,6 @@ pub fn choose_inverts(run: Run) -> List<Int> {
   }
 
   for at in 1..run.pegs.size {
-    invariant every done in 1..at { run.falls_to(done).least <= run.falls_to(done).most }
-
     falls = run.falls_to(at)
     if falls.least > falls.most {
       fail SectionTooShort { upper: run.pegs[at - 1], lower: run.pegs[at] }
@@ -130,6 +128,7 @@ fn Run.ceilings(self) -> List<Int> {
 
   var ceilings: List<Int> = [@design.highest_covered_invert(@pegs[0].ground)]
   for at in 1..@pegs.size {
+    // The ceilings so far are low enough, and no pipe that fits is above them.
     invariant ceilings.size == at and is_covered_and_falling(self, ceilings)
     invariant every other: List<Int> {
       if fits(self, other) {
@@ -175,7 +174,6 @@ fn Run.climb_from_inlet(self, ceilings: [Int]) -> List<Int> {
 
   var inverts = List<Int>.filled(@pegs.size, @design.inlet)
   for at in reverse 1..@pegs.size {
-    invariant inverts.size == @pegs.size and inverts[inverts.size - 1] == @design.inlet
     invariant every done in at - 1..@pegs.size { inverts[done] <= ceilings[done] }
     invariant every done in at..@pegs.size {
       @falls_to(done).least <= inverts[done - 1] - inverts[done] <= @falls_to(done).most

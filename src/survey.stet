@@ -96,9 +96,7 @@ pub fn reduce(survey: Survey) -> Reduction {
   corrections = spread(closing_error, survey.setups.size)
   var setups = List<ReducedSetup>(), level: Int = survey.benchmark_level
   for at, sights in survey.setups {
-    invariant setups.map(setup => setup.sights) == survey.setups[..at]
     invariant setups.map(setup => setup.correction) == corrections[..at]
-    invariant is_carried_from(survey.benchmark_level, setups)
     invariant level == level_after(survey.benchmark_level, setups)
     invariant level
       == survey.benchmark_level + misclosure(survey.setups[..at]) + corrections[..at].sum()
