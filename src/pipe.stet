@@ -72,7 +72,8 @@ pub spec fn fits(run: Run, inverts: [Int]) -> Bool {
     and inverts[inverts.size - 1] == run.design.inlet
     and (every at, peg in run.pegs { keeps_cover(run.design, peg.ground, inverts[at]) })
     and every at in 1..inverts.size {
-      keeps_slope(run.design, run.length_to(at), inverts[at - 1] - inverts[at])
+      length = run.pegs[at].distance - run.pegs[at - 1].distance
+      keeps_slope(run.design, length, inverts[at - 1] - inverts[at])
     }
 }
 
@@ -80,17 +81,11 @@ pub spec fn is_nowhere_above(low: [Int], high: [Int]) -> Bool {
   low.size == high.size and every at in 0..low.size { low[at] <= high[at] }
 }
 
-// The length of the section that ends at this peg.
-pub fn Run.length_to(self, at: Int) -> Length {
-  require 1 <= at < @pegs.size
-
-  @pegs[at].distance - @pegs[at - 1].distance
-}
-
+// The safe falls of the section that ends at this peg.
 fn Run.falls_to(self, at: Int) -> Falls {
   require 1 <= at < @pegs.size
 
-  @design.safe_falls(@length_to(at))
+  @design.safe_falls(@pegs[at].distance - @pegs[at - 1].distance)
 }
 
 // Returns the inverts of the shallowest pipe that fits.

@@ -31,6 +31,12 @@ pub fn new_tripod(mark: Point, reading: Length) -> Tripod {
 pub fn set_out(run: Run, tripods: [Tripod]) -> List<Station> {
   require tripods.size == run.pegs.size
   claim if succeeds { pipe.fits(run, result.map(station => station.invert)) }
+  claim every other: List<Int> {
+    if pipe.fits(run, other) {
+      succeeds and pipe.is_nowhere_above(other, result.map(station => station.invert))
+    }
+  }
+
   claim if succeeds {
     every at, station in result {
       station.peg == run.pegs[at]
