@@ -134,6 +134,12 @@ test "a peg above the new line of sight gets no reading" with scenarios {
   })
 }
 
+test "a peg a millimeter above the new line of sight gets no reading" with scenarios {
+  with_tool(() => {
+    expect aim_at("P1", run_command("plan murphy.book --backsight CP2 0.963").stdout) == "new - -"
+  })
+}
+
 test "a backsight needs a surveyed point and a real reading" with scenarios {
   with_tool(() => {
     expect run_command("plan murphy.book --backsight X 1")

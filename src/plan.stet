@@ -57,19 +57,30 @@ pub fn set_out(run: Run, tripods: [Tripod]) -> List<Station> {
     every station in result { station.least_cover >= run.design.cover }
   }
 
+  // No reading is on a part of the staff that's hidden in the trench, or below its foot.
+  claim if succeeds {
+    every station in result {
+      if station.aim is some(aim) {
+        aim.on_invert >= station.peg.ground - station.invert and aim.on_top >= run.design.cover
+      }
+    }
+  }
+
   inverts = pipe.choose_inverts(run)
   List.filled_by(inverts.size, at => station_at(run.design, run.pegs[at], inverts[at], tripods[at]))
 }
 
 // The cover that's reported is exact, and laying the pipe to either reading puts it at its planned
-// level. Only a peg that's out of sight has no readings.
+// level. A peg has readings if, and only if, it's in sight.
 pub spec fn is_accurate(design: pipe.Design, station: Station) -> Bool {
   line_of_sight = station.tripod.line_of_sight
   top = station.invert + design.pipe_height
   if top + design.tolerance + station.least_cover != station.peg.ground { return false }
 
   aim = station.aim else return line_of_sight < station.peg.ground
-  line_of_sight - aim.on_invert == station.invert and line_of_sight - aim.on_top == top
+  line_of_sight >= station.peg.ground
+    and line_of_sight - aim.on_invert == station.invert
+    and line_of_sight - aim.on_top == top
 }
 
 fn station_at(design: pipe.Design, peg: Peg, invert: Int, tripod: Tripod) -> Station {
