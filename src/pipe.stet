@@ -1,6 +1,8 @@
 // Chooses the pipe's level at each peg. That level is the invert: the bottom of the bore.
 import ./lengths { Length, Level }
 
+part proofs/pipe
+
 // The N of a slope of 1 in N, so a larger one is flatter.
 pub type Gradient = Int where 1 <= it <= lengths.max_length
 
@@ -68,13 +70,74 @@ fn Design.highest_covered_invert(self, ground: Int) -> Int {
 
 // All that's asked of a pipe, which has an invert for each peg.
 pub spec fn fits(run: Run, inverts: [Int]) -> Bool {
-  inverts.size == run.pegs.size
+  keeps_slopes(run, inverts)
+    and is_covered(run, inverts)
     and inverts[inverts.size - 1] == run.design.inlet
-    and (every at, peg in run.pegs { keeps_cover(run.design, peg.ground, inverts[at]) })
-    and every at in 1..inverts.size {
-      length = run.pegs[at].distance - run.pegs[at - 1].distance
-      keeps_slope(run.design, length, inverts[at - 1] - inverts[at])
+}
+
+spec fn keeps_slopes(run: Run, inverts: [Int]) -> Bool {
+  inverts.size == run.pegs.size and every at in 1..inverts.size {
+    length = run.pegs[at].distance - run.pegs[at - 1].distance
+    keeps_slope(run.design, length, inverts[at - 1] - inverts[at])
+  }
+}
+
+spec fn is_covered(run: Run, inverts: [Int]) -> Bool {
+  inverts.size == run.pegs.size
+    and every at, peg in run.pegs { keeps_cover(run.design, peg.ground, inverts[at]) }
+}
+
+// The pegs are neighbors, and no fall at all between them keeps the slope.
+pub spec fn SectionTooShort.is_true_of(self, run: Run) -> Bool {
+  (any at in 1..run.pegs.size { run.pegs[at - 1] == @upper and run.pegs[at] == @lower })
+    and every fall: Int {
+      not keeps_slope(run.design, @lower.distance - @upper.distance, fall)
     }
+}
+
+pub spec fn InletTooHigh.is_true_of(self, run: Run) -> Bool {
+  @shortfall > 0
+    and is_highest_inlet(run, @highest_inlet)
+    and any at in 0..run.pegs.size { run.pegs[at] == @peg and is_short_by(run, at, @shortfall) }
+}
+
+// A pipe could end at this level with its slopes and its cover, and none could end any higher.
+spec fn is_highest_inlet(run: Run, level: Int) -> Bool {
+  example = flattest_pipe(run, level)
+  keeps_slopes(run, example)
+    and is_covered(run, example)
+    and example[example.size - 1] == level
+    and every other: List<Int> {
+      if keeps_slopes(run, other) and is_covered(run, other) { other[other.size - 1] <= level }
+    }
+}
+
+// Of the pipes that keep their slopes and end at the inlet, one would be covered at this peg by
+// `shortfall` more soil, and none by less.
+spec fn is_short_by(run: Run, at: Int, shortfall: Int) -> Bool {
+  peg = run.pegs.get(at) else return false
+  example = flattest_pipe(run, run.design.inlet)
+  keeps_slopes(run, example)
+    and example[example.size - 1] == run.design.inlet
+    and keeps_cover(run.design, peg.ground + shortfall, example[at])
+    and every other: List<Int> {
+      if keeps_slopes(run, other) and other[other.size - 1] == run.design.inlet {
+        not keeps_cover(run.design, peg.ground + shortfall - 1, other[at])
+      }
+    }
+}
+
+// The pipe that ends at this level with every section as flat as is safe. The claims only use it as
+// an example, so a mistake here can't make a false one pass.
+spec fn flattest_pipe(run: Run, end: Int) -> [Int] {
+  range_list(0, run.pegs.size).map(at => end + least_rise(run, at))
+}
+
+// How far that pipe is above its end at this peg.
+spec fn least_rise(run: Run, at: Int) -> Int {
+  decreases run.pegs.size - at
+
+  if 0 <= at < run.pegs.size - 1 { run.falls_to(at + 1).least + least_rise(run, at + 1) } else { 0 }
 }
 
 pub spec fn is_nowhere_above(low: [Int], high: [Int]) -> Bool {
@@ -97,6 +160,9 @@ pub fn choose_inverts(run: Run) -> List<Int> {
     if fits(run, other) { succeeds and is_nowhere_above(other, result) }
   }
 
+  claim if fails SectionTooShort(refusal) { refusal.is_true_of(run) }
+  claim if fails InletTooHigh(refusal) { refusal.is_true_of(run) }
+
   for at in 1..run.pegs.size {
     falls = run.falls_to(at)
     if falls.least > falls.most {
@@ -108,7 +174,10 @@ pub fn choose_inverts(run: Run) -> List<Int> {
   highest_inlet = ceilings[ceilings.size - 1]
   if run.design.inlet > highest_inlet {
     shortfall = run.design.inlet - highest_inlet
-    fail InletTooHigh { peg: run.limiting_peg(ceilings), shortfall, highest_inlet }
+    at = run.limiting_peg(ceilings)
+    proof ceilings_clear_flattest(run, ceilings)
+    proof refusal_is_true(run, at, highest_inlet)
+    fail InletTooHigh { peg: run.pegs[at], shortfall, highest_inlet }
   }
 
   run.climb_from_inlet(ceilings)
@@ -121,10 +190,13 @@ fn Run.ceilings(self) -> List<Int> {
     if fits(self, other) { is_nowhere_above(other, result) }
   }
 
+  claim is_tight(self, result)
+
   var ceilings: List<Int> = [@design.highest_covered_invert(@pegs[0].ground)]
   for at in 1..@pegs.size {
     // The ceilings so far are low enough, and no pipe that fits is above them.
     invariant ceilings.size == at and is_covered_and_falling(self, ceilings)
+    invariant is_tight(self, ceilings)
     invariant every other: List<Int> {
       if fits(self, other) {
         every done in 0..at { other[done] <= ceilings[done] }
@@ -145,15 +217,29 @@ spec fn is_covered_and_falling(run: Run, inverts: [Int]) -> Bool {
     and every at in 1..inverts.size { inverts[at - 1] - inverts[at] >= run.falls_to(at).least }
 }
 
-// The peg whose cover sets the ceiling at the tank.
-fn Run.limiting_peg(self, ceilings: [Int]) -> Peg {
+// Each ceiling is set by its own peg's cover, or by the ceiling before it.
+spec fn is_tight(run: Run, ceilings: [Int]) -> Bool {
+  ceilings.size <= run.pegs.size and every at, ceiling in ceilings {
+    ceiling == run.design.highest_covered_invert(run.pegs[at].ground)
+      or (at > 0 and ceiling == ceilings[at - 1] - run.falls_to(at).least)
+  }
+}
+
+// The index of the peg whose cover sets the ceiling at the tank.
+fn Run.limiting_peg(self, ceilings: [Int]) -> Size {
   require ceilings.size == @pegs.size
+  proved require is_covered_and_falling(self, ceilings) and is_tight(self, ceilings)
+  claim result < @pegs.size
+  claim not keeps_cover(@design, @pegs[result].ground, ceilings[result] + 1)
+  claim ceilings[result] == ceilings[ceilings.size - 1] + least_rise(self, result)
 
   for at in reverse 1..@pegs.size {
-    if ceilings[at] == @design.highest_covered_invert(@pegs[at].ground) { return @pegs[at] }
+    invariant ceilings[at - 1] == ceilings[ceilings.size - 1] + least_rise(self, at - 1)
+
+    if ceilings[at] == @design.highest_covered_invert(@pegs[at].ground) { return at }
   }
 
-  @pegs[0]
+  0
 }
 
 // Works upstream from the tank, rising as steeply as the slope and the ceilings allow.

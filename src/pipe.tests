@@ -48,6 +48,16 @@ test "cover that's a millimeter short is refused, and its peg is named" {
   panic("the pipe was accepted")
 }
 
+test "of several pegs that are short of cover, the shortest is named" {
+  run = run_over([49_930, 49_815, 49_709])
+  _ = choose_inverts(run) catch InletTooHigh(refusal) {
+    expect refusal == InletTooHigh { peg: run.pegs[1], shortfall: 7, highest_inlet: 48_993 }
+    return
+  }
+
+  panic("the pipe was accepted")
+}
+
 test "a section is refused when the tolerance leaves it no fall" {
   expect choose_inverts(run_over([51_000, 51_000], spacing: 2400)) == [49_050, 49_000]
   expect choose_inverts(run_over([51_000, 51_000], spacing: 2399)) fails SectionTooShort { .. }

@@ -66,6 +66,9 @@ pub fn set_out(run: Run, tripods: [Tripod]) -> List<Station> {
     }
   }
 
+  claim if fails pipe.SectionTooShort(refusal) { refusal.is_true_of(run) }
+  claim if fails pipe.InletTooHigh(refusal) { refusal.is_true_of(run) }
+
   inverts = pipe.choose_inverts(run)
   List.filled_by(inverts.size, at => station_at(run.design, run.pegs[at], inverts[at], tripods[at]))
 }

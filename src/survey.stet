@@ -70,6 +70,11 @@ fn spread(closing_error: Int, setup_count: Size) -> List<Int> {
 
 pub fn reduce(survey: Survey) -> Reduction {
   claim succeeds == (-survey.closing_limit <= misclosure(survey.setups) <= survey.closing_limit)
+  claim if fails ExcessiveError(refusal) {
+    refusal.closing_error == misclosure(survey.setups)
+      and refusal.closing_limit == survey.closing_limit
+  }
+
   claim if succeeds {
     result.closing_error == misclosure(survey.setups)
       and result.closing_limit == survey.closing_limit
