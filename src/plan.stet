@@ -45,6 +45,8 @@ pub fn set_out(run: Run, tripods: [Tripod]) -> List<Station> {
     }
   }
 
+  claim if succeeds { keeps_slopes(run.design, result) }
+
   // Waste runs downhill, even from an end that was set low to one that was set high.
   claim if succeeds {
     every at in 1..result.size {
@@ -84,6 +86,14 @@ pub spec fn is_accurate(design: pipe.Design, station: Station) -> Bool {
   line_of_sight >= station.peg.ground
     and line_of_sight - aim.on_invert == station.invert
     and line_of_sight - aim.on_top == top
+}
+
+// The stations go downstream, and each section between them keeps its slope.
+pub spec fn keeps_slopes(design: pipe.Design, stations: [Station]) -> Bool {
+  every at in 1..stations.size {
+    length = stations[at].peg.distance - stations[at - 1].peg.distance
+    length > 0 and pipe.keeps_slope(design, length, stations[at - 1].invert - stations[at].invert)
+  }
 }
 
 fn station_at(design: pipe.Design, peg: Peg, invert: Int, tripod: Tripod) -> Station {

@@ -37,6 +37,8 @@ pub fn levels(reduction: Reduction) -> Text {
 
 // The sheet to lay the pipe from.
 pub fn setting_out(reduction: Reduction, design: Design, stations: [Station]) -> Text {
+  proved require plan.keeps_slopes(design, stations)
+
   [
     closure(reduction),
     "Least cover and worst slopes allow for setting the pipe {design.tolerance} mm high or low.\n",
@@ -84,6 +86,8 @@ fn tripod_advice(stations: [Station]) -> Text {
 }
 
 fn section_table(design: Design, stations: [Station]) -> Text {
+  proved require plan.keeps_slopes(design, stations)
+
   var rows: List<List<Text>> = [
     ["From", "To", "Length", "Fall", "Slope", "Worst steep", "Worst flat"],
   ]
@@ -92,16 +96,15 @@ fn section_table(design: Design, stations: [Station]) -> Text {
     lower = stations[at]
     length = lower.peg.distance - upper.peg.distance
     fall = upper.invert - lower.invert
-
-    // The worst slopes are rounded outward, so that they never look better than they are.
+    slopes = slopes_of(design, length, fall)
     rows.push([
       upper.peg.name,
       lower.peg.name,
       meters(length),
       meters(fall),
-      slope(length, fall, :half_up),
-      slope(length, fall + 2 * design.tolerance, :floor),
-      slope(length, fall - 2 * design.tolerance, :ceiling),
+      "1:{slopes.planned}",
+      "1:{slopes.worst_steep}",
+      "1:{slopes.worst_flat}",
     ])
   }
 
@@ -110,9 +113,51 @@ fn section_table(design: Design, stations: [Station]) -> Text {
 
 type Tenths = Decimal(1)
 
-fn slope(length: Int, fall: Int, rounding: Round) -> Text {
-  ratio = Tenths.from_ratio(length, fall, rounding) else panic("every section falls")
-  "1:{ratio}"
+// Each is the N of a slope of 1 in N.
+data Slopes { planned: Tenths, worst_steep: Tenths, worst_flat: Tenths }
+
+// The worst slopes are rounded outward, so that they never look better than they are.
+fn slopes_of(design: Design, length: Int, fall: Int) -> Slopes {
+  proved require length > 0 and pipe.keeps_slope(design, length, fall)
+
+  // However its ends are set, the section lies between the worst slopes.
+  claim every upper_error in -design.tolerance..=design.tolerance {
+    every lower_error in -design.tolerance..=design.tolerance {
+      laid = fall + upper_error - lower_error
+      result.worst_steep.units * laid <= 10 * length <= result.worst_flat.units * laid
+    }
+  }
+
+  // They're less than a tenth out, and the planned slope is to the nearest tenth.
+  claim (result.worst_steep.units + 1) * (fall + 2 * design.tolerance) > 10 * length
+  claim (result.worst_flat.units - 1) * (fall - 2 * design.tolerance) < 10 * length
+  claim -fall <= 2 * (result.planned.units * fall - 10 * length) <= fall
+
+  // Rounding never makes a section look as if it broke a limit.
+  claim result.worst_steep.units >= 10 * design.steepest
+  claim result.worst_flat.units <= 10 * design.flattest
+
+  Slopes {
+    planned: slope(length, fall, :half_up),
+    worst_steep: slope(length, fall + 2 * design.tolerance, :floor),
+    worst_flat: slope(length, fall - 2 * design.tolerance, :ceiling),
+  }
+}
+
+fn slope(length: Int, fall: Int, rounding: Round) -> Tenths {
+  proved require length > 0 and fall > 0
+  claim result.units >= 0
+  claim if rounding is :floor {
+    result.units * fall <= 10 * length < (result.units + 1) * fall
+  }
+
+  claim if rounding is :ceiling {
+    (result.units - 1) * fall < 10 * length <= result.units * fall
+  }
+
+  claim if rounding is :half_up { -fall <= 2 * (result.units * fall - 10 * length) <= fall }
+
+  Tenths.from_ratio(length, fall, rounding) else panic("every section falls")
 }
 
 // The columns after the names hold figures, which line up on the right.
