@@ -82,7 +82,21 @@ pub fn read_run(book: [Entry], surveyed: Points) -> Run {
   Run { design: read_design(book), pegs: read_pegs(book, surveyed) }
 }
 
+// Each figure of the design is the one on its own line of the book.
+pub spec fn states_design(book: [Entry], design: Design) -> Bool {
+  diameter = entries.sole(book, :diameter)?.written_with_unit() else return false
+  wall = entries.sole(book, :wall)?.written_with_unit() else return false
+  entries.sole(book, :inlet)?.written_meters() == design.inlet
+    and entries.sole(book, :steepest)?.written_gradient() == design.steepest
+    and entries.sole(book, :flattest)?.written_gradient() == design.flattest
+    and entries.sole(book, :cover)?.written_with_unit() == design.cover
+    and entries.sole(book, :tolerance)?.written_with_unit() == design.tolerance
+    and design.pipe_height == diameter - wall
+}
+
 fn read_design(book: [Entry]) -> Design {
+  claim if succeeds { states_design(book, result) }
+
   steepest = entries.only(book, :steepest).gradient()
   flattest_entry = entries.only(book, :flattest)
   flattest = flattest_entry.gradient()

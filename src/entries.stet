@@ -50,8 +50,16 @@ pub fn parse(text: Str) -> List<Entry> {
   entries
 }
 
+// A keyword's entry, or none if the book has more than one or none at all.
+pub spec fn sole(entries: [Entry], keyword: Keyword) -> Entry? {
+  found = entries.filter(entry => entry.keyword == keyword)
+  if found.size == 1 { found[0] } else { none }
+}
+
 // Returns the entry of a keyword that has to be given exactly once.
 pub fn only(entries: [Entry], keyword: Keyword) -> Entry {
+  claim if sole(entries, keyword) is some(entry) { succeeds and result == entry } else { fails }
+
   found = entries.filter(entry => entry.keyword == keyword)
   first = found.first() else fail missing(keyword)
   if found.get(1) is some(second) {
@@ -75,28 +83,56 @@ pub fn Entry.point(self) -> Str { @values[0] }
 // Every entry ends with one figure.
 fn Entry.figure(self) -> Str { @values[@values.size - 1] }
 
+// What an entry says, for the claims. A figure is none if it isn't written that way.
+pub spec fn Entry.written_name(self) -> Str { @values[0] }
+spec fn Entry.written_figure(self) -> Str { @values[@values.size - 1] }
+pub spec fn Entry.written_meters(self) -> Int? { lengths.value_in_meters(@written_figure()) }
+pub spec fn Entry.written_with_unit(self) -> Int? { lengths.value_with_unit(@written_figure()) }
+
+pub spec fn Entry.written_gradient(self) -> Int? {
+  parsed_int(try @written_figure().strip_prefix("1:"))
+}
+
 fn Entry.expected(self, wanted: Str) -> Mistake {
   @mistake("expected {wanted}, but found \"{@figure()}\"")
 }
 
 pub fn Entry.level(self) -> Level {
+  claim every level: Level {
+    (@written_meters() == level) == (succeeds and result == level)
+  }
+
   millimeters = lengths.read_meters(@figure())
     else fail @expected("meters to at most three places, such as 1.425")
   @within_range(millimeters)
 }
 
 // A staff reading or a distance, in meters.
-pub fn Entry.length(self) -> Length { @not_negative(@level()) }
+pub fn Entry.length(self) -> Length {
+  claim every length: Length {
+    (@written_meters() == length) == (succeeds and result == length)
+  }
+
+  @not_negative(@level())
+}
 
 // These need a unit, since a limit of 10 that was meant as millimeters would pass anything as
 // meters.
 pub fn Entry.length_with_unit(self) -> Length {
+  claim every length: Length {
+    (@written_with_unit() == length) == (succeeds and result == length)
+  }
+
   millimeters = lengths.read_with_unit(@figure())
     else fail @expected("a whole number of millimeters with a unit, such as 600mm or 0.6m")
   @not_negative(@within_range(millimeters))
 }
 
 pub fn Entry.gradient(self) -> Gradient {
+  claim every slope: Gradient {
+    (@written_gradient() == slope) == (succeeds and result == slope)
+  }
+
   read_gradient(@figure()) else fail @expected("a slope of 1 in a whole number, such as 1:60")
 }
 

@@ -36,3 +36,10 @@ test "a figure may be as large as 1,000 km" {
   expect entry("benchmark A -1000000.001").level() fails Mistake { .. }
   expect entry("closing-limit 1000000001mm").length_with_unit() fails Mistake { .. }
 }
+
+test "a limit without a unit is refused" {
+  expect entry("closing-limit 10").length_with_unit() fails Mistake {
+    message: "expected a whole number of millimeters with a unit, such as 600mm or 0.6m, but found \"10\"",
+    ..,
+  }
+}

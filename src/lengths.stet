@@ -10,17 +10,38 @@ pub type Level = Int where -max_length <= it <= max_length
 
 pub type Meters = Decimal(3)
 
+// The millimeters that a number of meters stands for, or none if that isn't a whole number.
+pub spec fn value_in_meters(word: Str) -> Int? { Meters.read(word)?.units }
+
+// The same, for a number that ends with its unit.
+pub spec fn value_with_unit(word: Str) -> Int? {
+  if word.strip_suffix("mm") is some(number) { return parsed_int(number) }
+  value_in_meters(try word.strip_suffix("m"))
+}
+
 // Reads a number of meters, such as "1.425". A part of a millimeter is refused, never rounded.
 pub fn read_meters(word: Str) -> Int? {
+  claim every millimeters: Int {
+    (result == millimeters) == (value_in_meters(word) == millimeters)
+  }
+
   value = try Meters.read(word)
   value.units
 }
 
 // Reads a length that names its unit, such as "600mm" or "0.6m".
 pub fn read_with_unit(word: Str) -> Int? {
+  claim every millimeters: Int {
+    (result == millimeters) == (value_with_unit(word) == millimeters)
+  }
+
   if word.strip_suffix("mm") is some(number) { return number.to_int() }
   read_meters(try word.strip_suffix("m"))
 }
 
 // Prints a length in meters, with all three places.
-pub fn meters(millimeters: Int) -> Text { Meters.units(millimeters).text() }
+pub fn meters(millimeters: Int) -> Text {
+  claim value_in_meters(result) == millimeters
+
+  Meters.units(millimeters).text()
+}
