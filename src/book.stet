@@ -1,10 +1,21 @@
 // Puts a level book's entries together, and refuses those that don't agree with each other.
-import ./entries { Entry }
+import ./entries { Entry, Keyword }
 import ./pipe { Design, Peg, Run }
 import ./points { Points }
 import ./survey { Setup, Sight, Survey }
 
+// The survey has the book's benchmark, its closing limit and its readings.
+pub spec fn states_survey(book: [Entry], survey: Survey) -> Bool {
+  benchmark = entries.sole(book, :benchmark) else return false
+  benchmark.written_meters() == survey.benchmark_level
+    and entries.sole(book, :closing_limit)?.written_with_unit() == survey.closing_limit
+    and is_loop(survey.setups, benchmark.written_name())
+    and readings_of(survey.setups) == written_readings(book)
+}
+
 pub fn read_survey(book: [Entry]) -> Survey {
+  claim if succeeds { states_survey(book, result) }
+
   benchmark = entries.only(book, :benchmark)
   Survey {
     benchmark_level: benchmark.level(),
@@ -19,10 +30,47 @@ spec fn is_chain(setups: [Setup], benchmark: Str) -> Bool {
     and every at in 1..setups.size { setups[at].back.point == setups[at - 1].fore.point }
 }
 
-fn read_loop(book: [Entry], benchmark: Str) -> List<Setup> {
-  claim if succeeds {
-    is_chain(result, benchmark) and result.last() is some(last) and last.fore.point == benchmark
+// The chain ends with its only foresight on the benchmark.
+spec fn is_loop(setups: [Setup], benchmark: Str) -> Bool {
+  setups.size > 0
+    and is_chain(setups, benchmark)
+    and every at, setup in setups { (setup.fore.point == benchmark) == (at == setups.size - 1) }
+}
+
+// A bs, is or fs line, in a form that the book and the setups can both be put in.
+spec data Reading { keyword: Keyword, point: Text, millimeters: Int? }
+
+spec fn written_readings(book: [Entry]) -> [Reading] {
+  book
+    .filter(entry => entry.keyword is :backsight | :intermediate | :foresight)
+    .map(written_reading)
+}
+
+spec fn written_reading(entry: Entry) -> Reading {
+  Reading {
+    keyword: entry.keyword,
+    point: entry.written_name(),
+    millimeters: entry.written_meters(),
   }
+}
+
+spec fn readings_of(setups: [Setup]) -> [Reading] { setups.flat_map(setup_readings) }
+
+spec fn setup_readings(setup: Setup) -> List<Reading> {
+  [reading_of(:backsight, setup.back)]
+    + setup.intermediates.map(sight => reading_of(:intermediate, sight))
+    + [reading_of(:foresight, setup.fore)]
+}
+
+spec fn reading_of(keyword: Keyword, sight: Sight) -> Reading {
+  Reading { keyword, point: sight.point, millimeters: sight.reading }
+}
+
+fn read_loop(book: [Entry], benchmark: Str) -> List<Setup> {
+  claim if succeeds { is_loop(result, benchmark) }
+
+  // Each reading of the book is in the loop once, in order, and nothing else is.
+  claim if succeeds { readings_of(result) == written_readings(book) }
 
   readings = book.filter(entry => entry.keyword is :backsight | :intermediate | :foresight)
   if readings.is_empty() { fail entries.missing(:backsight) }
@@ -34,6 +82,10 @@ fn read_loop(book: [Entry], benchmark: Str) -> List<Setup> {
     } else {
       start == benchmark
     }
+
+    invariant 0 <= used < readings.size
+    invariant readings_of(setups) == readings[..used].map(written_reading)
+    invariant every setup in setups { setup.fore.point != benchmark }
 
     setup = read_setup(readings[used..], start)
     used += setup.intermediates.size + 2
@@ -55,7 +107,15 @@ fn read_loop(book: [Entry], benchmark: Str) -> List<Setup> {
 // Reads the first setup in these readings, which has to look back to the point `start`.
 fn read_setup(readings: [Entry], start: Str) -> Setup {
   require readings.size > 0
+  proved require every entry in readings {
+    entry.keyword is :backsight | :intermediate | :foresight
+  }
+
   claim if succeeds { result.back.point == start }
+  claim if succeeds {
+    used = result.intermediates.size + 2
+    used <= readings.size and setup_readings(result) == readings[..used].map(written_reading)
+  }
 
   opening = readings[0]
   back = read_sight(opening)
@@ -64,7 +124,10 @@ fn read_setup(readings: [Entry], start: Str) -> Setup {
   }
 
   var intermediates = List<Sight>()
-  for entry in readings[1..] {
+  for done, entry in readings[1..] {
+    invariant intermediates.map(sight => reading_of(:intermediate, sight))
+      == readings[1..1 + done].map(written_reading)
+
     if entry.keyword == :backsight { break }
     if entry.keyword == :foresight {
       return Setup { back, intermediates, fore: read_sight(entry) }
