@@ -1,35 +1,131 @@
 // Finds a surveyed point's corrected level by its name.
 import ./lengths { meters }
-import ./survey { Reduction }
+import ./survey { ReducedSetup, Reduction, Sight }
 
 // `setup` is the index of the setup that the level was measured from.
 pub data Point { level: Int, setup: Size }
 
 // A loop that comes back the way it went sights some points more than once.
-pub type Points { sightings: Map<Text, List<Point>> }
+pub type Points {
+  sightings: Map<Text, List<Point>>,
+  pub readonly setups: ProofOnly<List<ReducedSetup>>,
+}
+  claim @setups.size > 0 and has_only_sightings(@sightings, @setups)
+  claim every index, setup in @setups {
+    every sight in forward_sights(setup) {
+      sight.point == closing_point(@setups) or has_sighting(@sightings, index, setup, sight)
+    }
+  }
+  claim @sightings.get(closing_point(@setups)) is some([point]) and is_closing(@setups, point)
 
 pub data NoLevel { message: Text }
 
+// `point` has the level and the setup of this name. For the benchmark, they're those of the closing
+// sight. For any other name, every sight on it has to give that level, and the setup is the first.
+pub spec fn locates(setups: [ReducedSetup], name: Str, point: Point) -> Bool {
+  if setups.is_empty() { return false }
+  if name == closing_point(setups) { return is_closing(setups, point) }
+
+  is_sighting(setups, name, point) and every index, setup in setups {
+    every sight in forward_sights(setup) {
+      if sight.point == name {
+        gives_level(setup, sight, point.level) and index >= point.setup
+      }
+    }
+  }
+}
+
+spec fn closing_point(setups: [ReducedSetup]) -> Str { setups.last()?.sights.fore.point else "" }
+
+spec fn is_closing(setups: [ReducedSetup], point: Point) -> Bool {
+  last = setups.last() else return false
+  point.setup == setups.size - 1 and gives_level(last, last.sights.fore, point.level)
+}
+
+// The point's setup took a reading on this name, which gives the point's level.
+spec fn is_sighting(setups: [ReducedSetup], name: Str, point: Point) -> Bool {
+  setup = setups.get(point.setup) else return false
+  any sight in forward_sights(setup) {
+    sight.point == name and gives_level(setup, sight, point.level)
+  }
+}
+
+spec fn forward_sights(setup: ReducedSetup) -> [Sight] {
+  setup.sights.intermediates + [setup.sights.fore]
+}
+
+spec fn gives_level(setup: ReducedSetup, sight: Sight, level: Int) -> Bool {
+  level + sight.reading == setup.line_of_sight
+}
+
+// Each name's list has one or more sightings of it, with the earliest first.
+spec fn has_only_sightings(sightings: Map<Text, List<Point>>, setups: [ReducedSetup]) -> Bool {
+  every name, points in sightings {
+    points.size > 0 and every point in points {
+      is_sighting(setups, name, point) and points[0].setup <= point.setup
+    }
+  }
+}
+
+spec fn has_sighting(
+  sightings: Map<Text, List<Point>>,
+  index: Int,
+  setup: ReducedSetup,
+  sight: Sight,
+) -> Bool {
+  points = sightings.get(sight.point) else return false
+  any point in points {
+    point.setup == index and gives_level(setup, sight, point.level)
+  }
+}
+
 pub fn Points.new(reduction: Reduction) -> Points {
+  claim result.setups == reduction.setups
+
   var sightings = Map<Text, List<Point>>()
   for index, setup in reduction.setups {
-    fore = setup.sights.fore
-    for sight in setup.sights.intermediates + [fore] {
+    invariant has_only_sightings(sightings, reduction.setups)
+    invariant every _, points in sightings { points[0].setup <= index }
+    invariant every done in 0..index {
+      every sight in forward_sights(reduction.setups[done]) {
+        has_sighting(sightings, done, reduction.setups[done], sight)
+      }
+    }
+
+    for at, sight in setup.sights.intermediates + [setup.sights.fore] {
+      invariant has_only_sightings(sightings, reduction.setups)
+      invariant every _, points in sightings { points[0].setup <= index }
+      invariant every done in 0..index {
+        every earlier in forward_sights(reduction.setups[done]) {
+          has_sighting(sightings, done, reduction.setups[done], earlier)
+        }
+      }
+
+      invariant every done in 0..at {
+        has_sighting(sightings, index, setup, forward_sights(setup)[done])
+      }
+
       point = Point { level: setup.level_of(sight), setup: index }
       sightings.get_or_insert(sight.point, []).push(point)
     }
-
-    // The closing sight gives the benchmark its stated level, whatever a check on the way made it.
-    if index == reduction.setups.size - 1 {
-      sightings[fore.point] = [Point { level: setup.level_of(fore), setup: index }]
-    }
   }
 
-  Points { sightings }
+  // The closing sight gives the benchmark its stated level, whatever a check on the way made it.
+  last = reduction.setups.size - 1
+  closing = reduction.setups[last]
+  fore = closing.sights.fore
+  sightings[fore.point] = [Point { level: closing.level_of(fore), setup: last }]
+
+  Points { sightings, setups: proof_only(reduction.setups) }
 }
 
 // If a point's sightings disagree, only the contractor can say which to trust.
 pub fn Points.find(self, name: Str) -> Point {
+  claim if succeeds { locates(@setups, name, result) }
+  claim every point: Point {
+    if locates(@setups, name, point) { succeeds and result == point }
+  }
+
   sightings = @sightings.get(name) else fail NoLevel { message: "no reading was taken on {name}" }
   first = sightings[0]
   if sightings.first_where(sighting => sighting.level != first.level) is some(other) {
