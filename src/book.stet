@@ -1,8 +1,8 @@
 // Puts a level book's entries together, and refuses those that don't agree with each other.
 import ./entries { Entry, Keyword }
 import ./pipe { Design, Peg, Run }
-import ./points { Points }
-import ./survey { Setup, Sight, Survey }
+import ./points { Point, Points }
+import ./survey { ReducedSetup, Setup, Sight, Survey }
 
 // The survey has the book's benchmark, its closing limit and its readings.
 pub spec fn states_survey(book: [Entry], survey: Survey) -> Bool {
@@ -142,6 +142,10 @@ fn read_setup(readings: [Entry], start: Str) -> Setup {
 fn read_sight(entry: Entry) -> Sight { Sight { point: entry.point(), reading: entry.length() } }
 
 pub fn read_run(book: [Entry], surveyed: Points) -> Run {
+  claim if succeeds {
+    states_design(book, result.design) and states_pegs(book, surveyed.setups, result.pegs)
+  }
+
   Run { design: read_design(book), pegs: read_pegs(book, surveyed) }
 }
 
@@ -184,9 +188,26 @@ fn read_design(book: [Entry]) -> Design {
   }
 }
 
+// There's a peg for each peg line of the book, in order.
+pub spec fn states_pegs(book: [Entry], setups: [ReducedSetup], pegs: [Peg]) -> Bool {
+  lines = book.filter(entry => entry.keyword == :peg)
+  pegs.size == lines.size and every at, peg in pegs { states_peg(lines[at], setups, peg) }
+}
+
+// The peg has its line's name and distance, and its ground is the corrected level of that name.
+spec fn states_peg(line: Entry, setups: [ReducedSetup], peg: Peg) -> Bool {
+  line.written_name() == peg.name and line.written_meters() == peg.distance and any point: Point {
+    points.locates(setups, peg.name, point) and point.level == peg.ground
+  }
+}
+
 fn read_pegs(book: [Entry], surveyed: Points) -> List<Peg> {
+  claim if succeeds { states_pegs(book, surveyed.setups, result) }
+
   var pegs = List<Peg>(), names = Set<Text>()
-  for entry in book {
+  for done, entry in book {
+    invariant states_pegs(book[..done], surveyed.setups, pegs)
+
     if entry.keyword != :peg { continue }
 
     name = entry.point()

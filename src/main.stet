@@ -7,7 +7,7 @@ import ./entries
 import ./lengths { Meters }
 import ./pipe
 import ./plan
-import ./points { Points }
+import ./points
 import ./report
 import ./survey
 
@@ -36,24 +36,16 @@ fn read_book(file: cli.FileOrDash) -> List<entries.Entry> {
   entries.parse(text)
 }
 
-fn plan_drain(written: [entries.Entry], options: PlanOptions) -> Text {
-  reduction = survey.reduce(book.read_survey(written))
-  surveyed = Points(reduction)
-  drain = book.read_run(written, surveyed)
-  tripods = if options.backsight is some((point, reading)) {
-    List.filled(drain.pegs.size, plan.new_tripod(surveyed.find(point), reading.units))
-  } else {
-    plan.survey_tripods(reduction, surveyed, drain.pegs)
-  }
-
-  report.setting_out(reduction, drain.design, plan.set_out(drain, tripods))
+fn PlanOptions.sight(self) -> survey.Sight? {
+  (point, reading) = try @backsight
+  survey.Sight { point, reading: reading.units }
 }
 
 // Returns the whole output, so that a run that's refused prints no figures to work from.
 fn run(command: Command) -> Text {
   match command {
     :levels(file) => report.levels(survey.reduce(book.read_survey(read_book(file))))
-    :plan(file, options) => plan_drain(read_book(file), options)
+    :plan(file, options) => report.setting_out(plan.plan_drain(read_book(file), options.sight()))
   }
 }
 

@@ -1,8 +1,9 @@
-// Turns the chosen pipe into the staff readings that set it out.
-import ./lengths { Length }
+// Plans a drain from its book, and turns the chosen pipe into the staff readings that set it out.
+import ./book
+import ./entries { Entry }
 import ./pipe { Peg, Run }
 import ./points { Point, Points }
-import ./survey { Reduction }
+import ./survey { ReducedSetup, Reduction, Sight }
 
 // The setup that a peg is to be sighted from.
 pub data Tripod { name: Text, line_of_sight: Int }
@@ -14,21 +15,140 @@ pub data Aim { on_invert: Int, on_top: Int }
 // if the ground at the peg is above the line of sight, so that the staff can't be seen.
 pub data Station { peg: Peg, invert: Int, least_cover: Int, tripod: Tripod, aim: Aim? }
 
+// What the pipe is laid from, with a station for each peg. Only `plan_drain` can make one.
+pub type Sheet {
+  pub readonly reduction: Reduction,
+  pub readonly design: pipe.Design,
+  pub readonly stations: List<Station>,
+}
+  claim keeps_slopes(@design, @stations)
+
+// `backsight` is the reading from a setup that was made after the survey, if there is one.
+pub fn plan_drain(written: [Entry], backsight: Sight?) -> Sheet {
+  // There's no plan unless the book's own loop closes.
+  claim if succeeds { result.reduction == survey.reduce(book.read_survey(written)) }
+
+  claim if succeeds {
+    pegs = result.stations.map(station => station.peg)
+    book.states_design(written, result.design)
+      and book.states_pegs(written, result.reduction.setups, pegs)
+  }
+
+  claim if succeeds {
+    every station in result.stations {
+      is_tripod_for(result.reduction.setups, backsight, station.peg, station.tripod)
+        and is_accurate(result.design, station)
+    }
+  }
+
+  claim if succeeds and backsight is none {
+    every station in result.stations { is_aimed_below_ground(result, station) }
+  }
+
+  // If any pipe fits the book's run, the sheet has the shallowest. If none does, the reason is
+  // true.
+  claim if run_of(written) returns run {
+    (if succeeds { is_shallowest(run, result) })
+      and (if fails pipe.SectionTooShort(refusal) { refusal.is_true_of(run) })
+      and (if fails pipe.InletTooHigh(refusal) { refusal.is_true_of(run) })
+      and every other: List<Int> {
+        if pipe.fits(run, other) { succeeds or fails points.NoLevel(_) }
+      }
+  }
+
+  // That exception is only for a backsight on a point that has no level.
+  claim if fails points.NoLevel(_) {
+    setups = survey.reduce(book.read_survey(written)).setups
+    backsight is some(sight) and every mark: Point { not points.locates(setups, sight.point, mark) }
+  }
+
+  reduction = survey.reduce(book.read_survey(written))
+  surveyed = Points(reduction)
+  run = book.read_run(written, surveyed)
+  tripods = if backsight is some(sight) {
+    List.filled(run.pegs.size, new_tripod(surveyed, sight))
+  } else {
+    survey_tripods(reduction, surveyed, run.pegs)
+  }
+
+  stations = set_out(run, tripods)
+  Sheet { reduction, design: run.design, stations }
+}
+
+spec fn run_of(written: [Entry]) -> Run fails entries.Mistake | survey.ExcessiveError {
+  book.read_run(written, Points(survey.reduce(book.read_survey(written))))
+}
+
+spec fn is_shallowest(run: Run, sheet: Sheet) -> Bool {
+  inverts = sheet.stations.map(station => station.invert)
+  sheet.design == run.design
+    and sheet.stations.map(station => station.peg) == run.pegs
+    and pipe.fits(run, inverts)
+    and every other: List<Int> {
+      if pipe.fits(run, other) { pipe.is_nowhere_above(other, inverts) }
+    }
+}
+
+// This is what the contractor could check with no levels at all. From the setup that's named, the
+// staff reads more on top of the pipe than it did on the peg, by at least the cover and tolerance.
+spec fn is_aimed_below_ground(sheet: Sheet, station: Station) -> Bool {
+  aim = station.aim else return false
+  any index, setup in sheet.reduction.setups {
+    station.tripod.name == "{index + 1}" and any sight in points.forward_sights(setup) {
+      sight.point == station.peg.name
+        and aim.on_top - sight.reading >= sheet.design.cover + sheet.design.tolerance
+    }
+  }
+}
+
+// A new setup looks along its backsight's reading above that point's corrected level. Without one,
+// the tripod is the setup that sighted the peg, with the number that it has in the reduced book.
+spec fn is_tripod_for(setups: [ReducedSetup], backsight: Sight?, peg: Peg, tripod: Tripod) -> Bool {
+  if backsight is some(sight) { return is_new_tripod(setups, sight, tripod) }
+
+  any point: Point {
+    points.locates(setups, peg.name, point)
+      and tripod.name == "{point.setup + 1}"
+      and setups.get(point.setup)?.line_of_sight == tripod.line_of_sight
+  }
+}
+
+spec fn is_new_tripod(setups: [ReducedSetup], backsight: Sight, tripod: Tripod) -> Bool {
+  tripod.name == "new" and any mark: Point {
+    points.locates(setups, backsight.point, mark)
+      and tripod.line_of_sight - backsight.reading == mark.level
+  }
+}
+
 // The setups that the pegs were surveyed from.
-pub fn survey_tripods(reduction: Reduction, surveyed: Points, pegs: [Peg]) -> List<Tripod> {
+fn survey_tripods(reduction: Reduction, surveyed: Points, pegs: [Peg]) -> List<Tripod> {
+  proved require surveyed.setups == reduction.setups
+  proved require every peg in pegs {
+    any point: Point { points.locates(reduction.setups, peg.name, point) }
+  }
+
+  claim succeeds
+    and result.size == pegs.size
+    and every at, peg in pegs { is_tripod_for(reduction.setups, none, peg, result[at]) }
+
   pegs.map(peg => {
     index = surveyed.find(peg.name).setup
     Tripod { name: "{index + 1}", line_of_sight: reduction.setups[index].line_of_sight }
   })
 }
 
-// A setup that was made after the survey, with this backsight reading on `mark`.
-pub fn new_tripod(mark: Point, reading: Length) -> Tripod {
-  Tripod { name: "new", line_of_sight: mark.level + reading }
+// A setup that was made after the survey.
+fn new_tripod(surveyed: Points, backsight: Sight) -> Tripod {
+  claim if succeeds { is_new_tripod(surveyed.setups, backsight, result) }
+  claim if fails {
+    every mark: Point { not points.locates(surveyed.setups, backsight.point, mark) }
+  }
+
+  Tripod { name: "new", line_of_sight: surveyed.find(backsight.point).level + backsight.reading }
 }
 
 // Plans the run, given a tripod for each peg.
-pub fn set_out(run: Run, tripods: [Tripod]) -> List<Station> {
+fn set_out(run: Run, tripods: [Tripod]) -> List<Station> {
   require tripods.size == run.pegs.size
   claim if succeeds { pipe.fits(run, result.map(station => station.invert)) }
   claim every other: List<Int> {

@@ -50,7 +50,7 @@ spec fn is_sighting(setups: [ReducedSetup], name: Str, point: Point) -> Bool {
   }
 }
 
-spec fn forward_sights(setup: ReducedSetup) -> [Sight] {
+pub spec fn forward_sights(setup: ReducedSetup) -> [Sight] {
   setup.sights.intermediates + [setup.sights.fore]
 }
 

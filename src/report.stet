@@ -2,7 +2,7 @@
 import unicode
 import ./lengths { meters }
 import ./pipe { Design, InletTooHigh, SectionTooShort }
-import ./plan { Station }
+import ./plan { Sheet, Station }
 import ./survey { ExcessiveError, Reduction }
 
 // The reduced level book, with a row for each sight.
@@ -36,9 +36,8 @@ pub fn levels(reduction: Reduction) -> Text {
 }
 
 // The sheet to lay the pipe from.
-pub fn setting_out(reduction: Reduction, design: Design, stations: [Station]) -> Text {
-  proved require plan.keeps_slopes(design, stations)
-
+pub fn setting_out(sheet: Sheet) -> Text {
+  Sheet { reduction, design, stations } = sheet
   [
     closure(reduction),
     "Least cover and worst slopes allow for setting the pipe {design.tolerance} mm high or low.\n",
