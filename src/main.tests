@@ -1,5 +1,6 @@
 // These tests run the real main on a simulated machine.
 import server/scenarios { CommandResult, run_command }
+import ./sites { Spot }
 
 const sample: Str = embed "../examples/murphy.book"
 
@@ -215,4 +216,158 @@ test "a pipe that's laid to the printed readings passes inspection" (
       lay_and_inspect(site, sheet, inlet)
     }
   })
+}
+
+// The words of each row of the table under the heading that begins with this word.
+fn table_rows(output: Str, heading: Str) -> List<Text> {
+  lines = output.lines()
+  top = lines.find_where(line => line.starts_with("{heading} ")) else panic("the table is there")
+  var rows = List<Text>()
+  for line in lines[top + 1..] {
+    if line.is_empty() { break }
+    rows.push(line.words().list().join(" "))
+  }
+
+  rows
+}
+
+fn signed(millimeters: Int) -> Text {
+  if millimeters > 0 { "+{millimeters} mm" } else { "{millimeters} mm" }
+}
+
+fn in_meters(figures: [Int]) -> Text { figures.map(sites.meters).join(" ") }
+
+fn expected_levels(site: sites.Site) -> List<Text> {
+  var rows = List<Text>()
+  for at, setup in site.setups {
+    back = site.back(at)
+    rows.push(
+      "{at + 1} {back.name} {sites.meters(site.back_reading(at))} {signed(-site.misreading(at))} "
+        + in_meters([setup.line_of_sight, back.level])
+    )
+    for spot in setup.intermediates + [setup.fore] {
+      rows.push("{spot.name} {in_meters([setup.line_of_sight - spot.level, spot.level])}")
+    }
+  }
+
+  rows
+}
+
+fn expected_peg_row(site: sites.Site, peg: sites.SitePeg, invert: Int) -> Text {
+  Spot { name, level } = peg.spot
+  (setup, line_of_sight) = site.tripod(peg.spot)
+  top = invert - site.limits.wall + site.limits.diameter
+  cover = site.limits.least_cover(peg, invert)
+  readings: Text = if level > line_of_sight {
+    "- -"
+  } else {
+    in_meters([line_of_sight - invert, line_of_sight - top])
+  }
+
+  "{name} {in_meters([peg.distance, level, invert, level - invert, cover])} {setup} {readings}"
+}
+
+fn expected_section_row(site: sites.Site, inverts: [Int], at: Int) -> Text {
+  upper = site.pegs[at - 1]
+  lower = site.pegs[at]
+  length = lower.distance - upper.distance
+  fall = inverts[at - 1] - inverts[at]
+  margin = 2 * site.limits.tolerance
+  tenths = [
+    (20 * length + fall) / (2 * fall),
+    10 * length / (fall + margin),
+    (10 * length).ceil_div(fall - margin),
+  ]
+  slopes = tenths.map(slope => "1:{slope / 10}.{slope % 10}").join(" ")
+  "{upper.spot.name} {lower.spot.name} {in_meters([length, fall])} {slopes}"
+}
+
+type Outcome = unclosed | section_too_short | inlet_too_high | planned
+
+// Runs both commands on the site's book, and compares all their figures with the model's.
+fn check_site(site: sites.Site) -> Outcome {
+  var command: Text = "plan -"
+  if site.moved is some(move) {
+    command.add(
+      " --backsight {move.mark.name} {sites.meters(move.line_of_sight - move.mark.level)}"
+    )
+  }
+
+  reduced = run_command("levels -", input: site.book())
+  planned = run_command(command, input: site.book())
+  if site.closing_error.abs() > site.closing_limit {
+    expect planned == reduced
+    expect planned == stopped(
+      1,
+      "the closing error is {signed(site.closing_error)}, over the limit of {site.closing_limit} mm. "
+        + "Check the readings, or level the loop again.",
+    )
+    return :unclosed
+  }
+
+  expect reduced.exit_code == 0
+  expect table_rows(reduced.stdout, "Setup") == expected_levels(site)
+  for at in 1..site.pegs.size {
+    if not sites.safe_falls(site.limits, site.pegs, at).is_empty() { continue }
+
+    expect planned == stopped(
+      1,
+      "no fall from {site.pegs[at - 1].spot.name} to {site.pegs[at].spot.name} keeps within the slope "
+        + "limits at the worst setting error. It needs pegs further apart, a smaller tolerance or "
+        + "wider limits.",
+    )
+    return :section_too_short
+  }
+
+  highest = sites.highest_inlet(site.limits, site.pegs)
+  if site.inlet > highest {
+    at = sites.inlets_allowed(site.limits, site.pegs).find_last_where(inlet => inlet == highest)
+      else panic("one peg sets the highest inlet")
+    expect planned == stopped(
+      1,
+      "the cover at {site.pegs[at].spot.name} is {site.inlet - highest} mm short, even at the "
+        + "flattest safe slope. The inlet has to be at {sites.meters(highest)} or lower.",
+    )
+    return :inlet_too_high
+  }
+
+  inverts = site.shallowest_pipe()
+  expect planned.exit_code == 0
+  expect table_rows(planned.stdout, "Peg")
+    == List.filled_by(inverts.size, at => expected_peg_row(site, site.pegs[at], inverts[at]))
+  expect table_rows(planned.stdout, "From")
+    == List.filled_by(inverts.size - 1, at => expected_section_row(site, inverts, at + 1))
+  :planned
+}
+
+test "every figure for a made-up site agrees with a slow model" (seed: u32) with scenarios {
+  with_tool(() => { _ = check_site(sites.made_up(seed)) })
+}
+
+test "the made-up sites reach every outcome, and every way to sight a peg" with scenarios {
+  var outcomes = Set<Outcome>(), planned = List<sites.Site>()
+  with_tool(() => {
+    for seed in 0..100 {
+      site = sites.made_up(u32(seed))
+      outcome = check_site(site)
+      outcomes.add(outcome)
+      if outcome == :planned { planned.push(site) }
+    }
+  })
+
+  expect outcomes.size == Outcome.all.size
+  unmoved = planned.filter(site => site.moved is none)
+  expect unmoved.any(site => has_peg(site, spot => spot == site.benchmark and site.setups.size > 1))
+  expect unmoved.any(site => has_peg(site, spot => site.setups[0].intermediates.has(spot)))
+  expect unmoved.any(site => has_peg(site, spot => site.setups[0].fore == spot))
+  expect unmoved.any(site => has_peg(site, spot => {
+    site.setups.count(setup => setup.intermediates.has(spot)) > 1
+  }))
+
+  expect planned.any(site => site.moved?.mark == site.benchmark)
+  expect planned.any(site => has_peg(site, spot => spot.level > site.tripod(spot).1))
+}
+
+fn has_peg(site: sites.Site, matches: fn(Spot) -> Bool) -> Bool {
+  site.pegs.any(peg => matches(peg.spot))
 }
