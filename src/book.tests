@@ -107,6 +107,11 @@ test "a design that contradicts itself is refused" {
   expect mistake_after("3mm", "55mm") == (24, "a wall this thick leaves the pipe no bore")
 }
 
+test "a design at the edge of what's possible is accepted" {
+  expect run_from(sample.replace("1:60", "1:40")).design.flattest == 40
+  expect run_from(sample.replace("3mm", "54mm")).design.pipe_height == 56
+}
+
 test "pegs are surveyed, distinct and in order" {
   expect mistake_after("peg P2", "peg P9") == (30, "no reading was taken on P9")
   expect mistake_after("peg P2", "peg HOUSE") == (30, "HOUSE is already a peg")

@@ -5,6 +5,33 @@ test "comments, blank lines, capitals and CR LF are allowed" {
     == [Entry { line: 3, keyword: :backsight, values: ["TBM", "1.425"] }]
 }
 
+type Padding = bare | indented | commented | after_blank_line | after_comment
+
+test "each line becomes one entry, in order, with its line number" (
+  lines: List<(Keyword, u16, Padding)>,
+) {
+  var text = "", expected = List<Entry>(), line = 0
+  for (keyword, figure, padding) in lines {
+    is_about_point = keyword is :benchmark | :backsight | :intermediate | :foresight | :peg
+    values: List<Text> = if is_about_point { ["P{line}", "{figure}"] } else { ["{figure}"] }
+    written = "{keyword.word} {values.join(" ")}"
+    padded = match padding {
+      :bare => "{written}\n"
+      :indented => "\t {written} \r\n"
+      :commented => "{written}# is X 1 # fs Y 2\n"
+      :after_blank_line => " \n{written}\n"
+      :after_comment => "#{written}\n{written}\n"
+    }
+
+    text.add(padded)
+    line += padded.count("\n")
+    expected.push(Entry { line, keyword, values })
+  }
+
+  expect parse(text) == expected
+  expect parse(text.trim_end()) == expected
+}
+
 test "each keyword's example is a valid line" (keyword: Keyword) {
   expect entry(keyword.sample_line()).keyword == keyword
 }

@@ -152,6 +152,20 @@ test "a backsight needs a surveyed point and a real reading" with scenarios {
   })
 }
 
+test "a point with two levels can't be a peg or a backsight's mark" with scenarios {
+  with_tool(() => {
+    advice = "Rename the sight that was only a check."
+    peg_twice = sample.replace("fs TBM", "is P1 1.138\nfs TBM")
+    expect run_command("plan -", input: peg_twice)
+      == stopped(2, "line 30: P1 has two levels, 49.961 and 49.962. {advice}")
+
+    mark_twice = sample.replace("fs TBM", "is CP1 1.658\nfs TBM")
+    expect run_command("plan -", input: mark_twice) == run_command("plan murphy.book")
+    expect run_command("plan - --backsight CP1 1.5", input: mark_twice)
+      == stopped(2, "CP1 has two levels, 49.443 and 49.442. {advice}")
+  })
+}
+
 // A made-up site, whose true levels the test knows. Each peg is sighted from a setup of its own.
 type GroundLevel = Int where -400 <= it <= 400
 type SightLevel = Int where 1000 <= it <= 2000

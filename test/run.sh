@@ -50,5 +50,11 @@ test ! -s out
 expect_exit 2 "$PROGRAM" levels missing
 expect_text err 'no such file or folder'
 
+# A sheet that was cut short mustn't pass for a whole one. Not every system has /dev/full.
+if [ -c /dev/full ]; then
+  expect_exit 3 sh -c '"$PROGRAM" plan site.book > /dev/full'
+  expect_text err 'the output is incomplete'
+fi
+
 expect_exit 0 "$PROGRAM" --help
 expect_text out usage
