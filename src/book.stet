@@ -83,7 +83,6 @@ fn read_loop(book: [Entry], benchmark: Str) -> List<Setup> {
       start == benchmark
     }
 
-    invariant 0 <= used < readings.size
     invariant readings_of(setups) == readings[..used].map(written_reading)
     invariant every setup in setups { setup.fore.point != benchmark }
 

@@ -196,7 +196,6 @@ fn Run.ceilings(self) -> List<Int> {
   for at in 1..@pegs.size {
     // The ceilings so far are low enough, and no pipe that fits is above them.
     invariant ceilings.size == at and is_covered_and_falling(self, ceilings)
-    invariant is_tight(self, ceilings)
     invariant every other: List<Int> {
       if fits(self, other) {
         every done in 0..at { other[done] <= ceilings[done] }
@@ -234,6 +233,7 @@ fn Run.limiting_peg(self, ceilings: [Int]) -> Size {
   claim ceilings[result] == ceilings[ceilings.size - 1] + least_rise(self, result)
 
   for at in reverse 1..@pegs.size {
+    // Below the limiting peg, the ceilings follow the flattest pipe.
     invariant ceilings[at - 1] == ceilings[ceilings.size - 1] + least_rise(self, at - 1)
 
     if ceilings[at] == @design.highest_covered_invert(@pegs[at].ground) { return at }

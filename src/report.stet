@@ -136,6 +136,10 @@ fn slopes_of(design: Design, length: Int, fall: Int) -> Slopes {
   claim result.worst_steep.units >= 10 * design.steepest
   claim result.worst_flat.units <= 10 * design.flattest
 
+  // The extreme falls are within the limits. Saying so keeps the proof quick.
+  prove (fall + 2 * design.tolerance) * design.steepest <= length
+  prove length <= (fall - 2 * design.tolerance) * design.flattest
+
   Slopes {
     planned: slope(length, fall, :half_up),
     worst_steep: slope(length, fall + 2 * design.tolerance, :floor),

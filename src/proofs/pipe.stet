@@ -40,6 +40,8 @@ proof fn refusal_is_true(run: Run, limiting: Int, highest_inlet: Int) {
   claim is_short_by(run, limiting, run.design.inlet - highest_inlet)
 
   flattest_keeps_slopes(run, highest_inlet)
+
+  // The same pipe, raised to the inlet, is the example for the shortfall.
   flattest_keeps_slopes(run, run.design.inlet)
   prove every other: List<Int> {
     if keeps_slopes(run, other) {
