@@ -23,10 +23,13 @@ SPEC.md is silent on these. Each says what the program does until the owner deci
 5. The pipe ends at the tank's inlet height.
 6. If the staff shows the reading that I was given, the pipe is at its planned level.
 7. I'm never told that no pipe fits when one does, or made to dig deeper than I have to.
+8. A refusal is true: its closing error, its section or peg, its shortfall and its highest inlet.
+9. The worst slopes on my sheet never look better than they are.
 
 ## Other rules
 - A figure with a part of a millimeter is refused, never rounded. So is one beyond 1,000 km, which
   keeps the arithmetic from overflowing.
+- A figure in meters may have a `+` or an exponent, so `1e3` is 1,000 m.
 - Levels may be negative. Readings may not, so there's no inverted staff.
 - A slope limit is 1 in a whole number, and a slope that's exactly at a limit passes.
 - Keywords may be in either case. A point's name is one word, and has to match exactly.
@@ -38,5 +41,7 @@ SPEC.md is silent on these. Each says what the program does until the owner deci
   setup.
 - A run that's refused prints nothing on standard output, and `levels` is refused for an excessive
   closing error too.
+- If several sections are too short, the first is named. If several pegs lack cover, the one that
+  lacks most is named, and of equals the one nearest the tank.
 - A peg whose ground is above a new setup's line of sight gets no reading. The staff's length isn't
   checked.

@@ -47,18 +47,59 @@ List the pegs downstream, with the last at the tank. Cover is only known at the 
 every hollow. Check that the house's outlet isn't below the first peg's invert.
 
 ## What's proved
-These hold for every input, from the figures that were read to the figures that are to be printed.
+These hold for every book. The proofs start once its lines have been split into keywords and words,
+and stop at the figures that are to be printed.
+
+**The survey**
+- Each reading of the book is in the loop once, in order, with its own point and figure. The loop
+  starts and ends on the book's benchmark, and each setup begins where the last one ended.
 - The corrections cancel the closing error exactly, so the loop returns to the benchmark's level.
   No setup's correction is more than a millimeter from another's.
-- Readings are reduced to levels if, and only if, the closing error is within the limit.
-- Every section of a plan stays within the slope limits, and so runs downhill, with any setting
-  error up to the tolerance at each end.
+- A loop is reduced to levels if, and only if, its closing error is within the book's limit. There's
+  no plan unless it is.
+
+**The pipe**
+- The plan uses the book's own inlet, slope limits, cover, pipe size and tolerance. It has a peg for
+  each `peg` line, in order and at its distance, whose ground is the corrected level of that point.
+- Every section stays within the slope limits, and so runs downhill, with any setting error up to
+  the tolerance at each end.
 - Every peg has its full cover, even with the pipe set high by the whole tolerance. The least cover
   that's reported is exact.
 - The pipe ends at the inlet's level.
-- A pipe is chosen whenever one fits in whole millimeters, and no other is shallower at any peg.
-- Given a setup's line of sight, the readings to aim for put the pipe at its planned level.
+- Once the book and any `--backsight` are accepted, a pipe is chosen whenever one fits in whole
+  millimeters, and no other is shallower at any peg.
+- The worst slopes never look better than they are, are less than a tenth out, and never look as if
+  they broke a limit.
 
-Only tested: reading the book's figures, looking up each peg's ground level and line of sight
-(including for `--backsight`), printing the tables, and the advice in a refusal. One test surveys
-made-up sites, lays a pipe by the printed readings, and inspects it against the true ground.
+**The readings**
+- The readings to aim for put the pipe at its planned level. They're from the line of sight of the
+  first setup that sighted the peg (the last, for the benchmark), whose number they're given with.
+  With `--backsight`, the line of sight is that reading above the point's corrected level.
+- A peg has readings if, and only if, its ground isn't above that line of sight. None is negative.
+- Without `--backsight`, every peg has readings, and the one on top of the pipe is more than your
+  own reading on that peg by at least the cover and the tolerance.
+
+**The refusals**
+- An excessive closing error is reported with its real size and the book's limit.
+- If a section is refused, its pegs are neighbors, and no fall between them keeps the slope.
+- If the inlet is refused, the peg that's named is short of cover by exactly the stated amount, with
+  the best pipe that keeps its slopes. A pipe could end at the stated level, and at none higher.
+
+## What's only tested
+- Splitting the book into lines, keywords and words, and reading the command line.
+- That a well-formed book is accepted, that pegs with the same name or a design that contradicts
+  itself are refused, and the line and the message that a mistake gets.
+- Where along the loop the odd millimeters of the correction go.
+- Putting each figure in its column or its sentence, the figures that are only worked out for
+  printing (a backsight's level, an invert's depth, and a section's length and fall), and the exit
+  codes.
+
+Two tests survey made-up sites. One lays a pipe by the printed readings, and inspects it against the
+true ground. The other compares the figures in every table and every refusal of a plan with a slow
+model's, on sites with varied designs, intermediate sights, pegs on the benchmark, points sighted
+twice and a moved tripod.
+
+## What's checked as it runs
+Arithmetic that would overflow, or an index that's out of range, stops the program before it prints
+anything. So do pegs that are out of order, if the book's reader ever let them through. It isn't
+proved that those never happen, but a script tries the largest figures and a book of 100,000 pegs.
