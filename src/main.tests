@@ -46,6 +46,18 @@ test "an excessive closing error prints no figures" with scenarios {
   })
 }
 
+test "two slips can't cancel out if a check on the benchmark shows one" with scenarios {
+  command = each("levels -", "plan -")
+  slipped = sample.replace("1.980", "1.880").replace("fs CP2   1.655", "is TBM 0.652\nfs CP2 1.755")
+  with_tool(() => {
+    expect run_command(command, input: slipped) == stopped(
+      1,
+      "the error at setup 2's check on the benchmark is +103 mm, over the limit of 10 mm. "
+        + "Check the readings, or level the loop again.",
+    )
+  })
+}
+
 test "a book that can't be read exits with 2" with scenarios {
   with_tool(() => {
     expect run_command("levels x") == stopped(2, "\"x\": no such file or folder")
