@@ -308,7 +308,7 @@ fn expected_section_row(site: sites.Site, inverts: [Int], at: Int) -> Text {
   "{upper.spot.name} {lower.spot.name} {in_meters([length, fall])} {slopes}"
 }
 
-type Outcome = unclosed | section_too_short | inlet_too_high | planned
+type Outcome = unclosed | failed_check | section_too_short | inlet_too_high | planned
 
 // Runs both commands on the site's book, and compares all their figures with the model's.
 fn check_site(site: sites.Site) -> Outcome {
@@ -329,6 +329,18 @@ fn check_site(site: sites.Site) -> Outcome {
         + "Check the readings, or level the loop again.",
     )
     return :unclosed
+  }
+
+  for (at, error) in site.checks() {
+    if error.abs() <= site.closing_limit { continue }
+
+    expect planned == reduced
+    expect planned == stopped(
+      1,
+      "the error at setup {at + 1}'s check on the benchmark is {signed(error)}, over the limit of "
+        + "{site.closing_limit} mm. Check the readings, or level the loop again.",
+    )
+    return :failed_check
   }
 
   expect reduced.exit_code == 0
@@ -390,6 +402,7 @@ test "the made-up sites reach every outcome, and every way to sight a peg" with 
     site.setups.count(setup => setup.intermediates.has(spot)) > 1
   }))
 
+  expect planned.any(site => site.checks().any(((_, error)) => error != 0))
   expect planned.any(site => site.moved?.mark == site.benchmark)
   expect planned.any(site => has_peg(site, spot => spot.level > site.tripod(spot).1))
 }

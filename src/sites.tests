@@ -62,8 +62,8 @@ pub fn made_up(seed: u32) -> Site {
   }
 
   // A check on the benchmark may disagree with it.
-  if rng.below(3) == 0 {
-    check = Spot { ..benchmark, level: benchmark.level + between(edit rng, -3, 3) }
+  for _ in 0..[0, 0, 1, 2][rng.below(4)] {
+    check = Spot { ..benchmark, level: benchmark.level + between(edit rng, -15, 15) }
     setups[rng.below(count)].intermediates.push(check)
   }
 
@@ -118,6 +118,19 @@ pub fn Site.misreading(self, at: Int) -> Int { @error_after(at + 1) - @error_aft
 fn Site.error_after(self, setups: Int) -> Int {
   exact = F64(@closing_error * setups) / F64(@setups.size)
   (exact - 0.5).ceil().to_int() else panic("the error is small")
+}
+
+// The setup and the error of each check on the benchmark, before any correction.
+pub fn Site.checks(self) -> List<(Int, Int)> {
+  var checks = List<(Int, Int)>()
+  for at, setup in @setups {
+    for spot in setup.intermediates {
+      if spot.name != @benchmark.name { continue }
+      checks.push((at, spot.level - @benchmark.level + @error_after(at + 1)))
+    }
+  }
+
+  checks
 }
 
 // The point that this setup looks back to.

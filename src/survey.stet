@@ -43,6 +43,24 @@ pub spec fn misclosure(setups: [Setup]) -> Int {
   setups.sum(setup => setup.back.reading) - setups.sum(setup => setup.fore.reading)
 }
 
+// The closing error that the loop would have had, if it had ended with this sight from this setup.
+spec fn error_at(setups: [Setup], at: Int, sight: Sight) -> Int {
+  require 0 <= at < setups.size
+
+  misclosure(setups[..at]) + setups[at].back.reading - sight.reading
+}
+
+// Each return to the starting mark is within the limit, whether it ends the loop or is a check.
+pub spec fn Survey.closes(self) -> Bool {
+  -@closing_limit <= misclosure(@setups) <= @closing_limit and every at, setup in @setups {
+    every sight in setup.intermediates {
+      if sight.point == @setups[0].back.point {
+        -@closing_limit <= error_at(@setups, at, sight) <= @closing_limit
+      }
+    }
+  }
+}
+
 // Returns a correction for each setup. Rounding the running total, and not each share, spaces the
 // odd millimeters out along the loop.
 fn spread(closing_error: Int, setup_count: Size) -> List<Int> {
@@ -69,7 +87,7 @@ fn spread(closing_error: Int, setup_count: Size) -> List<Int> {
 }
 
 pub fn reduce(survey: Survey) -> Reduction {
-  claim succeeds == (-survey.closing_limit <= misclosure(survey.setups) <= survey.closing_limit)
+  claim succeeds == survey.closes()
   claim if fails ExcessiveError(refusal) {
     refusal.closing_error == misclosure(survey.setups)
       and refusal.closing_limit == survey.closing_limit
