@@ -17,7 +17,7 @@ SPEC.md is silent on these. Each says what the program does until the owner deci
 ## Rules that must always hold
 1. The corrections cancel my closing error exactly, in whole millimeters, and no setup takes over a
    millimeter more than another.
-2. If my closing error is over the limit, I get no plan.
+2. If my closing error is over the limit, or a check on the benchmark is out by more, I get no plan.
 3. Every section's slope is within my limits, even if each end is set wrong by my whole tolerance.
 4. Every peg has all the cover that I asked for. A millimeter short is short.
 5. The pipe ends at the tank's inlet height.
@@ -36,6 +36,8 @@ SPEC.md is silent on these. Each says what the program does until the owner deci
 - A setup's correction moves all that's sighted after its backsight. The odd millimeters are spaced
   out along the loop, by rounding the running total to the nearest millimeter.
 - The first foresight on the benchmark closes the loop, and a reading after it is refused.
+- If the loop and a check on the benchmark are both over the limit, the loop's error is given. Of
+  several bad checks, the first is.
 - A point may be sighted twice. If its levels differ, it can't be a peg or a `--backsight` mark, and
   if they agree, its first setup is used. The benchmark always has its stated level, and the last
   setup.

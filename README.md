@@ -43,6 +43,8 @@ input. `#` starts a comment. Readings, levels and distances are in meters, and o
 | `inlet 48.700` | The level of the invert of the tank's inlet |
 | `peg P1 6` | A point where the staff stood on the ground, and its level distance along the run |
 
+An `is` on the benchmark is a check. It's held to the closing limit, as if the loop had ended there.
+
 List the pegs downstream, with the last at the tank. Cover is only known at the pegs, so put one in
 every hollow. Check that the house's outlet isn't below the first peg's invert.
 
@@ -55,8 +57,8 @@ and stop at the figures that are to be printed.
   starts and ends on the book's benchmark, and each setup begins where the last one ended.
 - The corrections cancel the closing error exactly, so the loop returns to the benchmark's level.
   No setup's correction is more than a millimeter from another's.
-- A loop is reduced to levels if, and only if, its closing error is within the book's limit. There's
-  no plan unless it is.
+- A loop is reduced to levels if, and only if, its closing error and that of each check on the
+  benchmark are within the book's limit. There's no plan unless they are.
 
 **The pipe**
 - The plan uses the book's own inlet, slope limits, cover, pipe size and tolerance. It has a peg for
@@ -80,7 +82,8 @@ and stop at the figures that are to be printed.
   own reading on that peg by at least the cover and the tolerance.
 
 **The refusals**
-- An excessive closing error is reported with its real size and the book's limit.
+- An excessive closing error is reported with its real size and the book's limit, and for a check,
+  with the setup that it was taken from.
 - If a section is refused, its pegs are neighbors, and no fall between them keeps the slope.
 - If the inlet is refused, the peg that's named is short of cover by exactly the stated amount, with
   the best pipe that keeps its slopes. A pipe could end at the stated level, and at none higher.

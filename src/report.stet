@@ -176,7 +176,13 @@ fn closure(reduction: Reduction) -> Text {
 }
 
 pub fn excessive_error(refusal: ExcessiveError) -> Text {
-  "the closing error is {signed(refusal.closing_error)}, over the limit of "
+  subject: Text = if refusal.check_setup is some(index) {
+    "the error at setup {index + 1}'s check on the benchmark"
+  } else {
+    "the closing error"
+  }
+
+  "{subject} is {signed(refusal.closing_error)}, over the limit of "
     + "{refusal.closing_limit} mm. Check the readings, or level the loop again."
 }
 

@@ -24,7 +24,8 @@ pub type Reduction {
   claim @closing_error + @setups.sum(setup => setup.correction) == 0
   claim @setups.size > 0
 
-pub data ExcessiveError { closing_error: Int, closing_limit: Length }
+// If the error is that of a check on the benchmark, `check_setup` is the index of its setup.
+pub data ExcessiveError { closing_error: Int, closing_limit: Length, check_setup: Size? = none }
 
 // The level of the backsight's point, which this setup's correction doesn't move.
 pub fn ReducedSetup.starting_level(self) -> Int {
@@ -52,12 +53,51 @@ spec fn error_at(setups: [Setup], at: Int, sight: Sight) -> Int {
 
 // Each return to the starting mark is within the limit, whether it ends the loop or is a check.
 pub spec fn Survey.closes(self) -> Bool {
-  -@closing_limit <= misclosure(@setups) <= @closing_limit and every at, setup in @setups {
-    every sight in setup.intermediates {
-      if sight.point == @setups[0].back.point {
-        -@closing_limit <= error_at(@setups, at, sight) <= @closing_limit
+  -@closing_limit <= misclosure(@setups) <= @closing_limit
+    and every at in 0..@setups.size { @passes_checks(at) }
+}
+
+spec fn Survey.passes_checks(self, at: Int) -> Bool {
+  require 0 <= at < @setups.size
+
+  every sight in @setups[at].intermediates {
+    if sight.point == @setups[0].back.point {
+      -@closing_limit <= error_at(@setups, at, sight) <= @closing_limit
+    }
+  }
+}
+
+// The error is over the survey's limit, and is that of the loop or of the check that's named.
+pub spec fn ExcessiveError.is_true_of(self, survey: Survey) -> Bool {
+  if @closing_limit != survey.closing_limit { return false }
+  if -@closing_limit <= @closing_error <= @closing_limit { return false }
+
+  at = @check_setup else return @closing_error == misclosure(survey.setups)
+  at < survey.setups.size and any sight in survey.setups[at].intermediates {
+    sight.point == survey.setups[0].back.point
+      and @closing_error == error_at(survey.setups, at, sight)
+  }
+}
+
+// A later slip can cancel an earlier one, so a loop that closes doesn't excuse a bad check.
+fn Survey.refuse_bad_checks(self) {
+  claim succeeds == every at in 0..@setups.size { @passes_checks(at) }
+  claim if fails ExcessiveError(refusal) { refusal.is_true_of(self) }
+
+  benchmark = @setups[0].back.point
+  var rise = 0
+  for at, setup in @setups {
+    invariant rise == misclosure(@setups[..at])
+    invariant every done in 0..at { @passes_checks(done) }
+
+    for sight in setup.intermediates {
+      closing_error = rise + setup.back.reading - sight.reading
+      if sight.point == benchmark and closing_error.abs() > @closing_limit {
+        fail ExcessiveError { closing_error, closing_limit: @closing_limit, check_setup: at }
       }
     }
+
+    rise += setup.back.reading - setup.fore.reading
   }
 }
 
@@ -88,10 +128,7 @@ fn spread(closing_error: Int, setup_count: Size) -> List<Int> {
 
 pub fn reduce(survey: Survey) -> Reduction {
   claim succeeds == survey.closes()
-  claim if fails ExcessiveError(refusal) {
-    refusal.closing_error == misclosure(survey.setups)
-      and refusal.closing_limit == survey.closing_limit
-  }
+  claim if fails ExcessiveError(refusal) { refusal.is_true_of(survey) }
 
   claim if succeeds {
     result.closing_error == misclosure(survey.setups)
@@ -115,6 +152,7 @@ pub fn reduce(survey: Survey) -> Reduction {
   closing_limit = survey.closing_limit
   closing_error = survey.setups.sum(setup => setup.back.reading - setup.fore.reading)
   if closing_error.abs() > closing_limit { fail ExcessiveError { closing_error, closing_limit } }
+  survey.refuse_bad_checks()
 
   corrections = spread(closing_error, survey.setups.size)
   var setups = List<ReducedSetup>(), level: Int = survey.benchmark_level

@@ -28,6 +28,19 @@ test "an error a millimeter over the limit is refused, high or low" {
   expect reduce(survey_of([(1000 + error, 1000)])) fails ExcessiveError { closing_limit: 10, .. }
 }
 
+// The second setup checks the benchmark, and finds this error. The loop's own is 8 mm.
+fn survey_with_check(error: Int) -> Survey {
+  var survey = survey_of([(1500, 1200), (1100, 1000), (1008, 1400)])
+  survey.setups[1].intermediates.push(Sight { point: "back", reading: 1400 - error })
+  survey
+}
+
+test "a check on the benchmark has the loop's limit, before any correction" {
+  sign = each(-1, 1)
+  expect reduce(survey_with_check(10 * sign)).closing_error == 8
+  expect reduce(survey_with_check(11 * sign)) fails ExcessiveError { check_setup: some(1), .. }
+}
+
 test "odd millimeters are spaced out along the loop" {
   expect spread(0, 3) == [0, 0, 0]
   expect spread(1, 3) == [0, -1, 0]
