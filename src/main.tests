@@ -112,6 +112,15 @@ test "an inlet that's too high is refused, with the highest one that works" with
   })
 }
 
+test "a comment can't hide the peg in a hollow" with scenarios {
+  hollow = sample.replace("0.935", "1.100")
+  with_tool(() => {
+    expect run_command("plan -", input: hollow).stderr.contains("the cover at P2 is 55 mm short")
+    expect run_command("plan -", input: hollow.replace("\npeg P2", " # the gate\u{2028}peg P2"))
+      == stopped(2, "line 29: this has an unusual line break in it. Type it again as plain lines")
+  })
+}
+
 test "a section that's too short for the tolerance is refused" with scenarios {
   with_tool(() => {
     expect run_command("plan -", input: sample.replace("22.5", "20")) == stopped(
