@@ -32,6 +32,29 @@ test "each line becomes one entry, in order, with its line number" (
   expect parse(text.trim_end()) == expected
 }
 
+// Besides LF, these are all the characters that Unicode says have to end a line.
+const other_line_ends = "\u{b}\u{c}\r\u{85}\u{2028}\u{2029}"
+
+test "two lines are never read as one, whatever ends the first" (first: Keyword, second: Keyword) {
+  written = first.sample_line()
+  for line in [written, "{written} # a note", "{written}#", "# a note"] {
+    for ending in other_line_ends.chars {
+      expect parse("\n{line}{ending}{second.sample_line()}\n") fails Mistake { line: some(2), .. }
+    }
+  }
+}
+
+test "a comment may hold any other character" (character: Char) {
+  if character == '\n' or other_line_ends.contains("{character}") { return }
+  expect parse("cover 1m # not{character}peg P 1") == parse("cover 1m")
+}
+
+test "a comment may end with any line break, since that hides nothing" {
+  for ending in other_line_ends.chars {
+    expect parse("# a note{ending}\r\ncover 1m") == parse("\ncover 1m")
+  }
+}
+
 test "each keyword's example is a valid line" (keyword: Keyword) {
   expect entry(keyword.sample_line()).keyword == keyword
 }
