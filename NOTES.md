@@ -32,6 +32,8 @@ SPEC.md is silent on these. Each says what the program does until the owner deci
 - A figure in meters may have a `+` or an exponent, so `1e3` is 1,000 m.
 - Levels may be negative. Readings may not, so there's no inverted staff.
 - A slope limit is 1 in a whole number, and a slope that's exactly at a limit passes.
+- A line ends with LF or CR LF. Any other line break in the middle of one is refused, even in a
+  comment: a lone CR, a vertical tab, a form feed, U+0085, U+2028 or U+2029.
 - Keywords may be in either case. A point's name is one word, and has to match exactly.
 - A setup's correction moves all that's sighted after its backsight. The odd millimeters are spaced
   out along the loop, by rounding the running total to the nearest millimeter.

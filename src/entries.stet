@@ -1,4 +1,5 @@
 // Splits a level book into entries, each a keyword and its values, and reads those values.
+import unicode
 import ./lengths { Length, Level }
 import ./pipe { Gradient }
 
@@ -32,6 +33,13 @@ pub fn parse(text: Str) -> List<Entry> {
   var entries = List<Entry>()
   for index, content in text.lines() {
     line = index + 1
+    if unicode.trim(content).chars.any(may_end_line) {
+      fail Mistake {
+        line,
+        message: "this has an unusual line break in it. Type it again as plain lines",
+      }
+    }
+
     (written, _) = content.cut('#')
     words: List<Text> = written.words().map(word => "{word}")
     first = words.first() else continue
@@ -48,6 +56,11 @@ pub fn parse(text: Str) -> List<Entry> {
   }
 
   entries
+}
+
+// Only some editors start a new line at these, so there's no telling where a comment was to end.
+fn may_end_line(character: Char) -> Bool {
+  character is '\r' | '\u{b}' | '\u{c}' | '\u{85}' | '\u{2028}' | '\u{2029}'
 }
 
 // A keyword's entry, or none if the book has more than one or none at all.
