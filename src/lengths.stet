@@ -13,6 +13,9 @@ pub type Meters = Decimal(3)
 // The millimeters that a number of meters stands for, or none if that isn't a whole number.
 pub spec fn value_in_meters(word: Str) -> Int? { Meters.read(word)?.units }
 
+// The code and the claims share Meters, so this pins down the size of its unit.
+claim value_in_meters("1.425") == 1425
+
 // The same, for a number that ends with its unit.
 pub spec fn value_with_unit(word: Str) -> Int? {
   if word.strip_suffix("mm") is some(number) { return parsed_int(number) }

@@ -27,6 +27,8 @@ pub type Sheet {
 pub fn plan_drain(written: [Entry], backsight: Sight?) -> Sheet {
   // There's no plan unless the book's own loop closes.
   claim if succeeds { result.reduction == survey.reduce(book.read_survey(written)) }
+  claim if succeeds { book.read_survey(written).closes() }
+  claim if fails survey.ExcessiveError(refusal) { refusal.is_true_of(book.read_survey(written)) }
 
   claim if succeeds {
     pegs = result.stations.map(station => station.peg)
@@ -61,6 +63,9 @@ pub fn plan_drain(written: [Entry], backsight: Sight?) -> Sheet {
     setups = survey.reduce(book.read_survey(written)).setups
     backsight is some(sight) and every mark: Point { not points.locates(setups, sight.point, mark) }
   }
+
+  // The pipe is never blamed for a book that has no run.
+  claim if fails pipe.SectionTooShort(_) or fails pipe.InletTooHigh(_) { run_of(written) returns _ }
 
   reduction = survey.reduce(book.read_survey(written))
   surveyed = Points(reduction)
