@@ -57,12 +57,14 @@ and stop at the figures that are to be printed.
   starts and ends on the book's benchmark, and each setup begins where the last one ended.
 - The corrections cancel the closing error exactly, so the loop returns to the benchmark's level.
   No setup's correction is more than a millimeter from another's.
+- A backsight has the level of the foresight before it, or for the first, of the benchmark.
 - A loop is reduced to levels if, and only if, its closing error and that of each check on the
   benchmark are within the book's limit. There's no plan unless they are.
 
 **The pipe**
 - The plan uses the book's own inlet, slope limits, cover, pipe size and tolerance. It has a peg for
   each `peg` line, in order and at its distance, whose ground is the corrected level of that point.
+  The pegs go downstream, and no two have the same name.
 - Every section stays within the slope limits, and so runs downhill, with any setting error up to
   the tolerance at each end.
 - Every peg has its full cover, even with the pipe set high by the whole tolerance. The least cover
@@ -90,12 +92,11 @@ and stop at the figures that are to be printed.
 
 ## What's only tested
 - Splitting the book into lines, keywords and words, and reading the command line.
-- That a well-formed book is accepted, that pegs with the same name or a design that contradicts
-  itself are refused, and the line and the message that a mistake gets.
+- That a well-formed book is accepted, that a design that contradicts itself is refused, and the
+  line and the message that a mistake gets.
 - Where along the loop the odd millimeters of the correction go.
 - Putting each figure in its column or its sentence, the figures that are only worked out for
-  printing (a backsight's level, an invert's depth, and a section's length and fall), and the exit
-  codes.
+  printing (an invert's depth, and a section's length and fall), and the exit codes.
 
 Two tests survey made-up sites. One lays a pipe by the printed readings, and inspects it against the
 true ground. The other compares the figures in every table and every refusal of a plan with a slow
@@ -104,5 +105,5 @@ twice and a moved tripod.
 
 ## What's checked as it runs
 Arithmetic that would overflow, or an index that's out of range, stops the program before it prints
-anything. So do pegs that are out of order, if the book's reader ever let them through. It isn't
-proved that those never happen, but a script tries the largest figures and a book of 100,000 pegs.
+anything. It isn't proved that those never happen, but a script tries the largest figures and a book
+of 100,000 pegs.

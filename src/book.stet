@@ -203,9 +203,18 @@ spec fn states_peg(line: Entry, setups: [ReducedSetup], peg: Peg) -> Bool {
 fn read_pegs(book: [Entry], surveyed: Points) -> List<Peg> {
   claim if succeeds { states_pegs(book, surveyed.setups, result) }
 
+  // They go downstream, and no point is in two places.
+  claim if succeeds {
+    result.size >= 2 and every at in 1..result.size {
+      result[at - 1].distance < result[at].distance
+        and every earlier in 0..at { result[earlier].name != result[at].name }
+    }
+  }
+
   var pegs = List<Peg>(), names = Set<Text>()
   for done, entry in book {
     invariant states_pegs(book[..done], surveyed.setups, pegs)
+    invariant every peg in pegs { names.has(peg.name) }
 
     if entry.keyword != :peg { continue }
 

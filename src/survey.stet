@@ -144,6 +144,13 @@ pub fn reduce(survey: Survey) -> Reduction {
 
   claim if succeeds { is_carried_from(survey.benchmark_level, result.setups) }
 
+  // A change point has the same level in both of its setups.
+  claim if succeeds {
+    every at, setup in result.setups {
+      setup.starting_level() == level_after(survey.benchmark_level, result.setups[..at])
+    }
+  }
+
   // The corrected loop comes back to exactly the level that it left.
   claim if succeeds {
     level_after(survey.benchmark_level, result.setups) == survey.benchmark_level
