@@ -22,7 +22,8 @@ Those readings are for the setup that each peg was surveyed from. **Once the tri
 read the staff on any surveyed point, and give that with `--backsight` to get new ones.
 
 The exit code is 1 if the loop doesn't close or no pipe fits, 2 for a mistake in the book or the
-command line, and 3 if the output couldn't be written.
+command line, and 3 if the output couldn't be written. If it's piped to a program that stops
+reading, such as `head`, the command ends quietly with 141.
 
 ## The book
 A book is a text file, such as [examples/murphy.book](examples/murphy.book), or `-` for standard
@@ -50,7 +51,8 @@ every hollow. Check that the house's outlet isn't below the first peg's invert.
 
 ## What's proved
 These hold for every book. The proofs start once its lines have been split into keywords and words,
-and stop at the figures that are to be printed.
+and stop at the figures that are to be printed. They take the corrected levels as the true ones, so
+any error that's left in the survey has to come out of your `tolerance`.
 
 **The survey**
 - Each reading of the book is in the loop once, in order, with its own point and figure. The loop
@@ -72,8 +74,8 @@ and stop at the figures that are to be printed.
 - The pipe ends at the inlet's level.
 - Once the book and any `--backsight` are accepted, a pipe is chosen whenever one fits in whole
   millimeters, and no other is shallower at any peg.
-- The worst slopes never look better than they are, are less than a tenth out, and never look as if
-  they broke a limit.
+- For a given length and fall, the worst slopes never look better than they are, are less than a
+  tenth out, and never look as if they broke a limit. That each row uses its own is only tested.
 
 **The readings**
 - The readings to aim for put the pipe at its planned level. They're from the line of sight of the
@@ -81,7 +83,8 @@ and stop at the figures that are to be printed.
   With `--backsight`, the line of sight is that reading above the point's corrected level.
 - A peg has readings if, and only if, its ground isn't above that line of sight. None is negative.
 - Without `--backsight`, every peg has readings, and the one on top of the pipe is more than your
-  own reading on that peg by at least the cover and the tolerance.
+  own reading on that peg (the closing one, for the benchmark) by at least the cover and the
+  tolerance.
 
 **The refusals**
 - An excessive closing error is reported with its real size and the book's limit, and for a check,

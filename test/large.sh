@@ -17,6 +17,11 @@ grep -qF 'Closing error +1000 mm over 100,001 setups' out
 "$PROGRAM" plan long.book > out
 grep -qE '^P100000 +600000.000 +0.000 +-1.000 ' out
 
+# A reader that stops early ends the program quietly, but not as a success.
+{ "$PROGRAM" levels long.book 2> err || echo $? > code; } | head -n 1 > out
+test "$(cat code)" = 141
+test ! -s err
+
 cat > extreme.book <<'END'
 benchmark A 1000000
 closing-limit 1000000m
