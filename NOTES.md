@@ -13,6 +13,22 @@ SPEC.md is silent on these. Each says what the program does until the owner deci
   contractor has to check that the house's outlet isn't below the first peg's invert.
 - **What closing error is excessive?** The book states its own limit. No limit, slope or cover is
   built in, so the program doesn't vouch for any regulation.
+- **Should the closing error widen the margins?** Taken as no: only `tolerance` does. If all 5 mm of
+  examples/murphy.book's error came from the backsight on CP1, P1 to P2 could be laid at 1:39,
+  though its limit is 1:40. Adding the error to the tolerance would refuse more short sections.
+- **Should a bad check on a point other than the benchmark stop the plan?** Taken as no, however far
+  out it is, unless it's a peg or a `--backsight` mark. It could be held to the closing limit.
+- **May a peg have two levels that nearly agree?** Taken as no, even if only the correction parts
+  them, as it can when a loop comes back over its pegs. The lower level could be used instead.
+- **Should the book give the staff's length?** Taken as no, so `inlet 4.870` for 48.700 gets a plan
+  with readings of 46 m. A length would catch such slips.
+- **Should `plan` need `--backsight`?** Taken as no. Without it, the readings are for the survey's
+  setups, though the tripod has left all but the last. The sheet only warns of that.
+- **Does the pipe's tilt count against its cover?** Taken as no. Measured plumb, a 110 mm pipe is
+  taller than is allowed for, by 0.03 mm at 1:40 and by 2 mm at 1:5. A pipe that's set by the reading
+  on its top keeps its cover anyway.
+- **Should a figure be plain digits?** Taken as no. One in meters may have a `+` or an exponent, and a
+  comment may touch it, so `1.4e0` and `1.4#0`, mistyped for 1.430, are both read as 1.400.
 
 ## Rules that must always hold
 1. The corrections cancel my closing error exactly, in whole millimeters, and no setup takes over a
@@ -29,7 +45,6 @@ SPEC.md is silent on these. Each says what the program does until the owner deci
 ## Other rules
 - A figure with a part of a millimeter is refused, never rounded. So is one beyond 1,000 km, which
   keeps the arithmetic from overflowing.
-- A figure in meters may have a `+` or an exponent, so `1e3` is 1,000 m.
 - Levels may be negative. Readings may not, so there's no inverted staff.
 - A slope limit is 1 in a whole number, and a slope that's exactly at a limit passes.
 - A line ends with LF or CR LF. Any other line break in the middle of one is refused, even in a
@@ -47,5 +62,5 @@ SPEC.md is silent on these. Each says what the program does until the owner deci
   closing error too.
 - If several sections are too short, the first is named. If several pegs lack cover, the one that
   lacks most is named, and of equals the one nearest the tank.
-- A peg whose ground is above a new setup's line of sight gets no reading. The staff's length isn't
-  checked.
+- A peg whose ground is above a new setup's line of sight gets no reading.
+- If `--backsight` is given twice, the last one is used.
