@@ -58,6 +58,34 @@ test "two slips can't cancel out if a check on the benchmark shows one" with sce
   })
 }
 
+fn bad_check(setup: Int, point: Str, error: Str) -> CommandResult {
+  stopped(
+    1,
+    "the error at setup {setup}'s check on {point} is {error}, over the limit of 10 mm. "
+      + "Check the readings, or level the loop again.",
+  )
+}
+
+test "two slips can't cancel out if a check on any other point shows one" with scenarios {
+  command = each("levels -", "plan -")
+  slipped = sample
+    .replace("fs CP1   1.980", "is GATE 1.200\nfs CP1 2.080")
+    .replace("fs CP2   1.655", "is GATE 0.430\nfs CP2 1.555")
+  with_tool(() => {
+    expect run_command(command, input: slipped) == bad_check(2, "GATE", "-100 mm")
+  })
+}
+
+test "a foresight on a point that was sighted before is a check" with scenarios {
+  command = each("levels -", "plan -")
+  with_tool(() => {
+    expect run_command(command, input: sample.replace("fs CP1", "is CP2 2.436\nfs CP1"))
+      == bad_check(2, "CP2", "+11 mm")
+    expect run_command(command, input: sample.replace("fs CP1", "is CP2 2.435\nfs CP1")).exit_code
+      == 0
+  })
+}
+
 test "a book that can't be read exits with 2" with scenarios {
   with_tool(() => {
     expect run_command("levels x") == stopped(2, "\"x\": no such file or folder")
