@@ -345,7 +345,13 @@ fn expected_section_row(site: sites.Site, inverts: [Int], at: Int) -> Text {
   "{upper.spot.name} {lower.spot.name} {in_meters([length, fall])} {slopes}"
 }
 
-type Outcome = unclosed | failed_check | section_too_short | inlet_too_high | planned
+type Outcome =
+  | unclosed
+  | failed_benchmark
+  | failed_check
+  | section_too_short
+  | inlet_too_high
+  | planned
 
 // Runs both commands on the site's book, and compares all their figures with the model's.
 fn check_site(site: sites.Site) -> Outcome {
@@ -368,16 +374,15 @@ fn check_site(site: sites.Site) -> Outcome {
     return :unclosed
   }
 
-  for (at, error) in site.checks() {
-    if error.abs() <= site.closing_limit { continue }
-
+  if site.checks().first_where(check => check.error.abs() > site.closing_limit) is some(check) {
+    point: Str = if check.name == site.benchmark.name { "the benchmark" } else { check.name }
     expect planned == reduced
     expect planned == stopped(
       1,
-      "the error at setup {at + 1}'s check on the benchmark is {signed(error)}, over the limit of "
-        + "{site.closing_limit} mm. Check the readings, or level the loop again.",
+      "the error at setup {check.setup + 1}'s check on {point} is {signed(check.error)}, over the "
+        + "limit of {site.closing_limit} mm. Check the readings, or level the loop again.",
     )
-    return :failed_check
+    return if check.name == site.benchmark.name { :failed_benchmark } else { :failed_check }
   }
 
   expect reduced.exit_code == 0
@@ -422,7 +427,7 @@ test "every figure for a made-up site agrees with a slow model" (seed: u32) with
 test "the made-up sites reach every outcome, and every way to sight a peg" with scenarios {
   var outcomes = Set<Outcome>(), planned = List<sites.Site>()
   with_tool(() => {
-    for seed in 0..100 {
+    for seed in 0..200 {
       site = sites.made_up(u32(seed))
       outcome = check_site(site)
       outcomes.add(outcome)
@@ -439,7 +444,12 @@ test "the made-up sites reach every outcome, and every way to sight a peg" with 
     site.setups.count(setup => setup.intermediates.has(spot)) > 1
   }))
 
-  expect planned.any(site => site.checks().any(((_, error)) => error != 0))
+  for name in ["BM", "GATE"] {
+    expect planned.any(site => site.checks().any(check => {
+      check.name == name and check.error != 0 and check.error != site.closing_error
+    }))
+  }
+
   expect planned.any(site => site.moved?.mark == site.benchmark)
   expect planned.any(site => has_peg(site, spot => spot.level > site.tripod(spot).1))
 }

@@ -61,9 +61,15 @@ pub fn made_up(seed: u32) -> Site {
     for _ in 0..sights { setups[rng.below(count)].intermediates.push(spot) }
   }
 
-  // A check on the benchmark may disagree with it.
-  for _ in 0..[0, 0, 1, 2][rng.below(4)] {
-    check = Spot { ..benchmark, level: benchmark.level + between(edit rng, -15, 15) }
+  marks = spots + setups.map(setup => setup.fore)
+  mark = marks[rng.below(marks.size)]
+
+  // A check may disagree with the point's other sights, and may come before its foresight.
+  gate = Spot { name: "GATE", level: datum }
+  checked = [benchmark, gate, gate] + marks.filter(spot => spot != mark and not spots.has(spot))
+  for _ in 0..[0, 1, 2, 4][rng.below(4)] {
+    spot = checked[rng.below(checked.size)]
+    check = Spot { ..spot, level: spot.level + between(edit rng, -15, 15) }
     setups[rng.below(count)].intermediates.push(check)
   }
 
@@ -76,8 +82,6 @@ pub fn made_up(seed: u32) -> Site {
     distance += between(edit rng, 1000, 12_000)
   }
 
-  marks = spots + setups.map(setup => setup.fore)
-  mark = marks[rng.below(marks.size)]
   move = Move { mark, line_of_sight: mark.level + between(edit rng, 0, 900) }
 
   closing_error = between(edit rng, -20, 20)
@@ -120,13 +124,19 @@ fn Site.error_after(self, setups: Int) -> Int {
   (exact - 0.5).ceil().to_int() else panic("the error is small")
 }
 
-// The setup and the error of each check on the benchmark, before any correction.
-pub fn Site.checks(self) -> List<(Int, Int)> {
-  var checks = List<(Int, Int)>()
+pub data SiteCheck { setup: Int, name: Text, error: Int }
+
+// Each sight on a point that was sighted before, with its error before any correction.
+pub fn Site.checks(self) -> List<SiteCheck> {
+  var checks = List<SiteCheck>(), seen: List<Spot> = [@benchmark]
   for at, setup in @setups {
-    for spot in setup.intermediates {
-      if spot.name != @benchmark.name { continue }
-      checks.push((at, spot.level - @benchmark.level + @error_after(at + 1)))
+    for spot in setup.intermediates + [setup.fore] {
+      level = spot.level + @error_after(at + 1)
+      if seen.first_where(earlier => earlier.name == spot.name) is some(first) {
+        checks.push(SiteCheck { setup: at, name: spot.name, error: level - first.level })
+      }
+
+      seen.push(Spot { name: spot.name, level })
     }
   }
 

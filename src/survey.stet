@@ -44,14 +44,34 @@ pub spec fn misclosure(setups: [Setup]) -> Int {
   setups.sum(setup => setup.back.reading) - setups.sum(setup => setup.fore.reading)
 }
 
-// The closing error that the loop would have had, if it had ended with this sight from this setup.
-spec fn error_at(setups: [Setup], at: Int, sight: Sight) -> Int {
+// All of a setup's sights but its backsight, in the book's order.
+pub spec fn Setup.forward_sights(self) -> [Sight] { @intermediates + [@fore] }
+
+// How far above the benchmark this setup's sight puts its point, before any correction.
+spec fn raw_height(setups: [Setup], at: Int, sight: Sight) -> Int {
   require 0 <= at < setups.size
 
   misclosure(setups[..at]) + setups[at].back.reading - sight.reading
 }
 
-// Each return to the starting mark is within the limit, whether it ends the loop or is a check.
+// That height by the point's first sight, or none if it was never sighted.
+spec fn Survey.first_height(self, point: Str) -> Int? {
+  if point == @setups[0].back.point { return 0 }
+
+  at = try @setups.find_where(setup => setup.forward_sights().any(sight => sight.point == point))
+  first = try @setups[at].forward_sights().first_where(sight => sight.point == point)
+  raw_height(@setups, at, first)
+}
+
+// This setup's sight is within the limit of the first one on its point.
+spec fn Survey.agrees(self, at: Int, sight: Sight) -> Bool {
+  require 0 <= at < @setups.size
+
+  first = @first_height(sight.point) else return false
+  -@closing_limit <= raw_height(@setups, at, sight) - first <= @closing_limit
+}
+
+// The return to the starting mark is within the limit, and so is every check on the way.
 pub spec fn Survey.closes(self) -> Bool {
   -@closing_limit <= misclosure(@setups) <= @closing_limit
     and every at in 0..@setups.size { @passes_checks(at) }
@@ -60,11 +80,7 @@ pub spec fn Survey.closes(self) -> Bool {
 spec fn Survey.passes_checks(self, at: Int) -> Bool {
   require 0 <= at < @setups.size
 
-  every sight in @setups[at].intermediates {
-    if sight.point == @setups[0].back.point {
-      -@closing_limit <= error_at(@setups, at, sight) <= @closing_limit
-    }
-  }
+  every sight in @setups[at].forward_sights() { @agrees(at, sight) }
 }
 
 // The error is over the survey's limit, and is that of the loop or of the check that's named.
@@ -75,7 +91,7 @@ pub spec fn ExcessiveError.is_true_of(self, survey: Survey) -> Bool {
   at = @check_setup else return @closing_error == misclosure(survey.setups)
   at < survey.setups.size and any sight in survey.setups[at].intermediates {
     sight.point == survey.setups[0].back.point
-      and @closing_error == error_at(survey.setups, at, sight)
+      and @closing_error == raw_height(survey.setups, at, sight)
   }
 }
 
