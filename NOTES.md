@@ -16,8 +16,6 @@ SPEC.md is silent on these. Each says what the program does until the owner deci
 - **Should the closing error widen the margins?** Taken as no: only `tolerance` does. If all 5 mm of
   examples/murphy.book's error came from the backsight on CP1, P1 to P2 could be laid at 1:39,
   though its limit is 1:40. Adding the error to the tolerance would refuse more short sections.
-- **Should a bad check on a point other than the benchmark stop the plan?** Taken as no, however far
-  out it is, unless it's a peg or a `--backsight` mark. It could be held to the closing limit.
 - **May a peg have two levels that nearly agree?** Taken as no, even if only the correction parts
   them, as it can when a loop comes back over its pegs. The lower level could be used instead.
 - **Should the book give the staff's length?** Taken as no, so `inlet 4.870` for 48.700 gets a plan
@@ -33,7 +31,8 @@ SPEC.md is silent on these. Each says what the program does until the owner deci
 ## Rules that must always hold
 1. The corrections cancel my closing error exactly, in whole millimeters, and no setup takes over a
    millimeter more than another.
-2. If my closing error is over the limit, or a check on the benchmark is out by more, I get no plan.
+2. If my closing error is over the limit, or any check in my book is out by more, I get no levels and
+   no plan.
 3. Every section's slope is within my limits, even if each end is set wrong by my whole tolerance.
 4. Every peg has all the cover that I asked for. A millimeter short is short.
 5. The pipe ends at the tank's inlet height.
@@ -53,8 +52,8 @@ SPEC.md is silent on these. Each says what the program does until the owner deci
 - A setup's correction moves all that's sighted after its backsight. The odd millimeters are spaced
   out along the loop, by rounding the running total to the nearest millimeter.
 - The first foresight on the benchmark closes the loop, and a reading after it is refused.
-- If the loop and a check on the benchmark are both over the limit, the loop's error is given. Of
-  several bad checks, the first is.
+- If the loop and a check are both over the limit, the loop's error is given. Of several bad checks,
+  the book's first is, whether or not it's on the benchmark.
 - A point may be sighted twice. If its levels differ, it can't be a peg or a `--backsight` mark, and
   if they agree, its first setup is used. The benchmark always has its stated level, and the last
   setup.

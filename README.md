@@ -21,9 +21,9 @@ section's fall and worst slopes. The invert is the bottom of the pipe's bore.
 Those readings are for the setup that each peg was surveyed from. **Once the tripod has moved,**
 read the staff on any surveyed point, and give that with `--backsight` to get new ones.
 
-The exit code is 1 if the loop doesn't close or no pipe fits, 2 for a mistake in the book or the
-command line, and 3 if the output couldn't be written. If it's piped to a program that stops
-reading, such as `head`, the command ends quietly with 141.
+The exit code is 1 if the loop doesn't close, a check is bad or no pipe fits, 2 for a mistake in the
+book or the command line, and 3 if the output couldn't be written. If it's piped to a program that
+stops reading, such as `head`, the command ends quietly with 141.
 
 ## The book
 A book is a text file, such as [examples/murphy.book](examples/murphy.book), or `-` for standard
@@ -44,7 +44,9 @@ input. `#` starts a comment. Readings, levels and distances are in meters, and o
 | `inlet 48.700` | The level of the invert of the tank's inlet |
 | `peg P1 6` | A point where the staff stood on the ground, and its level distance along the run |
 
-An `is` on the benchmark is a check. It's held to the closing limit, as if the loop had ended there.
+Give each point its own name, because every `is` or `fs` on a name that was sighted before is a
+check. Its error is its level less that of the point's first sight, both before any correction, and
+may be as large as the closing limit, either way. A check on the benchmark is held to its stated level.
 
 List the pegs downstream, with the last at the tank. Cover is only known at the pegs, so put one in
 every hollow. Check that the house's outlet isn't below the first peg's invert.
@@ -60,8 +62,8 @@ any error that's left in the survey has to come out of your `tolerance`.
 - The corrections cancel the closing error exactly, so the loop returns to the benchmark's level.
   No setup's correction is more than a millimeter from another's.
 - A backsight has the level of the foresight before it, or for the first, of the benchmark.
-- A loop is reduced to levels if, and only if, its closing error and that of each check on the
-  benchmark are within the book's limit. There's no plan unless they are.
+- A loop is reduced to levels if, and only if, its closing error and that of each check, on any
+  point, are within the book's limit. There's no plan unless they are.
 
 **The pipe**
 - The plan uses the book's own inlet, slope limits, cover, pipe size and tolerance. It has a peg for
@@ -87,8 +89,8 @@ any error that's left in the survey has to come out of your `tolerance`.
   tolerance.
 
 **The refusals**
-- An excessive closing error is reported with its real size and the book's limit, and for a check,
-  with the setup that it was taken from.
+- An excessive error is reported with its real size and the book's limit. It's the loop's own if that
+  is over the limit, and otherwise the book's first bad check, with its point and its setup.
 - If a section is refused, its pegs are neighbors, and no fall between them keeps the slope.
 - If the inlet is refused, the peg that's named is short of cover by exactly the stated amount, with
   the best pipe that keeps its slopes. A pipe could end at the stated level, and at none higher.

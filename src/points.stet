@@ -50,9 +50,7 @@ spec fn is_sighting(setups: [ReducedSetup], name: Str, point: Point) -> Bool {
   }
 }
 
-pub spec fn forward_sights(setup: ReducedSetup) -> [Sight] {
-  setup.sights.intermediates + [setup.sights.fore]
-}
+pub spec fn forward_sights(setup: ReducedSetup) -> [Sight] { setup.sights.forward_sights() }
 
 spec fn gives_level(setup: ReducedSetup, sight: Sight, level: Int) -> Bool {
   level + sight.reading == setup.line_of_sight

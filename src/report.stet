@@ -176,13 +176,14 @@ fn closure(reduction: Reduction) -> Text {
 }
 
 pub fn excessive_error(refusal: ExcessiveError) -> Text {
-  subject: Text = if refusal.check_setup is some(index) {
-    "the error at setup {index + 1}'s check on the benchmark"
+  subject: Text = if refusal.check is some(check) {
+    point: Str = if check.is_on_benchmark { "the benchmark" } else { check.point }
+    "the error at setup {check.setup + 1}'s check on {point}"
   } else {
     "the closing error"
   }
 
-  "{subject} is {signed(refusal.closing_error)}, over the limit of "
+  "{subject} is {signed(refusal.error)}, over the limit of "
     + "{refusal.closing_limit} mm. Check the readings, or level the loop again."
 }
 

@@ -24,8 +24,11 @@ pub type Reduction {
   claim @closing_error + @setups.sum(setup => setup.correction) == 0
   claim @setups.size > 0
 
-// If the error is that of a check on the benchmark, `check_setup` is the index of its setup.
-pub data ExcessiveError { closing_error: Int, closing_limit: Length, check_setup: Size? = none }
+// A sight on a point that was sighted before. `setup` is the index of its setup.
+pub data Check { setup: Size, point: Text, is_on_benchmark: Bool }
+
+// `check` is none if the error is the loop's own.
+pub data ExcessiveError { error: Int, closing_limit: Length, check: Check? = none }
 
 // The level of the backsight's point, which this setup's correction doesn't move.
 pub fn ReducedSetup.starting_level(self) -> Int {
@@ -83,33 +86,63 @@ spec fn Survey.passes_checks(self, at: Int) -> Bool {
   every sight in @setups[at].forward_sights() { @agrees(at, sight) }
 }
 
-// The error is over the survey's limit, and is that of the loop or of the check that's named.
+// The error is over the survey's limit. It's the loop's own if that one is, and otherwise that of
+// the book's first bad check, which is the one that's named.
 pub spec fn ExcessiveError.is_true_of(self, survey: Survey) -> Bool {
   if @closing_limit != survey.closing_limit { return false }
-  if -@closing_limit <= @closing_error <= @closing_limit { return false }
+  if -@closing_limit <= @error <= @closing_limit { return false }
 
-  at = @check_setup else return @closing_error == misclosure(survey.setups)
-  at < survey.setups.size and any sight in survey.setups[at].intermediates {
-    sight.point == survey.setups[0].back.point
-      and @closing_error == raw_height(survey.setups, at, sight)
-  }
+  check = @check else return @error == misclosure(survey.setups)
+  -@closing_limit <= misclosure(survey.setups) <= @closing_limit
+    and survey.first_goes_wrong_at(check, @error)
+}
+
+// This check has this error, and all the sights before it are good.
+spec fn Survey.first_goes_wrong_at(self, check: Check, error: Int) -> Bool {
+  sights = @setups.get(check.setup)?.forward_sights() else return false
+  first = @first_height(check.point) else return false
+  check.is_on_benchmark == (check.point == @setups[0].back.point)
+    and (every at in 0..check.setup { @passes_checks(at) })
+    and any index, sight in sights {
+      sight.point == check.point
+        and error == raw_height(@setups, check.setup, sight) - first
+        and every earlier in 0..index { @agrees(check.setup, sights[earlier]) }
+    }
 }
 
 // A later slip can cancel an earlier one, so a loop that closes doesn't excuse a bad check.
 fn Survey.refuse_bad_checks(self) {
+  proved require -@closing_limit <= misclosure(@setups) <= @closing_limit
   claim succeeds == every at in 0..@setups.size { @passes_checks(at) }
   claim if fails ExcessiveError(refusal) { refusal.is_true_of(self) }
 
   benchmark = @setups[0].back.point
-  var rise = 0
+  var first_heights = Map<Text, Int>(), rise = 0
+  first_heights[benchmark] = 0
   for at, setup in @setups {
     invariant rise == misclosure(@setups[..at])
     invariant every done in 0..at { @passes_checks(done) }
+    invariant first_heights.has(benchmark)
+    invariant every point, height in first_heights { @first_height(point) == height }
+    invariant every done in 0..at {
+      every sight in @setups[done].forward_sights() { first_heights.has(sight.point) }
+    }
 
-    for sight in setup.intermediates {
-      closing_error = rise + setup.back.reading - sight.reading
-      if sight.point == benchmark and closing_error.abs() > @closing_limit {
-        fail ExcessiveError { closing_error, closing_limit: @closing_limit, check_setup: at }
+    for index, sight in setup.intermediates + [setup.fore] {
+      invariant first_heights.has(benchmark)
+      invariant every point, height in first_heights { @first_height(point) == height }
+      invariant every done in 0..at {
+        every earlier in @setups[done].forward_sights() { first_heights.has(earlier.point) }
+      }
+
+      invariant every done in 0..index { first_heights.has(setup.forward_sights()[done].point) }
+      invariant every done in 0..index { @agrees(at, setup.forward_sights()[done]) }
+
+      height = rise + setup.back.reading - sight.reading
+      error = height - first_heights.get_or_insert(sight.point, height)
+      if error.abs() > @closing_limit {
+        check = Check { setup: at, point: sight.point, is_on_benchmark: sight.point == benchmark }
+        fail ExcessiveError { error, closing_limit: @closing_limit, check }
       }
     }
 
@@ -174,7 +207,10 @@ pub fn reduce(survey: Survey) -> Reduction {
 
   closing_limit = survey.closing_limit
   closing_error = survey.setups.sum(setup => setup.back.reading - setup.fore.reading)
-  if closing_error.abs() > closing_limit { fail ExcessiveError { closing_error, closing_limit } }
+  if closing_error.abs() > closing_limit {
+    fail ExcessiveError { error: closing_error, closing_limit }
+  }
+
   survey.refuse_bad_checks()
 
   corrections = spread(closing_error, survey.setups.size)
