@@ -215,6 +215,41 @@ test "a point with two levels can't be a peg or a backsight's mark" with scenari
   })
 }
 
+test "a check that agrees with a peg's first sight gets a plan" with scenarios {
+  with_tool(() => {
+    stdout = run_command("plan murphy.book").stdout.replace(
+      "P1        6.000  49.961  49.082   0.879  0.767      1     2.341     2.234",
+      "P1        6.000  49.960  49.082   0.878  0.766      2     1.570     1.463",
+    )
+    expect run_command("plan -", input: sample.replace("is P2", "is P1 0.692\nis P2"))
+      == CommandResult { stdout }
+  })
+}
+
+test "a peg and a backsight's mark have the lowest of their levels" with scenarios {
+  checked = sample.replace("is P2", "is P1 0.702\nis P2").replace("fs TBM", "is P2 1.375\nfs TBM")
+  with_tool(() => {
+    expect table_rows(run_command("plan - --backsight P1 1.500", input: checked).stdout, "Peg") == [
+      "HOUSE 0.000 50.113 49.222 0.891 0.779 new 2.228 2.121",
+      "P1 6.000 49.950 49.082 0.868 0.756 new 2.368 2.261",
+      "P2 12.000 49.717 48.942 0.775 0.663 new 2.508 2.401",
+      "P3 18.000 49.712 48.802 0.910 0.798 new 2.648 2.541",
+      "TANK 22.500 49.547 48.700 0.847 0.735 new 2.750 2.643",
+    ]
+  })
+}
+
+test "a check that finds a peg a millimeter lower counts against its cover" with scenarios {
+  checked = sample.replace("48.700", "48.810").replace("fs TBM", "is P2 1.384\nfs TBM")
+  with_tool(() => {
+    expect run_command("plan -", input: checked) == stopped(
+      1,
+      "the cover at P2 is 1 mm short, even at the flattest safe slope. "
+        + "The inlet has to be at 48.809 or lower.",
+    )
+  })
+}
+
 // A made-up site, whose true levels the test knows. Each peg is sighted from a setup of its own.
 type GroundLevel = Int where -400 <= it <= 400
 type SightLevel = Int where 1000 <= it <= 2000
