@@ -479,6 +479,12 @@ test "the made-up sites reach every outcome, and every way to sight a peg" with 
     site.setups.count(setup => setup.intermediates.has(spot)) > 1
   }))
 
+  // A peg's or a mark's lowest sight may be its first, or a later one.
+  for sign in [-1, 1] {
+    expect unmoved.any(site => has_peg(site, spot => is_checked(site, spot, sign)))
+    expect planned.any(site => site.moved is some(move) and is_checked(site, move.mark, sign))
+  }
+
   for name in ["BM", "GATE"] {
     expect planned.any(site => site.checks().any(check => {
       check.name == name and check.error != 0 and check.error != site.closing_error
@@ -487,6 +493,13 @@ test "the made-up sites reach every outcome, and every way to sight a peg" with 
 
   expect planned.any(site => site.moved?.mark == site.benchmark)
   expect planned.any(site => has_peg(site, spot => spot.level > site.tripod(spot).1))
+}
+
+// The spot isn't the benchmark, and its last corrected level is above its first, or below it.
+fn is_checked(site: sites.Site, spot: Spot, sign: Int) -> Bool {
+  sighted = site.setups.flat_map(setup => setup.intermediates + [setup.fore])
+  levels = sighted.filter(other => other.name == spot.name).map(other => other.level)
+  spot != site.benchmark and (levels[levels.size - 1] - levels[0]).sign() == sign
 }
 
 fn has_peg(site: sites.Site, matches: fn(Spot) -> Bool) -> Bool {

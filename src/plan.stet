@@ -43,6 +43,11 @@ pub fn plan_drain(written: [Entry], backsight: Sight?) -> Sheet {
     }
   }
 
+  claim if succeeds {
+    benchmark_level = book.read_survey(written).benchmark_level
+    every station in result.stations { is_covered_by_every_sight(result, benchmark_level, station) }
+  }
+
   claim if succeeds and backsight is none {
     every station in result.stations { is_aimed_below_ground(result, station) }
   }
@@ -92,6 +97,23 @@ spec fn is_shallowest(run: Run, sheet: Sheet) -> Bool {
     and every other: List<Int> {
       if pipe.fits(run, other) { pipe.is_nowhere_above(other, inverts) }
     }
+}
+
+// Whichever sight on the peg was the right one, the pipe has its cover. For the benchmark, it's the
+// stated level that counts.
+spec fn is_covered_by_every_sight(sheet: Sheet, benchmark_level: Int, station: Station) -> Bool {
+  setups = sheet.reduction.setups
+  if station.peg.name == setups[0].sights.back.point {
+    return pipe.keeps_cover(sheet.design, benchmark_level, station.invert)
+  }
+
+  every setup in setups {
+    every sight in points.forward_sights(setup) {
+      if sight.point == station.peg.name {
+        pipe.keeps_cover(sheet.design, setup.line_of_sight - sight.reading, station.invert)
+      }
+    }
+  }
 }
 
 // This is what the contractor could check with no levels at all. From the setup that's named, the

@@ -21,7 +21,8 @@ pub type Points {
 pub data NoLevel { message: Text }
 
 // `point` has the level and the setup of this name. For the benchmark, they're those of the closing
-// sight. For any other name, every sight on it has to give that level, and the setup is the first.
+// sight. For any other name, no sight on it gives a lower level, and no earlier setup gives that
+// one.
 pub spec fn locates(setups: [ReducedSetup], name: Str, point: Point) -> Bool {
   if setups.is_empty() { return false }
   if name == closing_point(setups) { return is_closing(setups, point) }
@@ -29,7 +30,8 @@ pub spec fn locates(setups: [ReducedSetup], name: Str, point: Point) -> Bool {
   is_sighting(setups, name, point) and every index, setup in setups {
     every sight in forward_sights(setup) {
       if sight.point == name {
-        gives_level(setup, sight, point.level) and index >= point.setup
+        level = setup.line_of_sight - sight.reading
+        level > point.level or (level == point.level and index >= point.setup)
       }
     }
   }
@@ -119,6 +121,10 @@ pub fn Points.new(reduction: Reduction) -> Points {
 
 // If a point's sightings disagree, only the contractor can say which to trust.
 pub fn Points.find(self, name: Str) -> Point {
+  claim succeeds == any setup in @setups {
+    any sight in forward_sights(setup) { sight.point == name }
+  }
+
   claim if succeeds { locates(@setups, name, result) }
   claim every point: Point {
     if locates(@setups, name, point) { succeeds and result == point }

@@ -62,11 +62,10 @@ pub fn made_up(seed: u32) -> Site {
   }
 
   marks = spots + setups.map(setup => setup.fore)
-  mark = marks[rng.below(marks.size)]
 
   // A check may disagree with the point's other sights, and may come before its foresight.
   gate = Spot { name: "GATE", level: datum }
-  checked = [benchmark, gate, gate] + marks.filter(spot => spot != mark and not spots.has(spot))
+  checked = [benchmark, benchmark, gate, gate, gate] + marks
   for _ in 0..[0, 1, 2, 4][rng.below(4)] {
     spot = checked[rng.below(checked.size)]
     check = Spot { ..spot, level: spot.level + between(edit rng, -15, 15) }
@@ -78,10 +77,11 @@ pub fn made_up(seed: u32) -> Site {
   rng.shuffle(edit on_run)
   var pegs = List<SitePeg>(), distance = between(edit rng, 0, 3000)
   for spot in on_run {
-    pegs.push(SitePeg { spot, distance })
+    pegs.push(SitePeg { spot: lowest(setups, spot), distance })
     distance += between(edit rng, 1000, 12_000)
   }
 
+  mark = lowest(setups, marks[rng.below(marks.size)])
   move = Move { mark, line_of_sight: mark.level + between(edit rng, 0, 900) }
 
   closing_error = between(edit rng, -20, 20)
@@ -96,6 +96,14 @@ pub fn made_up(seed: u32) -> Site {
     pegs,
     moved: if rng.below(2) == 0 { move } else { none },
   }
+}
+
+// The spot at the lowest level that it was sighted at. The benchmark stays as it is.
+fn lowest(setups: [SiteSetup], spot: Spot) -> Spot {
+  if spot.name == "BM" { return spot }
+
+  sighted = setups.flat_map(setup => setup.intermediates + [setup.fore])
+  sighted.filter(other => other.name == spot.name).sorted_by(other => other.level)[0]
 }
 
 fn made_up_limits(edit rng: random.Rng) -> Limits {
