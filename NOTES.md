@@ -16,8 +16,6 @@ SPEC.md is silent on these. Each says what the program does until the owner deci
 - **Should the closing error widen the margins?** Taken as no: only `tolerance` does. If all 5 mm of
   examples/murphy.book's error came from the backsight on CP1, P1 to P2 could be laid at 1:39,
   though its limit is 1:40. Adding the error to the tolerance would refuse more short sections.
-- **May a peg have two levels that nearly agree?** Taken as no, even if only the correction parts
-  them, as it can when a loop comes back over its pegs. The lower level could be used instead.
 - **Should the book give the staff's length?** Taken as no, so `inlet 4.870` for 48.700 gets a plan
   with readings of 46 m. A length would catch such slips.
 - **Should `plan` need `--backsight`?** Taken as no. Without it, the readings are for the survey's
@@ -34,7 +32,8 @@ SPEC.md is silent on these. Each says what the program does until the owner deci
 2. If my closing error is over the limit, or any check in my book is out by more, I get no levels and
    no plan.
 3. Every section's slope is within my limits, even if each end is set wrong by my whole tolerance.
-4. Every peg has all the cover that I asked for. A millimeter short is short.
+4. Every peg has all the cover that I asked for, by every sight that I took on it. For the benchmark,
+   its stated level counts. A millimeter short is short.
 5. The pipe ends at the tank's inlet height.
 6. If the staff shows the reading that I was given, the pipe is at its planned level.
 7. I'm never told that no pipe fits when one does, or made to dig deeper than I have to.
@@ -54,9 +53,6 @@ SPEC.md is silent on these. Each says what the program does until the owner deci
 - The first foresight on the benchmark closes the loop, and a reading after it is refused.
 - If the loop and a check are both over the limit, the loop's error is given. Of several bad checks,
   the book's first is, whether or not it's on the benchmark.
-- A point may be sighted twice. If its levels differ, it can't be a peg or a `--backsight` mark, and
-  if they agree, its first setup is used. The benchmark always has its stated level, and the last
-  setup.
 - A run that's refused prints nothing on standard output, and `levels` is refused for an excessive
   closing error too.
 - If several sections are too short, the first is named. If several pegs lack cover, the one that

@@ -10,7 +10,7 @@ slope limits and soil cover, and prints the staff reading to aim for at each peg
     out/drain-levels plan examples/murphy.book
     out/drain-levels plan examples/murphy.book --backsight TBM 1.500
 
-`levels` prints each point's corrected level. `plan` prints a table like this one, and then each
+`levels` prints each sight's corrected level. `plan` prints a table like this one, and then each
 section's fall and worst slopes. The invert is the bottom of the pipe's bore.
 
                                      Invert  Least         Staff on  Staff on
@@ -48,6 +48,10 @@ Give each point its own name, because every `is` or `fs` on a name that was sigh
 check. Its error is its level less that of the point's first sight, both before any correction, and
 may be as large as the closing limit, either way. A check on the benchmark is held to its stated level.
 
+Once the checks pass, a peg or a `--backsight` mark has the lowest of its corrected levels, and the
+first setup that gave that level. The benchmark keeps its stated level, and the last setup. `levels`
+shows each sight's own level.
+
 List the pegs downstream, with the last at the tank. Cover is only known at the pegs, so put one in
 every hollow. Check that the house's outlet isn't below the first peg's invert.
 
@@ -67,12 +71,12 @@ any error that's left in the survey has to come out of your `tolerance`.
 
 **The pipe**
 - The plan uses the book's own inlet, slope limits, cover, pipe size and tolerance. It has a peg for
-  each `peg` line, in order and at its distance, whose ground is the corrected level of that point.
-  The pegs go downstream, and no two have the same name.
+  each `peg` line, in order and at its distance, whose ground is that point's lowest corrected level,
+  or the benchmark's stated one. The pegs go downstream, and no two have the same name.
 - Every section stays within the slope limits, and so runs downhill, with any setting error up to
   the tolerance at each end.
-- Every peg has its full cover, even with the pipe set high by the whole tolerance. The least cover
-  that's reported is exact.
+- Every peg has its full cover by every sight on it (for the benchmark, by its stated level), even
+  with the pipe set high by the whole tolerance. The least cover that's reported is exact.
 - The pipe ends at the inlet's level.
 - Once the book and any `--backsight` are accepted, a pipe is chosen whenever one fits in whole
   millimeters, and no other is shallower at any peg.
@@ -81,12 +85,13 @@ any error that's left in the survey has to come out of your `tolerance`.
 
 **The readings**
 - The readings to aim for put the pipe at its planned level. They're from the line of sight of the
-  first setup that sighted the peg (the last, for the benchmark), whose number they're given with.
-  With `--backsight`, the line of sight is that reading above the point's corrected level.
+  first setup that gave the peg's level (the last, for the benchmark), whose number they're given
+  with. With `--backsight`, the line of sight is that reading above the point's level, which is
+  chosen as a peg's is. Any point that was sighted has a level.
 - A peg has readings if, and only if, its ground isn't above that line of sight. None is negative.
 - Without `--backsight`, every peg has readings, and the one on top of the pipe is more than your
-  own reading on that peg (the closing one, for the benchmark) by at least the cover and the
-  tolerance.
+  own reading on that peg from that setup (the closing one, for the benchmark) by at least the cover
+  and the tolerance.
 
 **The refusals**
 - An excessive error is reported with its real size and the book's limit. It's the loop's own if that

@@ -201,17 +201,21 @@ test "a backsight needs a surveyed point and a real reading" with scenarios {
   })
 }
 
-test "a point with two levels can't be a peg or a backsight's mark" with scenarios {
+test "a check that finds a peg higher, or that's on no peg, leaves the plan alone" with scenarios {
+  check = each("is P1 1.138", "is CP1 1.658")
   with_tool(() => {
-    advice = "Rename the sight that was only a check."
-    peg_twice = sample.replace("fs TBM", "is P1 1.138\nfs TBM")
-    expect run_command("plan -", input: peg_twice)
-      == stopped(2, "line 30: P1 has two levels, 49.961 and 49.962. {advice}")
+    expect run_command("plan -", input: sample.replace("fs TBM", "{check}\nfs TBM"))
+      == run_command("plan murphy.book")
+  })
+}
 
-    mark_twice = sample.replace("fs TBM", "is CP1 1.658\nfs TBM")
-    expect run_command("plan -", input: mark_twice) == run_command("plan murphy.book")
-    expect run_command("plan - --backsight CP1 1.5", input: mark_twice)
-      == stopped(2, "CP1 has two levels, 49.443 and 49.442. {advice}")
+test "a check that finds a change point lower counts when it's the backsight's mark"
+    with scenarios {
+  with_tool(() => {
+    expect run_command(
+      "plan - --backsight CP1 1.5",
+      input: sample.replace("fs TBM", "is CP1 1.658\nfs TBM"),
+    ) == run_command("plan murphy.book --backsight CP1 1.499")
   })
 }
 

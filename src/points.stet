@@ -1,5 +1,4 @@
 // Finds a surveyed point's corrected level by its name.
-import ./lengths { meters }
 import ./survey { ReducedSetup, Reduction, Sight }
 
 // `setup` is the index of the setup that the level was measured from.
@@ -58,12 +57,10 @@ spec fn gives_level(setup: ReducedSetup, sight: Sight, level: Int) -> Bool {
   level + sight.reading == setup.line_of_sight
 }
 
-// Each name's list has one or more sightings of it, with the earliest first.
+// Each name's list has one or more sightings of it.
 spec fn has_only_sightings(sightings: Map<Text, List<Point>>, setups: [ReducedSetup]) -> Bool {
   every name, points in sightings {
-    points.size > 0 and every point in points {
-      is_sighting(setups, name, point) and points[0].setup <= point.setup
-    }
+    points.size > 0 and every point in points { is_sighting(setups, name, point) }
   }
 }
 
@@ -85,7 +82,6 @@ pub fn Points.new(reduction: Reduction) -> Points {
   var sightings = Map<Text, List<Point>>()
   for index, setup in reduction.setups {
     invariant has_only_sightings(sightings, reduction.setups)
-    invariant every _, points in sightings { points[0].setup <= index }
     invariant every done in 0..index {
       every sight in forward_sights(reduction.setups[done]) {
         has_sighting(sightings, done, reduction.setups[done], sight)
@@ -94,7 +90,6 @@ pub fn Points.new(reduction: Reduction) -> Points {
 
     for at, sight in setup.sights.intermediates + [setup.sights.fore] {
       invariant has_only_sightings(sightings, reduction.setups)
-      invariant every _, points in sightings { points[0].setup <= index }
       invariant every done in 0..index {
         every earlier in forward_sights(reduction.setups[done]) {
           has_sighting(sightings, done, reduction.setups[done], earlier)
@@ -119,7 +114,8 @@ pub fn Points.new(reduction: Reduction) -> Points {
   Points { sightings, setups: proof_only(reduction.setups) }
 }
 
-// If a point's sightings disagree, only the contractor can say which to trust.
+// A point's sightings have passed their checks, but may differ. The lowest never flatters the
+// cover.
 pub fn Points.find(self, name: Str) -> Point {
   claim succeeds == any setup in @setups {
     any sight in forward_sights(setup) { sight.point == name }
@@ -131,13 +127,6 @@ pub fn Points.find(self, name: Str) -> Point {
   }
 
   sightings = @sightings.get(name) else fail NoLevel { message: "no reading was taken on {name}" }
-  first = sightings[0]
-  if sightings.first_where(sighting => sighting.level != first.level) is some(other) {
-    fail NoLevel {
-      message: "{name} has two levels, {meters(first.level)} and {meters(other.level)}. "
-        + "Rename the sight that was only a check.",
-    }
-  }
-
-  first
+  sightings.min_by(sighting => (sighting.level, sighting.setup))
+    else panic("every name has a sighting")
 }

@@ -24,11 +24,9 @@ test "a point has its corrected level, and the setup that it was sighted from" {
   expect sample().find("Q") == Point { level: 49_200, setup: 1 }
 }
 
-test "a point may be sighted twice if the levels agree" {
+test "a point that's sighted twice has its lowest level, and the first setup that gave it" {
   expect sample().find("B") == Point { level: 49_500, setup: 0 }
-  expect sample().find("P") fails NoLevel {
-    message: "P has two levels, 50.300 and 50.297. Rename the sight that was only a check.",
-  }
+  expect sample().find("P") == Point { level: 50_297, setup: 2 }
 }
 
 test "the benchmark keeps its stated level" { expect sample().find("A").level == 50_000 }
