@@ -101,6 +101,30 @@ test "a book that can't be read exits with 2" with scenarios {
   })
 }
 
+test "a figure with an exponent is refused" with scenarios {
+  command = each("levels -", "plan -")
+  with_tool(() => {
+    expect run_command(command, input: sample.replace("1.462", "1.4e0"))
+      == stopped(2, "line 8: expected a figure with no exponent, but found \"1.4e0\"")
+  })
+}
+
+test "a backsight with an exponent is refused" with scenarios {
+  with_tool(() => {
+    expect run_command("plan murphy.book --backsight TBM 1.5E0")
+      == stopped(2, "--backsight has to be a number with at most 3 decimal places (see --help)")
+  })
+}
+
+test "a comment that touches a figure is refused" with scenarios {
+  command = each("levels -", "plan -")
+  figure = each("1.4#0", "1.425# gate")
+  with_tool(() => {
+    expect run_command(command, input: sample.replace("1.462", figure))
+      == stopped(2, "line 8: a # touches the word before it. To start a comment, put a space first")
+  })
+}
+
 test "plan prints the readings to aim for, and each section's slopes" with scenarios {
   stdout = """
     Closing error +5 mm over 3 setups, within the limit of 10 mm.
