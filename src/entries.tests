@@ -1,7 +1,7 @@
 fn entry(line: Str) -> Entry { parse(line)[0] }
 
 test "comments, blank lines, capitals and CR LF are allowed" {
-  expect parse("# Murphy's\r\n\r\n  BS\tTBM 1.425# the gate pier\r\n")
+  expect parse("# Murphy's\r\n\r\n  BS\tTBM 1.425 # the gate pier\r\n")
     == [Entry { line: 3, keyword: :backsight, values: ["TBM", "1.425"] }]
 }
 
@@ -18,7 +18,7 @@ test "each line becomes one entry, in order, with its line number" (
     padded = match padding {
       :bare => "{written}\n"
       :indented => "\t {written} \r\n"
-      :commented => "{written}# is X 1 # fs Y 2\n"
+      :commented => "{written} #is X 1# fs Y 2\n"
       :after_blank_line => " \n{written}\n"
       :after_comment => "#{written}\n{written}\n"
     }
@@ -53,6 +53,31 @@ test "a comment may end with any line break, since that hides nothing" {
   for ending in other_line_ends.chars {
     expect parse("# a note{ending}\r\ncover 1m") == parse("\ncover 1m")
   }
+}
+
+test "a # starts a comment at the start of a line or after white space, and nowhere else" {
+  line = " {each(Keyword.all).sample_line()}\t"
+  for at in 0..=line.size {
+    before = line[..at]
+    marked = "\n{before}#{line[at..]}"
+    if at > 0 and not line[at - 1].is_space() {
+      expect parse(marked) fails Mistake { line: some(2), .. }
+    } else if at <= 1 or at == line.size {
+      expect parse(marked) == parse("\n{before}")
+    }
+  }
+}
+
+test "a figure with an exponent is refused on every kind of line" {
+  line = each(Keyword.all).sample_line()
+  number = line.trim_chars("m")
+  exponent = each("e0", "E0", "e+1", "e-1", "E001", ".e1")
+  expect parse("\n{number}{exponent}{line[number.size..]}") fails Mistake { line: some(2), .. }
+}
+
+test "a name, a comment or a figure that's still to come isn't taken for an exponent" {
+  expect entry("is 1e0 1.4 # 1e0").values == ["1e0", "1.4"]
+  expect entry("inlet {each("later", "e1", "48.7est")}").keyword == :inlet
 }
 
 test "each keyword's example is a valid line" (keyword: Keyword) {

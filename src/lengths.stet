@@ -10,8 +10,14 @@ pub type Level = Int where -max_length <= it <= max_length
 
 pub type Meters = Decimal(3)
 
-// The millimeters that a number of meters stands for, or none if that isn't a whole number.
-pub spec fn value_in_meters(word: Str) -> Int? { Meters.read(word)?.units }
+// The millimeters that a plain number of meters stands for, or none if that isn't a whole number.
+pub spec fn value_in_meters(word: Str) -> Int? {
+  if is_plain(word) { Meters.read(word)?.units } else { none }
+}
+
+spec fn is_plain(word: Str) -> Bool {
+  every character in word.bytes { character is '0'..='9' | '.' | '+' | '-' }
+}
 
 // The code and the claims share Meters, so this pins down the size of its unit.
 claim value_in_meters("1.425") == 1425

@@ -116,6 +116,16 @@ test "a backsight with an exponent is refused" with scenarios {
   })
 }
 
+test "a figure may have a plus, a bare point or spare zeros" with scenarios {
+  figure = each("+.5", ".5", "0.50000", "00.5")
+  with_tool(() => {
+    expected = run_command("plan - --backsight TBM 0.500", input: sample.replace("1.462", "0.500"))
+    expect expected.exit_code == 0
+    expect run_command("plan - --backsight TBM {figure}", input: sample.replace("1.462", figure))
+      == expected
+  })
+}
+
 test "a comment that touches a figure is refused" with scenarios {
   command = each("levels -", "plan -")
   figure = each("1.4#0", "1.425# gate")
