@@ -23,8 +23,6 @@ SPEC.md is silent on these. Each says what the program does until the owner deci
 - **Does the pipe's tilt count against its cover?** Taken as no. Measured plumb, a 110 mm pipe is
   taller than is allowed for, by 0.03 mm at 1:40 and by 2 mm at 1:5. A pipe that's set by the reading
   on its top keeps its cover anyway.
-- **Should a figure be plain digits?** Taken as no. One in meters may have a `+` or an exponent, and a
-  comment may touch it, so `1.4e0` and `1.4#0`, mistyped for 1.430, are both read as 1.400.
 
 ## Rules that must always hold
 1. The corrections cancel my closing error exactly, in whole millimeters, and no setup takes over a
@@ -39,10 +37,12 @@ SPEC.md is silent on these. Each says what the program does until the owner deci
 7. I'm never told that no pipe fits when one does, or made to dig deeper than I have to.
 8. A refusal is true: its closing error, its section or peg, its shortfall and its highest inlet.
 9. The worst slopes on my sheet never look better than they are.
+10. A figure is read as the plain number that I typed, or it's refused.
 
 ## Other rules
 - A figure with a part of a millimeter is refused, never rounded. So is one beyond 1,000 km, which
   keeps the arithmetic from overflowing.
+- `levels` doesn't read the pipe's figures, but it does refuse one that has an exponent.
 - Levels may be negative. Readings may not, so there's no inverted staff.
 - A slope limit is 1 in a whole number, and a slope that's exactly at a limit passes.
 - A line ends with LF or CR LF. Any other line break in the middle of one is refused, even in a
@@ -58,4 +58,4 @@ SPEC.md is silent on these. Each says what the program does until the owner deci
 - If several sections are too short, the first is named. If several pegs lack cover, the one that
   lacks most is named, and of equals the one nearest the tank.
 - A peg whose ground is above a new setup's line of sight gets no reading.
-- If `--backsight` is given twice, the last one is used.
+- If `--backsight` is given twice, the last one is used, and the other isn't read.

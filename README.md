@@ -27,8 +27,10 @@ stops reading, such as `head`, the command ends quietly with 141.
 
 ## The book
 A book is a text file, such as [examples/murphy.book](examples/murphy.book), or `-` for standard
-input. `#` starts a comment. Readings, levels and distances are in meters, and other lengths need
-`mm` or `m`. Nothing has a default, but `levels` needs only the first five kinds of line.
+input. `#` starts a comment, and has to begin its line or follow white space. Readings, levels and
+distances are in meters, and other lengths need `mm` or `m`. A figure is a plain number, such as
+`1.425`, `+1.4` or `.5`. One with an exponent is refused, here and in `--backsight`. Nothing has a
+default, but `levels` needs only the first five kinds of line.
 
 | Line | Meaning |
 |-|-|
@@ -61,6 +63,7 @@ and stop at the figures that are to be printed. They take the corrected levels a
 any error that's left in the survey has to come out of your `tolerance`.
 
 **The survey**
+- A figure in meters is only read if it's made of digits, a point and a sign.
 - Each reading of the book is in the loop once, in order, with its own point and figure. The loop
   starts and ends on the book's benchmark, and each setup begins where the last one ended.
 - The corrections cancel the closing error exactly, so the loop returns to the benchmark's level.
@@ -101,7 +104,8 @@ any error that's left in the survey has to come out of your `tolerance`.
   the best pipe that keeps its slopes. A pipe could end at the stated level, and at none higher.
 
 ## What's only tested
-- Splitting the book into lines, keywords and words, and reading the command line.
+- Splitting the book into lines, comments, keywords and words, and reading the command line.
+- That `levels` refuses an exponent in a figure that only `plan` reads.
 - That a well-formed book is accepted, that a design that contradicts itself is refused, and the
   line and the message that a mistake gets.
 - Where along the loop the odd millimeters of the correction go.
@@ -110,8 +114,8 @@ any error that's left in the survey has to come out of your `tolerance`.
 
 Two tests survey made-up sites. One lays a pipe by the printed readings, and inspects it against the
 true ground. The other compares the figures in every table and every refusal of a plan with a slow
-model's, on sites with varied designs, intermediate sights, pegs on the benchmark, points sighted
-twice and a moved tripod.
+model's, on sites with varied designs, intermediate sights, pegs on the benchmark, good and bad
+checks on every kind of point, and a moved tripod.
 
 ## What's checked as it runs
 Arithmetic that would overflow, or an index that's out of range, stops the program before it prints

@@ -40,7 +40,14 @@ pub fn parse(text: Str) -> List<Entry> {
       }
     }
 
-    (written, _) = content.cut('#')
+    (written, comment) = content.cut('#')
+    if comment is not none and written.chars.last() is some(before) and not before.is_space() {
+      fail Mistake {
+        line,
+        message: "a # touches the word before it. To start a comment, put a space first",
+      }
+    }
+
     words: List<Text> = written.words().map(word => "{word}")
     first = words.first() else continue
     keyword = Keyword.all.first_where(known => first.equals_no_case_ascii(known.word)) else {
@@ -52,7 +59,10 @@ pub fn parse(text: Str) -> List<Entry> {
       fail Mistake { line, message: "expected a line like \"{keyword.sample_line()}\"" }
     }
 
-    entries.push(Entry { line, keyword, values: words[1..] })
+    // This is refused here because `levels` never reads the pipe's figures.
+    entry = Entry { line, keyword, values: words[1..] }
+    if has_exponent(entry.figure()) { fail entry.expected("a figure with no exponent") }
+    entries.push(entry)
   }
 
   entries
@@ -62,6 +72,15 @@ pub fn parse(text: Str) -> List<Entry> {
 fn may_end_line(character: Char) -> Bool {
   character is '\r' | '\u{b}' | '\u{c}' | '\u{85}' | '\u{2028}' | '\u{2029}'
 }
+
+// As in 1.4e0, 6E-1m or 1:4e1.
+fn has_exponent(figure: Str) -> Bool {
+  at = figure.bytes.find_where(byte => byte is 'e' | 'E') else return false
+  figure.get(at - 1) is some('0'..='9' | '.')
+    and figure[at + 1..].trim_chars(signs).get(0) is some('0'..='9')
+}
+
+const signs = ascii_set("+-")
 
 // A keyword's entry, or none if the book has more than one or none at all.
 pub spec fn sole(entries: [Entry], keyword: Keyword) -> Entry? {

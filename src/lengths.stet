@@ -8,7 +8,7 @@ pub type Length = Int where 0 <= it <= max_length
 // A height above the survey's datum, or below it.
 pub type Level = Int where -max_length <= it <= max_length
 
-pub type Meters = Decimal(3)
+type Meters = Decimal(3)
 
 // The millimeters that a plain number of meters stands for, or none if that isn't a whole number.
 pub spec fn value_in_meters(word: Str) -> Int? {
@@ -33,6 +33,9 @@ pub fn read_meters(word: Str) -> Int? {
   claim every millimeters: Int {
     (result == millimeters) == (value_in_meters(word) == millimeters)
   }
+
+  // Meters would also take an exponent, and read 1.4e0, mistyped for 1.430, as 1.400.
+  if not word.bytes.all(byte => byte.is_digit() or "+-.".has(byte)) { return none }
 
   value = try Meters.read(word)
   value.units

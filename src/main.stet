@@ -4,7 +4,7 @@ import io
 import system
 import ./book
 import ./entries
-import ./lengths { Meters }
+import ./lengths
 import ./pipe
 import ./plan
 import ./points
@@ -25,7 +25,19 @@ data PlanOptions {
   backsight: (Text, Reading)?,  // aim from a new setup, which reads this on a surveyed point
 }
 
-type Reading = Meters where 0 <= it.units <= lengths.max_length, "must be from 0 to 1,000 km"
+// A figure on the command line, which is read just as one in the book is.
+data Figure { millimeters: Int }
+
+Figure is Shown {
+  fn text(self) -> Text { lengths.meters(@millimeters) }
+}
+
+Figure is FromText {
+  misfit = "has to be a number with at most 3 decimal places"
+  fn read(text: Str) -> Figure? { Figure { millimeters: try lengths.read_meters(text) } }
+}
+
+type Reading = Figure where 0 <= it.millimeters <= lengths.max_length, "must be from 0 to 1,000 km"
 
 Command is cli.Cli
 PlanOptions is cli.Cli { backsight as "--backsight POINT METERS" }
@@ -38,7 +50,7 @@ fn read_book(file: cli.FileOrDash) -> List<entries.Entry> {
 
 fn PlanOptions.sight(self) -> survey.Sight? {
   (point, reading) = try @backsight
-  survey.Sight { point, reading: reading.units }
+  survey.Sight { point, reading: reading.millimeters }
 }
 
 // Returns the whole output, so that a run that's refused prints no figures to work from.
