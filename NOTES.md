@@ -1,28 +1,7 @@
 # Notes
 
 ## Open questions
-SPEC.md is silent on these. Each says what the program does until the owner decides.
-
-- **Does the setting error count against the cover too?** Taken as yes: the cover has to hold with
-  the pipe set too high by the whole tolerance.
-- **Can the pipe's end at the tank be off as well?** Taken as yes, so the last section gets the same
-  margin as the others.
-- **Which pipe is chosen when several fit?** The shallowest, since it needs the least digging. There
-  is no limit on depth.
-- **Is the level at the house fixed?** Taken as no, since SPEC.md only gives the tank's inlet. The
-  contractor has to check that the house's outlet isn't below the first peg's invert.
-- **What closing error is excessive?** The book states its own limit. No limit, slope or cover is
-  built in, so the program doesn't vouch for any regulation.
-- **Should the closing error widen the margins?** Taken as no: only `tolerance` does. If all 5 mm of
-  examples/murphy.book's error came from the backsight on CP1, P1 to P2 could be laid at 1:39,
-  though its limit is 1:40. Adding the error to the tolerance would refuse more short sections.
-- **Should the book give the staff's length?** Taken as no, so `inlet 4.870` for 48.700 gets a plan
-  with readings of 46 m. A length would catch such slips.
-- **Should `plan` need `--backsight`?** Taken as no. Without it, the readings are for the survey's
-  setups, though the tripod has left all but the last. The sheet only warns of that.
-- **Does the pipe's tilt count against its cover?** Taken as no. Measured plumb, a 110 mm pipe is
-  taller than is allowed for, by 0.03 mm at 1:40 and by 2 mm at 1:5. A pipe that's set by the reading
-  on its top keeps its cover anyway.
+None.
 
 ## Rules that must always hold
 1. The corrections cancel my closing error exactly, in whole millimeters, and no setup takes over a
@@ -44,6 +23,10 @@ SPEC.md is silent on these. Each says what the program does until the owner deci
   keeps the arithmetic from overflowing.
 - `levels` doesn't read the pipe's figures, but it does refuse one that has an exponent.
 - Levels may be negative. Readings may not, so there's no inverted staff.
+- No limit, slope or cover is built in, so the program doesn't vouch for any regulation.
+- The pipe's end at the tank may be set wrong like any other, so the last section has the same margin.
+- There's no limit on a trench's depth or a staff's length, so `inlet 4.870` for 48.700 gets a plan
+  with readings of 46 m.
 - A slope limit is 1 in a whole number, and a slope that's exactly at a limit passes.
 - A line ends with LF or CR LF. Any other line break in the middle of one is refused, even in a
   comment: a lone CR, a vertical tab, a form feed, U+0085, U+2028 or U+2029.

@@ -52,10 +52,13 @@ may be as large as the closing limit, either way. A check on the benchmark is he
 
 Once the checks pass, a peg or a `--backsight` mark has the lowest of its corrected levels, and the
 first setup that gave that level. The benchmark keeps its stated level, and the last setup. `levels`
-shows each sight's own level.
+shows each sight's own level. If a mark is really higher than its lowest level, the pipe is set high
+by as much, so take a `--backsight` on the benchmark or on a mark whose sights agree.
 
 List the pegs downstream, with the last at the tank. Cover is only known at the pegs, so put one in
-every hollow. Check that the house's outlet isn't below the first peg's invert.
+every hollow. Check that the house's outlet isn't below the first peg's invert. The pipe's tilt isn't
+counted against its cover, so measured plumb, a 110 mm pipe is taller than is allowed for, by 0.03 mm
+at 1:40 and by 2 mm at 1:5.
 
 ## What's proved
 These hold for every book. The proofs start once its lines have been split into keywords and words,
