@@ -17,6 +17,16 @@ grep -qF 'Closing error +1000 mm over 100,001 setups' out
 "$PROGRAM" plan long.book > out
 grep -qE '^P100000 +600000.000 +0.000 +-1.000 ' out
 
+# Every setup on the way out sights the gate too. Those checks are out by as much as 999 mm.
+awk '{ print } $1 == "bs" && ++n <= 100000 { printf "is GATE %.3f\n", 12001.12 - 0.12 * n }' \
+  long.book > checked.book
+"$PROGRAM" plan checked.book > checked.out
+cmp out checked.out
+
+sed 's/^is GATE 1.120$/is GATE 1.118/' checked.book > slipped.book
+if "$PROGRAM" levels slipped.book 2> err; then exit 1; fi
+grep -qF "setup 100000's check on GATE is +1001 mm" err
+
 # A reader that stops early ends the program quietly, but not as a success.
 { "$PROGRAM" levels long.book 2> err || echo $? > code; } | head -n 1 > out
 test "$(cat code)" = 141
