@@ -66,7 +66,7 @@ and stop at the figures that are to be printed. They take the corrected levels a
 any error that's left in the survey has to come out of your `tolerance`.
 
 **The survey**
-- A figure in meters is only read if it's made of digits, a point and a sign.
+- A figure in meters is never read if it has any character but a digit, a point or a sign.
 - Each reading of the book is in the loop once, in order, with its own point and figure. The loop
   starts and ends on the book's benchmark, and each setup begins where the last one ended.
 - The corrections cancel the closing error exactly, so the loop returns to the benchmark's level.
@@ -108,6 +108,8 @@ any error that's left in the survey has to come out of your `tolerance`.
 
 ## What's only tested
 - Splitting the book into lines, comments, keywords and words, and reading the command line.
+- That a plain figure in meters gets the value that it spells. The proofs take that from Stet's
+  library, and a test compares it with a slow reader.
 - That `levels` refuses an exponent in a figure that only `plan` reads.
 - That a well-formed book is accepted, that a design that contradicts itself is refused, and the
   line and the message that a mistake gets.
