@@ -6,11 +6,11 @@ None.
 ## Rules that must always hold
 1. The corrections cancel my closing error exactly, in whole millimeters, and no setup takes over a
    millimeter more than another.
-2. If my closing error is over the limit, or any check in my book is out by more, I get no levels and
-   no plan.
+2. If my closing error is over the limit, or any check in my book is out by more, I get no levels
+   and no plan.
 3. Every section's slope is within my limits, even if each end is set wrong by my whole tolerance.
-4. Every peg has all the cover that I asked for, by every sight that I took on it. For the benchmark,
-   its stated level counts. A millimeter short is short.
+4. Every peg has all the cover that I asked for, by every sight that I took on it. For the
+   benchmark, its stated level counts. A millimeter short is short.
 5. The pipe ends at the tank's inlet height.
 6. If the staff shows the reading that I was given, the pipe is at its planned level.
 7. I'm never told that no pipe fits when one does, or made to dig deeper than I have to.
@@ -24,7 +24,8 @@ None.
 - `levels` doesn't read the pipe's figures, but it does refuse one that has an exponent.
 - Levels may be negative. Readings may not, so there's no inverted staff.
 - No limit, slope or cover is built in, so the program doesn't vouch for any regulation.
-- The pipe's end at the tank may be set wrong like any other, so the last section has the same margin.
+- The pipe's end at the tank may be set wrong like any other, so the last section has the same
+  margin.
 - There's no limit on a trench's depth or a staff's length, so `inlet 4.870` for 48.700 gets a plan
   with readings of 46 m.
 - A slope limit is 1 in a whole number, and a slope that's exactly at a limit passes.

@@ -48,7 +48,8 @@ default, but `levels` needs only the first five kinds of line.
 
 Give each point its own name, because every `is` or `fs` on a name that was sighted before is a
 check. Its error is its level less that of the point's first sight, both before any correction, and
-may be as large as the closing limit, either way. A check on the benchmark is held to its stated level.
+may be as large as the closing limit, either way. A check on the benchmark is held to its stated
+level.
 
 Once the checks pass, a peg or a `--backsight` mark has the lowest of its corrected levels, and the
 first setup that gave that level. The benchmark keeps its stated level, and the last setup. `levels`
@@ -56,9 +57,9 @@ shows each sight's own level. If a mark is really higher than its lowest level, 
 by as much, so take a `--backsight` on the benchmark or on a mark whose sights agree.
 
 List the pegs downstream, with the last at the tank. Cover is only known at the pegs, so put one in
-every hollow. Check that the house's outlet isn't below the first peg's invert. The pipe's tilt isn't
-counted against its cover, so measured plumb, a 110 mm pipe is taller than is allowed for, by 0.03 mm
-at 1:40 and by 2 mm at 1:5.
+every hollow. Check that the house's outlet isn't below the first peg's invert. The pipe's tilt
+isn't counted against its cover, so measured plumb, a 110 mm pipe is taller than is allowed for, by
+0.03 mm at 1:40 and by 2 mm at 1:5.
 
 ## What's proved
 These hold for every book. The proofs start once its lines have been split into keywords and words,
@@ -77,8 +78,8 @@ any error that's left in the survey has to come out of your `tolerance`.
 
 **The pipe**
 - The plan uses the book's own inlet, slope limits, cover, pipe size and tolerance. It has a peg for
-  each `peg` line, in order and at its distance, whose ground is that point's lowest corrected level,
-  or the benchmark's stated one. The pegs go downstream, and no two have the same name.
+  each `peg` line, in order and at its distance, whose ground is that point's lowest corrected
+  level, or the benchmark's stated one. The pegs go downstream, and no two have the same name.
 - Every section stays within the slope limits, and so runs downhill, with any setting error up to
   the tolerance at each end.
 - Every peg has its full cover by every sight on it (for the benchmark, by its stated level), even
@@ -100,8 +101,8 @@ any error that's left in the survey has to come out of your `tolerance`.
   and the tolerance.
 
 **The refusals**
-- An excessive error is reported with its real size and the book's limit. It's the loop's own if that
-  is over the limit, and otherwise the book's first bad check, with its point and its setup.
+- An excessive error is reported with its real size and the book's limit. It's the loop's own if
+  that is over the limit, and otherwise the book's first bad check, with its point and its setup.
 - If a section is refused, its pegs are neighbors, and no fall between them keeps the slope.
 - If the inlet is refused, the peg that's named is short of cover by exactly the stated amount, with
   the best pipe that keeps its slopes. A pipe could end at the stated level, and at none higher.
