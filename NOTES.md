@@ -8,26 +8,34 @@ None.
    millimeter more than another.
 2. If my closing error is over the limit, or any check in my book is out by more, I get no levels
    and no plan.
-3. Every section's slope is within my limits, even if each end is set wrong by my whole tolerance.
-4. Every peg has all the cover that I asked for, by every sight that I took on it. For the
-   benchmark, its stated level counts. A millimeter short is short.
-5. The pipe ends at the tank's inlet height.
+3. Every section's slope and every backdrop's drop is within my limits, even if each end is set
+   wrong by my whole tolerance.
+4. However the pipe is set within my tolerance, every peg has all the cover that I asked for there,
+   and no invert is deeper than my limit, by every sight that I took on it. For the benchmark, its
+   stated level counts. A millimeter short is short.
+5. The pipe starts at my outlet, if I gave one, and ends at the tank's inlet height.
 6. If the staff shows the reading that I was given, the pipe is at its planned level.
 7. I'm never told that no pipe fits when one does, or made to dig deeper than I have to.
-8. A refusal is true: its closing error, its section or peg, its shortfall and its highest inlet.
+8. A refusal is true: its closing error, its section, backdrop or peg, how far that is short or too
+   deep, and its highest inlet.
 9. The worst slopes on my sheet never look better than they are.
 10. A figure is read as the plain number that I typed, or it's refused.
+11. Every inlet level in a range that I'm given gets a plan, and no other does.
 
 ## Other rules
 - A figure with a part of a millimeter is refused, never rounded. So is one beyond 1,000 km, which
-  keeps the arithmetic from overflowing.
+  keeps the arithmetic from overflowing. That goes for an inlet too, even if a range reaches so far.
 - `levels` doesn't read the pipe's figures, but it does refuse one that has an exponent.
 - Levels may be negative. Readings may not, so there's no inverted staff.
 - No limit, slope or cover is built in, so the program doesn't vouch for any regulation.
 - The pipe's end at the tank may be set wrong like any other, so the last section has the same
   margin.
-- There's no limit on a trench's depth or a staff's length, so `inlet 4.870` for 48.700 gets a plan
-  with readings of 46 m.
+- There's no limit on a staff's length, so with neither `outlet` nor `max-depth`, `inlet 4.870` for
+  48.700 gets a plan with readings of 46 m.
+- The sheet's ground and invert depth are by a peg's lowest level, though `max-depth` is by its
+  highest. So a pipe that's at the depth limit can look a little shallower on the sheet.
+- A backdrop is always built. Even if its least drop is 0, it's planned to drop by at least twice
+  the tolerance.
 - A slope limit is 1 in a whole number, and a slope that's exactly at a limit passes.
 - A line ends with LF or CR LF. Any other line break in the middle of one is refused, even in a
   comment: a lone CR, a vertical tab, a form feed, U+0085, U+2028 or U+2029.
@@ -39,7 +47,7 @@ None.
   the book's first is, whether or not it's on the benchmark.
 - A run that's refused prints nothing on standard output, and `levels` is refused for an excessive
   closing error too.
-- If several sections are too short, the first is named. If several pegs lack cover, the one that
-  lacks most is named, and of equals the one nearest the tank.
+- With neither `outlet` nor `max-depth`, if several pegs lack cover, the one that lacks most is
+  named, and of equals the one nearest the tank.
 - A peg whose ground is above a new setup's line of sight gets no reading.
 - If `--backsight` is given twice, the last one is used, and the other isn't read.
