@@ -142,7 +142,9 @@ fn read_sight(entry: Entry) -> Sight { Sight { point: entry.point(), reading: en
 
 pub fn read_run(book: [Entry], surveyed: Points) -> Run {
   claim if succeeds {
-    states_design(book, result.design) and states_pegs(book, surveyed.setups, result.pegs)
+    states_design(book, result.design)
+      and states_pegs(book, surveyed.setups, result.pegs)
+      and states_peg_limits(book, result.pegs)
   }
 
   Run { design: read_design(book), pegs: read_pegs(book, surveyed) }
@@ -193,6 +195,22 @@ pub spec fn states_pegs(book: [Entry], setups: [ReducedSetup], pegs: [Peg]) -> B
   pegs.size == lines.size and every at, peg in pegs { states_peg(lines[at], setups, peg) }
 }
 
+// Each peg has what the book asks for there, and no line is about a peg that's missing.
+pub spec fn states_peg_limits(book: [Entry], pegs: [Peg]) -> Bool {
+  (every peg in pegs { states_cover(book, peg) }) and every line in book {
+    if line.keyword == :cover_at {
+      any peg in pegs { peg.name == line.written_name() }
+    }
+  }
+}
+
+spec fn states_cover(book: [Entry], peg: Peg) -> Bool {
+  cover = peg.cover else return every line in book { not line.is_about(:cover_at, peg.name) }
+  (any line in book { line.is_about(:cover_at, peg.name) }) and every line in book {
+    if line.is_about(:cover_at, peg.name) { line.written_with_unit() == cover }
+  }
+}
+
 // The peg has its line's name and distance, and its ground is the corrected level of that name.
 spec fn states_peg(line: Entry, setups: [ReducedSetup], peg: Peg) -> Bool {
   line.written_name() == peg.name and line.written_meters() == peg.distance and any point: Point {
@@ -202,6 +220,7 @@ spec fn states_peg(line: Entry, setups: [ReducedSetup], peg: Peg) -> Bool {
 
 fn read_pegs(book: [Entry], surveyed: Points) -> List<Peg> {
   claim if succeeds { states_pegs(book, surveyed.setups, result) }
+  claim if succeeds { states_peg_limits(book, result) }
 
   // They go downstream, and no point is in two places.
   claim if succeeds {
@@ -211,6 +230,7 @@ fn read_pegs(book: [Entry], surveyed: Points) -> List<Peg> {
     }
   }
 
+  covers = entries.by_point(book, :cover_at)
   var pegs = List<Peg>(), names = Set<Text>()
   for done, entry in book {
     invariant states_pegs(book[..done], surveyed.setups, pegs)
@@ -228,7 +248,14 @@ fn read_pegs(book: [Entry], surveyed: Points) -> List<Peg> {
     }
 
     point = surveyed.find(name) catch e { fail entry.mistake(e.message) }
-    pegs.push(Peg { name, distance, ground: point.level })
+    cover = covers.get(name)?.length_with_unit()
+    pegs.push(Peg { name, distance, ground: point.level, cover })
+  }
+
+  for entry in book {
+    if entry.keyword == :cover_at and not names.has(entry.point()) {
+      fail entry.mistake("{entry.point()} isn't a peg")
+    }
   }
 
   if pegs.size < 2 {

@@ -124,3 +124,19 @@ test "a run has at least two pegs" {
   expect mistake_in(() => run_from(text))
     == (none, "a run needs two or more lines like \"peg P1 6.0\"")
 }
+
+test "cover-at may come before its peg or after it" {
+  text = each("cover-at P1 0.9m\n{sample}", "{sample}cover-at P1 900mm")
+  expect run_from(text).pegs.map(peg => peg.cover) == [none, 900, none, none, none]
+}
+
+// These lines begin on line 33.
+fn mistake_with(lines: Str) -> (Int?, Text) { mistake_in(() => run_from(sample + lines)) }
+
+test "cover-at needs a peg of its own, and a length" {
+  name = each("CP1", "p1", "NOWHERE")
+  expect mistake_with("cover-at {name} 1m") == (33, "{name} isn't a peg")
+  expect mistake_with("cover-at P1 1m\ncover-at P2 1m\ncover-at P1 1m")
+    == (35, "cover-at P1 was already given on line 33")
+  expect mistake_with("cover-at P1 -1mm") == (33, "expected 0 or more, but found \"-1mm\"")
+}

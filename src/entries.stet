@@ -18,6 +18,7 @@ pub table Keyword | word: Str       | example: Str {
   tolerance       | "tolerance"     | "5mm"
   inlet           | "inlet"         | "48.700"
   peg             | "peg"           | "P1 6.0"
+  cover_at        | "cover-at"      | "DRIVE 900mm"
 }
 
 pub data Entry { line: Int, keyword: Keyword, values: List<Text> } where values.size > 0
@@ -99,6 +100,39 @@ pub fn only(entries: [Entry], keyword: Keyword) -> Entry {
   }
 
   first
+}
+
+// The entries of a keyword that may be given once for each point, by the point's name.
+pub fn by_point(entries: [Entry], keyword: Keyword) -> Map<Text, Entry> {
+  claim if succeeds { is_indexed(entries, keyword, result) }
+
+  var found = Map<Text, Entry>()
+  for done, entry in entries {
+    invariant is_indexed(entries[..done], keyword, found)
+
+    if entry.keyword != keyword { continue }
+
+    name = entry.point()
+    if found.get(name) is some(first) {
+      fail entry.mistake("{keyword.word} {name} was already given on line {first.line}")
+    }
+
+    found[name] = entry
+  }
+
+  found
+}
+
+// `found` has each of the keyword's entries under its point's name, and nothing else.
+pub spec fn is_indexed(entries: [Entry], keyword: Keyword, found: Map<Text, Entry>) -> Bool {
+  (every name, entry in found { entries.has(entry) and entry.is_about(keyword, name) })
+    and every entry in entries {
+      if entry.keyword == keyword { found.get(entry.written_name()) == entry }
+    }
+}
+
+pub spec fn Entry.is_about(self, keyword: Keyword, name: Str) -> Bool {
+  @keyword == keyword and @written_name() == name
 }
 
 pub fn missing(keyword: Keyword) -> Mistake {

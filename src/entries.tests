@@ -12,7 +12,8 @@ test "each line becomes one entry, in order, with its line number" (
 ) {
   var text = "", expected = List<Entry>(), line = 0
   for (keyword, figure, padding) in lines {
-    is_about_point = keyword is :benchmark | :backsight | :intermediate | :foresight | :peg
+    is_about_point =
+      keyword is :benchmark | :backsight | :intermediate | :foresight | :peg | :cover_at
     values: List<Text> = if is_about_point { ["P{line}", "{figure}"] } else { ["{figure}"] }
     written = "{keyword.word} {values.join(" ")}"
     padded = match padding {

@@ -15,7 +15,12 @@ pub data Design {
   tolerance: Length,    // how far too high or too low the pipe may be set at each peg
 }
 
-pub data Peg { name: Text, distance: Length, ground: Int }
+pub data Peg {
+  name: Text,
+  distance: Length,
+  ground: Int,
+  cover: Length? = none,  // replaces the design's cover here
+}
 
 // The pegs go downstream, and the last one is at the tank's inlet.
 pub data Run { design: Design, pegs: List<Peg> }
@@ -58,14 +63,18 @@ fn Design.safe_falls(self, length: Length) -> Falls {
 }
 
 // The pipe has its cover, even if it's set too high by the whole tolerance.
-pub spec fn keeps_cover(design: Design, ground: Int, invert: Int) -> Bool {
-  ground - (invert + design.tolerance + design.pipe_height) >= design.cover
+pub spec fn keeps_cover(design: Design, peg: Peg, ground: Int, invert: Int) -> Bool {
+  ground - (invert + design.tolerance + design.pipe_height) >= required_cover(design, peg)
 }
 
-fn Design.highest_covered_invert(self, ground: Int) -> Int {
-  claim every invert: Int { keeps_cover(self, ground, invert) == (invert <= result) }
+pub spec fn required_cover(design: Design, peg: Peg) -> Int { peg.cover else design.cover }
 
-  ground - @cover - @pipe_height - @tolerance
+fn Design.highest_covered_invert(self, peg: Peg) -> Int {
+  claim every invert: Int {
+    keeps_cover(self, peg, peg.ground, invert) == (invert <= result)
+  }
+
+  peg.ground - (peg.cover else @cover) - @pipe_height - @tolerance
 }
 
 // All that's asked of a pipe, which has an invert for each peg.
@@ -84,7 +93,7 @@ spec fn keeps_slopes(run: Run, inverts: [Int]) -> Bool {
 
 spec fn is_covered(run: Run, inverts: [Int]) -> Bool {
   inverts.size == run.pegs.size
-    and every at, peg in run.pegs { keeps_cover(run.design, peg.ground, inverts[at]) }
+    and every at, peg in run.pegs { keeps_cover(run.design, peg, peg.ground, inverts[at]) }
 }
 
 // The pegs are neighbors, and no fall at all between them keeps the slope.
@@ -119,10 +128,10 @@ spec fn is_short_by(run: Run, at: Int, shortfall: Int) -> Bool {
   example = flattest_pipe(run, run.design.inlet)
   keeps_slopes(run, example)
     and example[example.size - 1] == run.design.inlet
-    and keeps_cover(run.design, peg.ground + shortfall, example[at])
+    and keeps_cover(run.design, peg, peg.ground + shortfall, example[at])
     and every other: List<Int> {
       if keeps_slopes(run, other) and other[other.size - 1] == run.design.inlet {
-        not keeps_cover(run.design, peg.ground + shortfall - 1, other[at])
+        not keeps_cover(run.design, peg, peg.ground + shortfall - 1, other[at])
       }
     }
 }
@@ -192,7 +201,7 @@ fn Run.ceilings(self) -> List<Int> {
 
   claim is_tight(self, result)
 
-  var ceilings: List<Int> = [@design.highest_covered_invert(@pegs[0].ground)]
+  var ceilings: List<Int> = [@design.highest_covered_invert(@pegs[0])]
   for at in 1..@pegs.size {
     // The ceilings so far are low enough, and no pipe that fits is above them.
     invariant ceilings.size == at and is_covered_and_falling(self, ceilings)
@@ -202,7 +211,7 @@ fn Run.ceilings(self) -> List<Int> {
       }
     }
 
-    covered = @design.highest_covered_invert(@pegs[at].ground)
+    covered = @design.highest_covered_invert(@pegs[at])
     ceilings.push(min(covered, ceilings[at - 1] - @falls_to(at).least))
   }
 
@@ -212,14 +221,16 @@ fn Run.ceilings(self) -> List<Int> {
 // These inverts, from the first peg on, have their cover and are never too flat.
 spec fn is_covered_and_falling(run: Run, inverts: [Int]) -> Bool {
   inverts.size <= run.pegs.size
-    and (every at, invert in inverts { keeps_cover(run.design, run.pegs[at].ground, invert) })
+    and (every at, invert in inverts {
+      keeps_cover(run.design, run.pegs[at], run.pegs[at].ground, invert)
+    })
     and every at in 1..inverts.size { inverts[at - 1] - inverts[at] >= run.falls_to(at).least }
 }
 
 // Each ceiling is set by its own peg's cover, or by the ceiling before it.
 spec fn is_tight(run: Run, ceilings: [Int]) -> Bool {
   ceilings.size <= run.pegs.size and every at, ceiling in ceilings {
-    ceiling == run.design.highest_covered_invert(run.pegs[at].ground)
+    ceiling == run.design.highest_covered_invert(run.pegs[at])
       or (at > 0 and ceiling == ceilings[at - 1] - run.falls_to(at).least)
   }
 }
@@ -229,14 +240,14 @@ fn Run.limiting_peg(self, ceilings: [Int]) -> Size {
   require ceilings.size == @pegs.size
   proved require is_covered_and_falling(self, ceilings) and is_tight(self, ceilings)
   claim result < @pegs.size
-  claim not keeps_cover(@design, @pegs[result].ground, ceilings[result] + 1)
+  claim not keeps_cover(@design, @pegs[result], @pegs[result].ground, ceilings[result] + 1)
   claim ceilings[result] == ceilings[ceilings.size - 1] + least_rise(self, result)
 
   for at in reverse 1..@pegs.size {
     // Below the limiting peg, the ceilings follow the flattest pipe.
     invariant ceilings[at - 1] == ceilings[ceilings.size - 1] + least_rise(self, at - 1)
 
-    if ceilings[at] == @design.highest_covered_invert(@pegs[at].ground) { return at }
+    if ceilings[at] == @design.highest_covered_invert(@pegs[at]) { return at }
   }
 
   0

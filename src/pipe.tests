@@ -58,6 +58,15 @@ test "of several pegs that are short of cover, the shortest is named" {
   panic("the pipe was accepted")
 }
 
+test "a peg's own cover replaces the design's, whether it's more or less" {
+  var run = run_over([49_632, 51_000, 49_712])
+  run.pegs[0].cover = 300
+  expect choose_inverts(run) == [49_220, 49_110, 49_000]
+
+  run.pegs[2].cover = 601
+  expect choose_inverts(run) fails InletTooHigh { shortfall: 1, highest_inlet: 48_999, .. }
+}
+
 test "a section is refused when the tolerance leaves it no fall" {
   expect choose_inverts(run_over([51_000, 51_000], spacing: 2400)) == [49_050, 49_000]
   expect choose_inverts(run_over([51_000, 51_000], spacing: 2399)) fails SectionTooShort { .. }

@@ -34,6 +34,7 @@ pub fn plan_drain(written: [Entry], backsight: Sight?) -> Sheet {
     pegs = result.stations.map(station => station.peg)
     book.states_design(written, result.design)
       and book.states_pegs(written, result.reduction.setups, pegs)
+      and book.states_peg_limits(written, pegs)
   }
 
   claim if succeeds {
@@ -104,13 +105,18 @@ spec fn is_shallowest(run: Run, sheet: Sheet) -> Bool {
 spec fn is_covered_by_every_sight(sheet: Sheet, benchmark_level: Int, station: Station) -> Bool {
   setups = sheet.reduction.setups
   if station.peg.name == setups[0].sights.back.point {
-    return pipe.keeps_cover(sheet.design, benchmark_level, station.invert)
+    return pipe.keeps_cover(sheet.design, station.peg, benchmark_level, station.invert)
   }
 
   every setup in setups {
     every sight in points.forward_sights(setup) {
       if sight.point == station.peg.name {
-        pipe.keeps_cover(sheet.design, setup.line_of_sight - sight.reading, station.invert)
+        pipe.keeps_cover(
+          sheet.design,
+          station.peg,
+          setup.line_of_sight - sight.reading,
+          station.invert,
+        )
       }
     }
   }
@@ -123,7 +129,8 @@ spec fn is_aimed_below_ground(sheet: Sheet, station: Station) -> Bool {
   any index, setup in sheet.reduction.setups {
     station.tripod.name == "{index + 1}" and any sight in points.forward_sights(setup) {
       sight.point == station.peg.name
-        and aim.on_top - sight.reading >= sheet.design.cover + sheet.design.tolerance
+        and aim.on_top - sight.reading
+          >= pipe.required_cover(sheet.design, station.peg) + sheet.design.tolerance
     }
   }
 }
@@ -203,14 +210,17 @@ fn set_out(run: Run, tripods: [Tripod]) -> List<Station> {
 
   // The cover that's reported is never short.
   claim if succeeds {
-    every station in result { station.least_cover >= run.design.cover }
+    every station in result {
+      station.least_cover >= pipe.required_cover(run.design, station.peg)
+    }
   }
 
   // No reading is on a part of the staff that's hidden in the trench, or below its foot.
   claim if succeeds {
     every station in result {
       if station.aim is some(aim) {
-        aim.on_invert >= station.peg.ground - station.invert and aim.on_top >= run.design.cover
+        aim.on_invert >= station.peg.ground - station.invert
+          and aim.on_top >= pipe.required_cover(run.design, station.peg)
       }
     }
   }

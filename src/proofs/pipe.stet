@@ -27,12 +27,13 @@ proof fn flattest_keeps_slopes(run: Run, end: Int) {
 proof fn refusal_is_true(run: Run, limiting: Int, highest_inlet: Int) {
   require every at in 1..run.pegs.size { run.falls_to(at).least <= run.falls_to(at).most }
   require every at, peg in run.pegs {
-    keeps_cover(run.design, peg.ground, highest_inlet + least_rise(run, at))
+    keeps_cover(run.design, peg, peg.ground, highest_inlet + least_rise(run, at))
   }
 
   require 0 <= limiting < run.pegs.size
   require not keeps_cover(
     run.design,
+    run.pegs[limiting],
     run.pegs[limiting].ground,
     highest_inlet + least_rise(run, limiting) + 1,
   )
