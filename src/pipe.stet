@@ -1,8 +1,6 @@
 // Chooses the pipe's level at each peg. That level is the invert: the bottom of the bore.
 import ./lengths { Length, Level }
 
-part proofs/pipe
-
 // The N of a slope of 1 in N, so a larger one is flatter.
 pub type Gradient = Int where 1 <= it <= lengths.max_length
 
@@ -15,22 +13,32 @@ pub data Design {
   tolerance: Length,    // how far too high or too low the pipe may be set at each peg
 }
 
+// The limits of the vertical drop in a chamber.
+pub data Backdrop { least: Length, most: Length }
+
 pub data Peg {
   name: Text,
   distance: Length,
   ground: Int,
   cover: Length? = none,  // replaces the design's cover here
+  backdrop: Backdrop? = none,
 }
 
 // The pegs go downstream, and the last one is at the tank's inlet.
 pub data Run { design: Design, pegs: List<Peg> }
   where pegs.size >= 2 and every at in 1..pegs.size { pegs[at - 1].distance < pegs[at].distance }
 
-// A range of falls over one section, in millimeters. It's empty if `least` is above `most`.
+// A pipe has these at each peg. They're the same unless the peg has a backdrop.
+pub data Inverts { arriving: Int, leaving: Int }
+
+// A range of falls over one section or backdrop. It's empty if `least` is above `most`.
 pub data Falls { least: Int, most: Int }
 
 // No fall between these pegs survives the tolerance.
 pub data SectionTooShort { upper: Peg, lower: Peg }
+
+// No drop in this peg's backdrop survives the tolerance.
+pub data BackdropTooTight { peg: Peg }
 
 // The pipe lacks `shortfall` of cover at this peg, even when it's as flat as it may be.
 pub data InletTooHigh { peg: Peg, shortfall: Int, highest_inlet: Int }
@@ -62,38 +70,88 @@ fn Design.safe_falls(self, length: Length) -> Falls {
   }
 }
 
-// The pipe has its cover, even if it's set too high by the whole tolerance.
-pub spec fn keeps_cover(design: Design, peg: Peg, ground: Int, invert: Int) -> Bool {
+// The drop is within its backdrop's limits, however each invert is set within the tolerance. With
+// no backdrop, there's no drop.
+pub spec fn keeps_drop(design: Design, peg: Peg, drop: Int) -> Bool {
+  backdrop = peg.backdrop else return drop == 0
+  every upper_error in -design.tolerance..=design.tolerance {
+    every lower_error in -design.tolerance..=design.tolerance {
+      backdrop.allows(drop + upper_error - lower_error)
+    }
+  }
+}
+
+spec fn Backdrop.allows(self, drop: Int) -> Bool { @least <= drop <= @most }
+
+// The drops that may be planned at a peg.
+fn Design.safe_drops(self, peg: Peg) -> Falls {
+  claim every drop: Int {
+    keeps_drop(self, peg, drop) == (result.least <= drop <= result.most)
+  }
+
+  backdrop = peg.backdrop else return Falls { least: 0, most: 0 }
+  Falls { least: backdrop.least + 2 * @tolerance, most: backdrop.most - 2 * @tolerance }
+}
+
+// Both inverts have their cover under this ground, even if they're set high by the tolerance.
+pub spec fn keeps_cover(design: Design, peg: Peg, ground: Int, inverts: Inverts) -> Bool {
+  invert = max(inverts.arriving, inverts.leaving)
   ground - (invert + design.tolerance + design.pipe_height) >= required_cover(design, peg)
 }
 
 pub spec fn required_cover(design: Design, peg: Peg) -> Int { peg.cover else design.cover }
 
 fn Design.highest_covered_invert(self, peg: Peg) -> Int {
-  claim every invert: Int {
-    keeps_cover(self, peg, peg.ground, invert) == (invert <= result)
+  claim every inverts: Inverts {
+    keeps_cover(self, peg, peg.ground, inverts)
+      == (max(inverts.arriving, inverts.leaving) <= result)
   }
 
   peg.ground - (peg.cover else @cover) - @pipe_height - @tolerance
 }
 
-// All that's asked of a pipe, which has an invert for each peg.
-pub spec fn fits(run: Run, inverts: [Int]) -> Bool {
-  keeps_slopes(run, inverts)
-    and is_covered(run, inverts)
-    and inverts[inverts.size - 1] == run.design.inlet
+// All that's asked of a pipe.
+pub spec fn fits(run: Run, pipe: [Inverts]) -> Bool { ends_at(run, pipe, run.design.inlet) }
+
+// The pipe would fit if the inlet were at this level.
+spec fn ends_at(run: Run, pipe: [Inverts], level: Int) -> Bool {
+  leaves(run, pipe, run.pegs.size - 1, level)
 }
 
-spec fn keeps_slopes(run: Run, inverts: [Int]) -> Bool {
-  inverts.size == run.pegs.size and every at in 1..inverts.size {
-    length = run.pegs[at].distance - run.pegs[at - 1].distance
-    keeps_slope(run.design, length, inverts[at - 1] - inverts[at])
+// The pipe goes as far as this peg and leaves it at this level, with every rule kept so far.
+spec fn leaves(run: Run, pipe: [Inverts], at: Int, level: Int) -> Bool {
+  comes_to(run, pipe, at)
+    and passes(run.design, run.pegs[at], pipe[at])
+    and pipe[at].leaving == level
+}
+
+// The pipe goes as far as this peg, with its slopes and drops, and passes every peg before it.
+spec fn comes_to(run: Run, pipe: [Inverts], at: Int) -> Bool {
+  pipe.size == at + 1
+    and keeps_falls(run, pipe)
+    and every upstream in 0..at { passes(run.design, run.pegs[upstream], pipe[upstream]) }
+}
+
+spec fn passes(design: Design, peg: Peg, inverts: Inverts) -> Bool {
+  keeps_cover(design, peg, peg.ground, inverts)
+}
+
+// From the first peg to wherever it stops, the pipe keeps its slopes and its drops.
+spec fn keeps_falls(run: Run, pipe: [Inverts]) -> Bool {
+  0 < pipe.size <= run.pegs.size
+    and (every at, inverts in pipe {
+      keeps_drop(run.design, run.pegs[at], inverts.arriving - inverts.leaving)
+    })
+    and every at in 1..pipe.size {
+      length = run.pegs[at].distance - run.pegs[at - 1].distance
+      keeps_slope(run.design, length, pipe[at - 1].leaving - pipe[at].arriving)
+    }
+}
+
+pub spec fn is_nowhere_above(low: [Inverts], high: [Inverts]) -> Bool {
+  low.size == high.size and every at in 0..low.size {
+    low[at].arriving <= high[at].arriving and low[at].leaving <= high[at].leaving
   }
-}
-
-spec fn is_covered(run: Run, inverts: [Int]) -> Bool {
-  inverts.size == run.pegs.size
-    and every at, peg in run.pegs { keeps_cover(run.design, peg, peg.ground, inverts[at]) }
 }
 
 // The pegs are neighbors, and no fall at all between them keeps the slope.
@@ -104,53 +162,36 @@ pub spec fn SectionTooShort.is_true_of(self, run: Run) -> Bool {
     }
 }
 
+pub spec fn BackdropTooTight.is_true_of(self, run: Run) -> Bool {
+  run.pegs.has(@peg) and every drop: Int { not keeps_drop(run.design, @peg, drop) }
+}
+
+// A pipe could end at `highest_inlet`, and none any higher. Raising that one to the inlet takes no
+// more than `shortfall` from its cover, and no pipe to the inlet lacks less at this peg.
 pub spec fn InletTooHigh.is_true_of(self, run: Run) -> Bool {
   @shortfall > 0
-    and is_highest_inlet(run, @highest_inlet)
-    and any at in 0..run.pegs.size { run.pegs[at] == @peg and is_short_by(run, at, @shortfall) }
+    and @shortfall == run.design.inlet - @highest_inlet
+    and can_end_at(run, @highest_inlet)
+    and (every level: Int {
+      if can_end_at(run, level) { level <= @highest_inlet }
+    })
+    and any at, peg in run.pegs { peg == @peg and inlet_leaves_short(run, at, @shortfall) }
 }
 
-// A pipe could end at this level with its slopes and its cover, and none could end any higher.
-spec fn is_highest_inlet(run: Run, level: Int) -> Bool {
-  example = flattest_pipe(run, level)
-  keeps_slopes(run, example)
-    and is_covered(run, example)
-    and example[example.size - 1] == level
-    and every other: List<Int> {
-      if keeps_slopes(run, other) and is_covered(run, other) { other[other.size - 1] <= level }
-    }
+spec fn can_end_at(run: Run, level: Int) -> Bool {
+  any pipe: List<Inverts> { ends_at(run, pipe, level) }
 }
 
-// Of the pipes that keep their slopes and end at the inlet, one would be covered at this peg by
-// `shortfall` more soil, and none by less.
-spec fn is_short_by(run: Run, at: Int, shortfall: Int) -> Bool {
+// Every pipe that falls safely to the inlet lacks at least this much cover at this peg.
+spec fn inlet_leaves_short(run: Run, at: Int, shortfall: Int) -> Bool {
   peg = run.pegs.get(at) else return false
-  example = flattest_pipe(run, run.design.inlet)
-  keeps_slopes(run, example)
-    and example[example.size - 1] == run.design.inlet
-    and keeps_cover(run.design, peg, peg.ground + shortfall, example[at])
-    and every other: List<Int> {
-      if keeps_slopes(run, other) and other[other.size - 1] == run.design.inlet {
-        not keeps_cover(run.design, peg, peg.ground + shortfall - 1, other[at])
-      }
+  every pipe: List<Inverts> {
+    if keeps_falls(run, pipe)
+        and pipe.size == run.pegs.size
+        and pipe[pipe.size - 1].leaving == run.design.inlet {
+      not keeps_cover(run.design, peg, peg.ground + shortfall - 1, pipe[at])
     }
-}
-
-// The pipe that ends at this level with every section as flat as is safe. The claims only use it as
-// an example, so a mistake here can't make a false one pass.
-spec fn flattest_pipe(run: Run, end: Int) -> [Int] {
-  range_list(0, run.pegs.size).map(at => end + least_rise(run, at))
-}
-
-// How far that pipe is above its end at this peg.
-spec fn least_rise(run: Run, at: Int) -> Int {
-  decreases run.pegs.size - at
-
-  if 0 <= at < run.pegs.size - 1 { run.falls_to(at + 1).least + least_rise(run, at + 1) } else { 0 }
-}
-
-pub spec fn is_nowhere_above(low: [Int], high: [Int]) -> Bool {
-  low.size == high.size and every at in 0..low.size { low[at] <= high[at] }
+  }
 }
 
 // The safe falls of the section that ends at this peg.
@@ -160,125 +201,83 @@ fn Run.falls_to(self, at: Int) -> Falls {
   @design.safe_falls(@pegs[at].distance - @pegs[at - 1].distance)
 }
 
+fn Run.drops_at(self, at: Int) -> Falls {
+  require 0 <= at < @pegs.size
+
+  @design.safe_drops(@pegs[at])
+}
+
+fn Falls.is_empty(self) -> Bool { @least > @most }
+
 // Returns the inverts of the shallowest pipe that fits.
-pub fn choose_inverts(run: Run) -> List<Int> {
+pub fn choose_inverts(run: Run) -> List<Inverts> {
   claim if succeeds { fits(run, result) }
 
-  // If any pipe fits, one is chosen, and it's at least as high at every peg.
-  claim every other: List<Int> {
+  // If any pipe fits, one is chosen, and it's at least as high at every invert.
+  claim every other: List<Inverts> {
     if fits(run, other) { succeeds and is_nowhere_above(other, result) }
   }
 
   claim if fails SectionTooShort(refusal) { refusal.is_true_of(run) }
+  claim if fails BackdropTooTight(refusal) { refusal.is_true_of(run) }
   claim if fails InletTooHigh(refusal) { refusal.is_true_of(run) }
 
-  for at in 1..run.pegs.size {
-    falls = run.falls_to(at)
-    if falls.least > falls.most {
-      fail SectionTooShort { upper: run.pegs[at - 1], lower: run.pegs[at] }
+  for at, peg in run.pegs {
+    if at > 0 and run.falls_to(at).is_empty() {
+      fail SectionTooShort { upper: run.pegs[at - 1], lower: peg }
     }
+
+    if run.drops_at(at).is_empty() { fail BackdropTooTight { peg } }
   }
 
   ceilings = run.ceilings()
   highest_inlet = ceilings[ceilings.size - 1]
   if run.design.inlet > highest_inlet {
     shortfall = run.design.inlet - highest_inlet
-    at = run.limiting_peg(ceilings)
-    proof ceilings_clear_flattest(run, ceilings)
-    proof refusal_is_true(run, at, highest_inlet)
-    fail InletTooHigh { peg: run.pegs[at], shortfall, highest_inlet }
+    fail InletTooHigh { peg: run.pegs[run.limiting_peg(ceilings)], shortfall, highest_inlet }
   }
 
   run.climb_from_inlet(ceilings)
 }
 
-// The highest that the invert can be at each peg, given the cover there and at every peg upstream.
+// The highest that the pipe can leave each peg, given the cover there and at every peg upstream.
 fn Run.ceilings(self) -> List<Int> {
-  claim result.size == @pegs.size and is_covered_and_falling(self, result)
-  claim every other: List<Int> {
-    if fits(self, other) { is_nowhere_above(other, result) }
-  }
-
-  claim is_tight(self, result)
-
-  var ceilings: List<Int> = [@design.highest_covered_invert(@pegs[0])]
-  for at in 1..@pegs.size {
-    // The ceilings so far are low enough, and no pipe that fits is above them.
-    invariant ceilings.size == at and is_covered_and_falling(self, ceilings)
-    invariant every other: List<Int> {
-      if fits(self, other) {
-        every done in 0..at { other[done] <= ceilings[done] }
-      }
+  var ceilings = List<Int>()
+  for at, peg in @pegs {
+    var arriving = @design.highest_covered_invert(peg)
+    if at > 0 {
+      arriving = min(arriving, ceilings[at - 1] - @falls_to(at).least)
     }
 
-    covered = @design.highest_covered_invert(@pegs[at])
-    ceilings.push(min(covered, ceilings[at - 1] - @falls_to(at).least))
+    ceilings.push(arriving - @drops_at(at).least)
   }
 
   ceilings
 }
 
-// These inverts, from the first peg on, have their cover and are never too flat.
-spec fn is_covered_and_falling(run: Run, inverts: [Int]) -> Bool {
-  inverts.size <= run.pegs.size
-    and (every at, invert in inverts {
-      keeps_cover(run.design, run.pegs[at], run.pegs[at].ground, invert)
-    })
-    and every at in 1..inverts.size { inverts[at - 1] - inverts[at] >= run.falls_to(at).least }
-}
-
-// Each ceiling is set by its own peg's cover, or by the ceiling before it.
-spec fn is_tight(run: Run, ceilings: [Int]) -> Bool {
-  ceilings.size <= run.pegs.size and every at, ceiling in ceilings {
-    ceiling == run.design.highest_covered_invert(run.pegs[at])
-      or (at > 0 and ceiling == ceilings[at - 1] - run.falls_to(at).least)
-  }
-}
-
-// The index of the peg whose cover sets the ceiling at the tank.
+// The index of the peg whose cover sets the highest inlet.
 fn Run.limiting_peg(self, ceilings: [Int]) -> Size {
-  require ceilings.size == @pegs.size
-  proved require is_covered_and_falling(self, ceilings) and is_tight(self, ceilings)
-  claim result < @pegs.size
-  claim not keeps_cover(@design, @pegs[result], @pegs[result].ground, ceilings[result] + 1)
-  claim ceilings[result] == ceilings[ceilings.size - 1] + least_rise(self, result)
-
   for at in reverse 1..@pegs.size {
-    // Below the limiting peg, the ceilings follow the flattest pipe.
-    invariant ceilings[at - 1] == ceilings[ceilings.size - 1] + least_rise(self, at - 1)
-
-    if ceilings[at] == @design.highest_covered_invert(@pegs[at]) { return at }
+    arriving = ceilings[at] + @drops_at(at).least
+    if arriving == @design.highest_covered_invert(@pegs[at]) { return at }
   }
 
   0
 }
 
-// Works upstream from the tank, rising as steeply as the slope and the ceilings allow.
-fn Run.climb_from_inlet(self, ceilings: [Int]) -> List<Int> {
-  require ceilings.size == @pegs.size
-  proved require is_covered_and_falling(self, ceilings)
-  proved require @design.inlet <= ceilings[ceilings.size - 1]
-  proved require every at in 1..@pegs.size { @falls_to(at).least <= @falls_to(at).most }
-  claim fits(self, result)
-  claim every other: List<Int> {
-    if fits(self, other) and is_nowhere_above(other, ceilings) { is_nowhere_above(other, result) }
-  }
-
-  var inverts = List<Int>.filled(@pegs.size, @design.inlet)
-  for at in reverse 1..@pegs.size {
-    invariant every done in at - 1..@pegs.size { inverts[done] <= ceilings[done] }
-    invariant every done in at..@pegs.size {
-      @falls_to(done).least <= inverts[done - 1] - inverts[done] <= @falls_to(done).most
+// Works upstream from the tank, rising as steeply as the slopes, the drops and the ceilings allow.
+fn Run.climb_from_inlet(self, ceilings: [Int]) -> List<Inverts> {
+  var pipe = List.filled(@pegs.size, Inverts { arriving: @design.inlet, leaving: @design.inlet })
+  for at in reverse 0..@pegs.size {
+    leaving = if at == @pegs.size - 1 {
+      @design.inlet
+    } else {
+      min(ceilings[at], pipe[at + 1].arriving + @falls_to(at + 1).most)
     }
 
-    invariant every other: List<Int> {
-      if fits(self, other) and is_nowhere_above(other, ceilings) {
-        every done in at - 1..@pegs.size { other[done] <= inverts[done] }
-      }
-    }
-
-    inverts[at - 1] = min(ceilings[at - 1], inverts[at] + @falls_to(at).most)
+    drops = @drops_at(at)
+    pipe[at] = Inverts { arriving: min(ceilings[at] + drops.least, leaving + drops.most), leaving }
   }
 
-  inverts
+  pipe
 }

@@ -16,6 +16,11 @@ fn run_over(grounds: [Int], design: Design = usual, spacing: Int = 6000) -> Run 
   Run { design, pegs }
 }
 
+// A pipe with no drops.
+fn unbroken(inverts: [Int]) -> List<Inverts> {
+  inverts.map(invert => Inverts { arriving: invert, leaving: invert })
+}
+
 test "a section's falls are rounded inward, with twice the tolerance off each limit" {
   expect usual.safe_falls(6000) == Falls { least: 110, most: 140 }
   expect usual.safe_falls(6001) == Falls { least: 111, most: 140 }
@@ -23,16 +28,16 @@ test "a section's falls are rounded inward, with twice the tolerance off each li
 }
 
 test "under high ground, the pipe climbs from the tank as steeply as it may" {
-  expect choose_inverts(run_over([51_000, 51_000, 51_000])) == [49_280, 49_140, 49_000]
+  expect choose_inverts(run_over([51_000, 51_000, 51_000])) == unbroken([49_280, 49_140, 49_000])
 }
 
 test "a hollow holds the pipe down on both sides of it" {
   expect choose_inverts(run_over([51_000, 49_942, 51_000, 51_000]))
-    == [49_370, 49_230, 49_120, 49_000]
+    == unbroken([49_370, 49_230, 49_120, 49_000])
 }
 
 test "exact cover passes" {
-  expect choose_inverts(run_over([49_932, 49_822, 49_712])) == [49_220, 49_110, 49_000]
+  expect choose_inverts(run_over([49_932, 49_822, 49_712])) == unbroken([49_220, 49_110, 49_000])
 }
 
 test "cover that's a millimeter short is refused, and its peg is named" {
@@ -61,15 +66,59 @@ test "of several pegs that are short of cover, the shortest is named" {
 test "a peg's own cover replaces the design's, whether it's more or less" {
   var run = run_over([49_632, 51_000, 49_712])
   run.pegs[0].cover = 300
-  expect choose_inverts(run) == [49_220, 49_110, 49_000]
+  expect choose_inverts(run) == unbroken([49_220, 49_110, 49_000])
 
   run.pegs[2].cover = 601
   expect choose_inverts(run) fails InletTooHigh { shortfall: 1, highest_inlet: 48_999, .. }
 }
 
 test "a section is refused when the tolerance leaves it no fall" {
-  expect choose_inverts(run_over([51_000, 51_000], spacing: 2400)) == [49_050, 49_000]
+  expect choose_inverts(run_over([51_000, 51_000], spacing: 2400)) == unbroken([49_050, 49_000])
   expect choose_inverts(run_over([51_000, 51_000], spacing: 2399)) fails SectionTooShort { .. }
+}
+
+// Three pegs, with a backdrop at the middle one.
+fn stepped(grounds: [Int], least: Length, most: Length) -> Run {
+  var run = run_over(grounds)
+  run.pegs[1].backdrop = Backdrop { least, most }
+  run
+}
+
+test "a backdrop drops as far as its limit and its cover allow" {
+  (ground, arriving) = each((52_000, 50_030), (50_500, 49_788))
+  expect choose_inverts(stepped([52_000, ground, 52_000], 300, 900))[1]
+    == Inverts { arriving, leaving: 49_140 }
+}
+
+test "a backdrop's least drop, with twice the tolerance, counts against the inlet" {
+  expect choose_inverts(stepped([52_000, 50_132, 52_000], 300, 900))[1]
+    == Inverts { arriving: 49_420, leaving: 49_110 }
+  expect choose_inverts(stepped([52_000, 50_131, 52_000], 300, 900)) fails InletTooHigh {
+    peg: Peg { name: "P2", .. },
+    shortfall: 1,
+    highest_inlet: 48_999,
+  }
+}
+
+test "a backdrop is refused when the tolerance leaves it no drop" {
+  grounds = [52_000, 52_000, 52_000]
+  expect choose_inverts(stepped(grounds, 300, 320))[1]
+    == Inverts { arriving: 49_450, leaving: 49_140 }
+  expect choose_inverts(stepped(grounds, 300, 319)) fails BackdropTooTight { .. }
+}
+
+test "of a section and a backdrop that have no fall, the one upstream is refused" {
+  run = stepped([52_000, 52_000, 52_000], 300, 300)
+  [first, chamber, last] = run.pegs else panic("it has three pegs")
+  expect choose_inverts(Run {
+    ..run,
+    pegs: [Peg { ..first, distance: 5999 }, chamber, last],
+  }) fails SectionTooShort { .. }
+
+  expect choose_inverts(Run {
+    ..run,
+    pegs: [first, chamber, Peg { ..last, distance: 6001 }],
+  }) fails BackdropTooTight { .. }
 }
 
 // The model tries every pipe in a small world, with every setting error.
@@ -122,6 +171,6 @@ test "the pipe is the highest that a search of every pipe finds" {
   }
 
   chosen = choose_inverts(run)
-  expect pipes.has(chosen)
-  expect pipes.all(other => other[0] <= chosen[0] and other[1] <= chosen[1])
+  expect pipes.any(other => unbroken(other) == chosen)
+  expect pipes.all(other => other[0] <= chosen[0].leaving and other[1] <= chosen[1].leaving)
 }

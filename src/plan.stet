@@ -1,7 +1,7 @@
 // Plans a drain from its book, and turns the chosen pipe into the staff readings that set it out.
 import ./book
 import ./entries { Entry }
-import ./pipe { Peg, Run }
+import ./pipe { Inverts, Peg, Run }
 import ./points { Point, Points }
 import ./survey { ReducedSetup, Reduction, Sight }
 
@@ -13,7 +13,14 @@ pub data Aim { on_invert: Int, on_top: Int }
 
 // `least_cover` is what's left if the pipe is set too high by the whole tolerance. `aim` is none
 // if the ground at the peg is above the line of sight, so that the staff can't be seen.
-pub data Station { peg: Peg, invert: Int, least_cover: Int, tripod: Tripod, aim: Aim? }
+pub data Target { invert: Int, least_cover: Int, aim: Aim? }
+
+// The two targets are the same unless the peg has a backdrop.
+pub data Station { peg: Peg, tripod: Tripod, arriving: Target, leaving: Target }
+
+spec fn Station.inverts(self) -> Inverts {
+  Inverts { arriving: @arriving.invert, leaving: @leaving.invert }
+}
 
 // What the pipe is laid from, with a station for each peg. Only `plan_drain` can make one.
 pub type Sheet {
@@ -50,7 +57,10 @@ pub fn plan_drain(written: [Entry], backsight: Sight?) -> Sheet {
   }
 
   claim if succeeds and backsight is none {
-    every station in result.stations { is_aimed_below_ground(result, station) }
+    every station in result.stations {
+      is_aimed_below_ground(result, station, station.arriving)
+        and is_aimed_below_ground(result, station, station.leaving)
+    }
   }
 
   // If any pipe fits the book's run, the sheet has the shallowest. If none does, the reason is
@@ -58,8 +68,9 @@ pub fn plan_drain(written: [Entry], backsight: Sight?) -> Sheet {
   claim if run_of(written) returns run {
     (if succeeds { is_shallowest(run, result) })
       and (if fails pipe.SectionTooShort(refusal) { refusal.is_true_of(run) })
+      and (if fails pipe.BackdropTooTight(refusal) { refusal.is_true_of(run) })
       and (if fails pipe.InletTooHigh(refusal) { refusal.is_true_of(run) })
-      and every other: List<Int> {
+      and every other: List<Inverts> {
         if pipe.fits(run, other) { succeeds or fails points.NoLevel(_) }
       }
   }
@@ -71,7 +82,11 @@ pub fn plan_drain(written: [Entry], backsight: Sight?) -> Sheet {
   }
 
   // The pipe is never blamed for a book that has no run.
-  claim if fails pipe.SectionTooShort(_) or fails pipe.InletTooHigh(_) { run_of(written) returns _ }
+  claim if fails pipe.SectionTooShort(_)
+      or fails pipe.BackdropTooTight(_)
+      or fails pipe.InletTooHigh(_) {
+    run_of(written) returns _
+  }
 
   reduction = survey.reduce(book.read_survey(written))
   surveyed = Points(reduction)
@@ -91,11 +106,11 @@ spec fn run_of(written: [Entry]) -> Run fails entries.Mistake | survey.Excessive
 }
 
 spec fn is_shallowest(run: Run, sheet: Sheet) -> Bool {
-  inverts = sheet.stations.map(station => station.invert)
+  inverts = sheet.stations.map(station => station.inverts())
   sheet.design == run.design
     and sheet.stations.map(station => station.peg) == run.pegs
     and pipe.fits(run, inverts)
-    and every other: List<Int> {
+    and every other: List<Inverts> {
       if pipe.fits(run, other) { pipe.is_nowhere_above(other, inverts) }
     }
 }
@@ -105,7 +120,7 @@ spec fn is_shallowest(run: Run, sheet: Sheet) -> Bool {
 spec fn is_covered_by_every_sight(sheet: Sheet, benchmark_level: Int, station: Station) -> Bool {
   setups = sheet.reduction.setups
   if station.peg.name == setups[0].sights.back.point {
-    return pipe.keeps_cover(sheet.design, station.peg, benchmark_level, station.invert)
+    return pipe.keeps_cover(sheet.design, station.peg, benchmark_level, station.inverts())
   }
 
   every setup in setups {
@@ -115,7 +130,7 @@ spec fn is_covered_by_every_sight(sheet: Sheet, benchmark_level: Int, station: S
           sheet.design,
           station.peg,
           setup.line_of_sight - sight.reading,
-          station.invert,
+          station.inverts(),
         )
       }
     }
@@ -124,8 +139,8 @@ spec fn is_covered_by_every_sight(sheet: Sheet, benchmark_level: Int, station: S
 
 // This is what the contractor could check with no levels at all. From the setup that's named, the
 // staff reads more on top of the pipe than it did on the peg, by at least the cover and tolerance.
-spec fn is_aimed_below_ground(sheet: Sheet, station: Station) -> Bool {
-  aim = station.aim else return false
+spec fn is_aimed_below_ground(sheet: Sheet, station: Station, target: Target) -> Bool {
+  aim = target.aim else return false
   any index, setup in sheet.reduction.setups {
     station.tripod.name == "{index + 1}" and any sight in points.forward_sights(setup) {
       sight.point == station.peg.name
@@ -184,10 +199,10 @@ fn new_tripod(surveyed: Points, backsight: Sight) -> Tripod {
 // Plans the run, given a tripod for each peg.
 fn set_out(run: Run, tripods: [Tripod]) -> List<Station> {
   require tripods.size == run.pegs.size
-  claim if succeeds { pipe.fits(run, result.map(station => station.invert)) }
-  claim every other: List<Int> {
+  claim if succeeds { pipe.fits(run, result.map(station => station.inverts())) }
+  claim every other: List<Inverts> {
     if pipe.fits(run, other) {
-      succeeds and pipe.is_nowhere_above(other, result.map(station => station.invert))
+      succeeds and pipe.is_nowhere_above(other, result.map(station => station.inverts()))
     }
   }
 
@@ -204,44 +219,64 @@ fn set_out(run: Run, tripods: [Tripod]) -> List<Station> {
   // Waste runs downhill, even from an end that was set low to one that was set high.
   claim if succeeds {
     every at in 1..result.size {
-      result[at - 1].invert - run.design.tolerance > result[at].invert + run.design.tolerance
+      result[at - 1].leaving.invert - run.design.tolerance
+        > result[at].arriving.invert + run.design.tolerance
+    }
+  }
+
+  // Nor does it ever have to climb out of a chamber.
+  claim if succeeds {
+    every station in result {
+      station.peg.backdrop is none
+        or station.arriving.invert - run.design.tolerance
+          >= station.leaving.invert + run.design.tolerance
     }
   }
 
   // The cover that's reported is never short.
   claim if succeeds {
     every station in result {
-      station.least_cover >= pipe.required_cover(run.design, station.peg)
+      min(station.arriving.least_cover, station.leaving.least_cover)
+        >= pipe.required_cover(run.design, station.peg)
     }
   }
 
   // No reading is on a part of the staff that's hidden in the trench, or below its foot.
   claim if succeeds {
     every station in result {
-      if station.aim is some(aim) {
-        aim.on_invert >= station.peg.ground - station.invert
-          and aim.on_top >= pipe.required_cover(run.design, station.peg)
-      }
+      is_readable(run.design, station.peg, station.arriving)
+        and is_readable(run.design, station.peg, station.leaving)
     }
   }
 
   claim if fails pipe.SectionTooShort(refusal) { refusal.is_true_of(run) }
+  claim if fails pipe.BackdropTooTight(refusal) { refusal.is_true_of(run) }
   claim if fails pipe.InletTooHigh(refusal) { refusal.is_true_of(run) }
 
   inverts = pipe.choose_inverts(run)
   List.filled_by(inverts.size, at => station_at(run.design, run.pegs[at], inverts[at], tripods[at]))
 }
 
+spec fn is_readable(design: pipe.Design, peg: Peg, target: Target) -> Bool {
+  aim = target.aim else return true
+  aim.on_invert >= peg.ground - target.invert and aim.on_top >= pipe.required_cover(design, peg)
+}
+
+pub spec fn is_accurate(design: pipe.Design, station: Station) -> Bool {
+  is_accurate_target(design, station, station.arriving)
+    and is_accurate_target(design, station, station.leaving)
+}
+
 // The cover that's reported is exact, and laying the pipe to either reading puts it at its planned
 // level. A peg has readings if, and only if, it's in sight.
-pub spec fn is_accurate(design: pipe.Design, station: Station) -> Bool {
+spec fn is_accurate_target(design: pipe.Design, station: Station, target: Target) -> Bool {
   line_of_sight = station.tripod.line_of_sight
-  top = station.invert + design.pipe_height
-  if top + design.tolerance + station.least_cover != station.peg.ground { return false }
+  top = target.invert + design.pipe_height
+  if top + design.tolerance + target.least_cover != station.peg.ground { return false }
 
-  aim = station.aim else return line_of_sight < station.peg.ground
+  aim = target.aim else return line_of_sight < station.peg.ground
   line_of_sight >= station.peg.ground
-    and line_of_sight - aim.on_invert == station.invert
+    and line_of_sight - aim.on_invert == target.invert
     and line_of_sight - aim.on_top == top
 }
 
@@ -249,11 +284,25 @@ pub spec fn is_accurate(design: pipe.Design, station: Station) -> Bool {
 pub spec fn keeps_slopes(design: pipe.Design, stations: [Station]) -> Bool {
   every at in 1..stations.size {
     length = stations[at].peg.distance - stations[at - 1].peg.distance
-    length > 0 and pipe.keeps_slope(design, length, stations[at - 1].invert - stations[at].invert)
+    length > 0
+      and pipe.keeps_slope(
+        design,
+        length,
+        stations[at - 1].leaving.invert - stations[at].arriving.invert,
+      )
   }
 }
 
-fn station_at(design: pipe.Design, peg: Peg, invert: Int, tripod: Tripod) -> Station {
+fn station_at(design: pipe.Design, peg: Peg, inverts: Inverts, tripod: Tripod) -> Station {
+  Station {
+    peg,
+    tripod,
+    arriving: target_at(design, peg, inverts.arriving, tripod),
+    leaving: target_at(design, peg, inverts.leaving, tripod),
+  }
+}
+
+fn target_at(design: pipe.Design, peg: Peg, invert: Int, tripod: Tripod) -> Target {
   top = invert + design.pipe_height
   aim: Aim? = if tripod.line_of_sight < peg.ground {
     none
@@ -261,5 +310,5 @@ fn station_at(design: pipe.Design, peg: Peg, invert: Int, tripod: Tripod) -> Sta
     Aim { on_invert: tripod.line_of_sight - invert, on_top: tripod.line_of_sight - top }
   }
 
-  Station { peg, invert, least_cover: peg.ground - top - design.tolerance, tripod, aim }
+  Target { invert, least_cover: peg.ground - top - design.tolerance, aim }
 }

@@ -1,8 +1,8 @@
 // Words the results and the refusals for the contractor.
 import unicode
 import ./lengths { meters }
-import ./pipe { Design, InletTooHigh, SectionTooShort }
-import ./plan { Sheet, Station }
+import ./pipe { BackdropTooTight, Design, InletTooHigh, SectionTooShort }
+import ./plan { Sheet, Station, Target }
 import ./survey { ExcessiveError, Reduction }
 
 // The reduced level book, with a row for each sight.
@@ -53,21 +53,24 @@ fn peg_table(stations: [Station]) -> Text {
     ["Peg", "Distance", "Ground", "Invert", "depth", "cover", "Setup", "invert", "pipe top"],
   ]
   for station in stations {
-    peg = station.peg
-    rows.push([
-      peg.name,
-      meters(peg.distance),
-      meters(peg.ground),
-      meters(station.invert),
-      meters(peg.ground - station.invert),
-      meters(station.least_cover),
-      station.tripod.name,
-      reading(station.aim?.on_invert),
-      reading(station.aim?.on_top),
-    ])
+    rows.push(peg_row(station.peg.name, station, station.arriving))
   }
 
   tabulate(rows, name_columns: 1)
+}
+
+fn peg_row(label: Str, station: Station, target: Target) -> List<Text> {
+  [
+    label,
+    meters(station.peg.distance),
+    meters(station.peg.ground),
+    meters(target.invert),
+    meters(station.peg.ground - target.invert),
+    meters(target.least_cover),
+    station.tripod.name,
+    reading(target.aim?.on_invert),
+    reading(target.aim?.on_top),
+  ]
 }
 
 fn reading(millimeters: Int?) -> Text {
@@ -77,7 +80,7 @@ fn reading(millimeters: Int?) -> Text {
 fn tripod_advice(stations: [Station]) -> Text {
   var advice = "A reading only holds until its tripod is moved. After that, sight a surveyed\n"
     + "point and run this again with --backsight POINT METERS.\n"
-  if stations.any(station => station.aim is none) {
+  if stations.any(station => station.arriving.aim is none) {
     advice.add("A peg marked - is above the line of sight, and needs a higher setup.\n")
   }
 
@@ -94,7 +97,7 @@ fn section_table(design: Design, stations: [Station]) -> Text {
     upper = stations[at - 1]
     lower = stations[at]
     length = lower.peg.distance - upper.peg.distance
-    fall = upper.invert - lower.invert
+    fall = upper.leaving.invert - lower.arriving.invert
     slopes = slopes_of(design, length, fall)
     rows.push([
       upper.peg.name,
@@ -190,6 +193,11 @@ pub fn excessive_error(refusal: ExcessiveError) -> Text {
 pub fn section_too_short(refusal: SectionTooShort) -> Text {
   "no fall from {refusal.upper.name} to {refusal.lower.name} keeps within the slope limits at the "
     + "worst setting error. It needs pegs further apart, a smaller tolerance or wider limits."
+}
+
+pub fn backdrop_too_tight(refusal: BackdropTooTight) -> Text {
+  "no drop in the backdrop at {refusal.peg.name} keeps within its limits at the worst setting error. "
+    + "It needs a smaller tolerance or wider limits."
 }
 
 pub fn inlet_too_high(refusal: InletTooHigh) -> Text {
