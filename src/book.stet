@@ -197,17 +197,25 @@ pub spec fn states_pegs(book: [Entry], setups: [ReducedSetup], pegs: [Peg]) -> B
 
 // Each peg has what the book asks for there, and no line is about a peg that's missing.
 pub spec fn states_peg_limits(book: [Entry], pegs: [Peg]) -> Bool {
-  (every peg in pegs { states_cover(book, peg) }) and every line in book {
-    if line.keyword == :cover_at {
-      any peg in pegs { peg.name == line.written_name() }
+  (every peg in pegs { states_cover(book, peg) and states_backdrop(book, peg) })
+    and every line in book {
+      if line.keyword is :cover_at | :backdrop {
+        any peg in pegs { peg.name == line.written_name() }
+      }
     }
-  }
 }
 
 spec fn states_cover(book: [Entry], peg: Peg) -> Bool {
   cover = peg.cover else return every line in book { not line.is_about(:cover_at, peg.name) }
   (any line in book { line.is_about(:cover_at, peg.name) }) and every line in book {
     if line.is_about(:cover_at, peg.name) { line.written_with_unit() == cover }
+  }
+}
+
+spec fn states_backdrop(book: [Entry], peg: Peg) -> Bool {
+  backdrop = peg.backdrop else return every line in book { not line.is_about(:backdrop, peg.name) }
+  (any line in book { line.is_about(:backdrop, peg.name) }) and every line in book {
+    if line.is_about(:backdrop, peg.name) { line.states_backdrop(backdrop) }
   }
 }
 
@@ -231,6 +239,7 @@ fn read_pegs(book: [Entry], surveyed: Points) -> List<Peg> {
   }
 
   covers = entries.by_point(book, :cover_at)
+  backdrops = entries.by_point(book, :backdrop)
   var pegs = List<Peg>(), names = Set<Text>()
   for done, entry in book {
     invariant states_pegs(book[..done], surveyed.setups, pegs)
@@ -249,11 +258,12 @@ fn read_pegs(book: [Entry], surveyed: Points) -> List<Peg> {
 
     point = surveyed.find(name) catch e { fail entry.mistake(e.message) }
     cover = covers.get(name)?.length_with_unit()
-    pegs.push(Peg { name, distance, ground: point.level, cover })
+    backdrop = backdrops.get(name)?.backdrop()
+    pegs.push(Peg { name, distance, ground: point.level, cover, backdrop })
   }
 
   for entry in book {
-    if entry.keyword == :cover_at and not names.has(entry.point()) {
+    if entry.keyword is :cover_at | :backdrop and not names.has(entry.point()) {
       fail entry.mistake("{entry.point()} isn't a peg")
     }
   }

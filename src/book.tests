@@ -140,3 +140,16 @@ test "cover-at needs a peg of its own, and a length" {
     == (35, "cover-at P1 was already given on line 33")
   expect mistake_with("cover-at P1 -1mm") == (33, "expected 0 or more, but found \"-1mm\"")
 }
+
+test "a backdrop needs a peg of its own, and two lengths with the least first" {
+  expect mistake_with("backdrop CP1 300mm 900mm") == (33, "CP1 isn't a peg")
+  expect mistake_with("backdrop P1 0m 1m\ncover-at P1 1m\nbackdrop P1 0m 1m")
+    == (35, "backdrop P1 was already given on line 33")
+  expect mistake_with("backdrop P1 {each("-1mm 1m", "0mm -1mm")}")
+    == (33, "expected 0 or more, but found \"-1mm\"")
+  expect mistake_with("backdrop P1 300 1m").1.ends_with("but found \"300\"")
+  expect mistake_with("backdrop P1 1001mm 1m")
+    == (33, "the least drop, 1001 mm, is above the greatest, 1000 mm")
+  expect run_from("backdrop P1 1000mm 1m\n{sample}").pegs[1].backdrop
+    == pipe.Backdrop { least: 1000, most: 1000 }
+}

@@ -1,7 +1,7 @@
 // Splits a level book into entries, each a keyword and its values, and reads those values.
 import unicode
 import ./lengths { Length, Level }
-import ./pipe { Gradient }
+import ./pipe { Backdrop, Gradient }
 
 // An entry has as many values as its keyword's example.
 pub table Keyword | word: Str       | example: Str {
@@ -19,6 +19,7 @@ pub table Keyword | word: Str       | example: Str {
   inlet           | "inlet"         | "48.700"
   peg             | "peg"           | "P1 6.0"
   cover_at        | "cover-at"      | "DRIVE 900mm"
+  backdrop        | "backdrop"      | "MH1 300mm 1.2m"
 }
 
 pub data Entry { line: Int, keyword: Keyword, values: List<Text> } where values.size > 0
@@ -62,7 +63,10 @@ pub fn parse(text: Str) -> List<Entry> {
 
     // This is refused here because `levels` never reads the pipe's figures.
     entry = Entry { line, keyword, values: words[1..] }
-    if has_exponent(entry.figure()) { fail entry.expected("a figure with no exponent") }
+    for figure in entry.figures() {
+      if has_exponent(figure) { fail entry.expected("a figure with no exponent", figure) }
+    }
+
     entries.push(entry)
   }
 
@@ -146,7 +150,11 @@ pub fn Entry.mistake(self, message: Str) -> Mistake { Mistake { line: @line, mes
 // In an entry about a point, its name comes first.
 pub fn Entry.point(self) -> Str { @values[0] }
 
-// Every entry ends with one figure.
+fn Entry.figures(self) -> [Text] {
+  if @values.size == 1 { @values } else { @values[1..] }
+}
+
+// Every entry ends with a figure, and only a backdrop has another.
 fn Entry.figure(self) -> Str { @values[@values.size - 1] }
 
 // What an entry says, for the claims. A figure is none if it isn't written that way.
@@ -155,12 +163,18 @@ spec fn Entry.written_figure(self) -> Str { @values[@values.size - 1] }
 pub spec fn Entry.written_meters(self) -> Int? { lengths.value_in_meters(@written_figure()) }
 pub spec fn Entry.written_with_unit(self) -> Int? { lengths.value_with_unit(@written_figure()) }
 
+pub spec fn Entry.states_backdrop(self, backdrop: Backdrop) -> Bool {
+  [_, least, most] = @values else return false
+  lengths.value_with_unit(least) == backdrop.least
+    and lengths.value_with_unit(most) == backdrop.most
+}
+
 pub spec fn Entry.written_gradient(self) -> Int? {
   parsed_int(try @written_figure().strip_prefix("1:"))
 }
 
-fn Entry.expected(self, wanted: Str) -> Mistake {
-  @mistake("expected {wanted}, but found \"{@figure()}\"")
+fn Entry.expected(self, wanted: Str, figure: Str) -> Mistake {
+  @mistake("expected {wanted}, but found \"{figure}\"")
 }
 
 pub fn Entry.level(self) -> Level {
@@ -169,8 +183,8 @@ pub fn Entry.level(self) -> Level {
   }
 
   millimeters = lengths.read_meters(@figure())
-    else fail @expected("meters to at most three places, such as 1.425")
-  @within_range(millimeters)
+    else fail @expected("meters to at most three places, such as 1.425", @figure())
+  @within_range(millimeters, @figure())
 }
 
 // A staff reading or a distance, in meters.
@@ -179,7 +193,7 @@ pub fn Entry.length(self) -> Length {
     (@written_meters() == length) == (succeeds and result == length)
   }
 
-  @not_negative(@level())
+  @not_negative(@level(), @figure())
 }
 
 // These need a unit, since a limit of 10 that was meant as millimeters would pass anything as
@@ -189,9 +203,29 @@ pub fn Entry.length_with_unit(self) -> Length {
     (@written_with_unit() == length) == (succeeds and result == length)
   }
 
-  millimeters = lengths.read_with_unit(@figure())
-    else fail @expected("a whole number of millimeters with a unit, such as 600mm or 0.6m")
-  @not_negative(@within_range(millimeters))
+  @read_length(@figure())
+}
+
+pub fn Entry.backdrop(self) -> Backdrop {
+  require @values.size == 3
+  claim every backdrop: Backdrop {
+    (@states_backdrop(backdrop) and backdrop.least <= backdrop.most)
+      == (succeeds and result == backdrop)
+  }
+
+  least = @read_length(@values[1])
+  most = @read_length(@values[2])
+  if least > most {
+    fail @mistake("the least drop, {least} mm, is above the greatest, {most} mm")
+  }
+
+  Backdrop { least, most }
+}
+
+fn Entry.read_length(self, figure: Str) -> Length {
+  millimeters = lengths.read_with_unit(figure)
+    else fail @expected("a whole number of millimeters with a unit, such as 600mm or 0.6m", figure)
+  @not_negative(@within_range(millimeters, figure), figure)
 }
 
 pub fn Entry.gradient(self) -> Gradient {
@@ -199,7 +233,8 @@ pub fn Entry.gradient(self) -> Gradient {
     (@written_gradient() == slope) == (succeeds and result == slope)
   }
 
-  read_gradient(@figure()) else fail @expected("a slope of 1 in a whole number, such as 1:60")
+  read_gradient(@figure())
+    else fail @expected("a slope of 1 in a whole number, such as 1:60", @figure())
 }
 
 fn read_gradient(word: Str) -> Gradient? {
@@ -207,10 +242,10 @@ fn read_gradient(word: Str) -> Gradient? {
   Gradient.of(try digits.to_int())
 }
 
-fn Entry.within_range(self, millimeters: Int) -> Level {
-  Level.of(millimeters) else fail @expected("no more than 1,000 km")
+fn Entry.within_range(self, millimeters: Int, figure: Str) -> Level {
+  Level.of(millimeters) else fail @expected("no more than 1,000 km", figure)
 }
 
-fn Entry.not_negative(self, millimeters: Level) -> Length {
-  Length.of(millimeters) else fail @expected("0 or more")
+fn Entry.not_negative(self, millimeters: Level, figure: Str) -> Length {
+  Length.of(millimeters) else fail @expected("0 or more", figure)
 }

@@ -13,8 +13,9 @@ test "each line becomes one entry, in order, with its line number" (
   var text = "", expected = List<Entry>(), line = 0
   for (keyword, figure, padding) in lines {
     is_about_point =
-      keyword is :benchmark | :backsight | :intermediate | :foresight | :peg | :cover_at
-    values: List<Text> = if is_about_point { ["P{line}", "{figure}"] } else { ["{figure}"] }
+      keyword is :benchmark | :backsight | :intermediate | :foresight | :peg | :cover_at | :backdrop
+    var values: List<Text> = if is_about_point { ["P{line}", "{figure}"] } else { ["{figure}"] }
+    if keyword == :backdrop { values.push("{figure}0") }
     written = "{keyword.word} {values.join(" ")}"
     padded = match padding {
       :bare => "{written}\n"
@@ -74,6 +75,15 @@ test "a figure with an exponent is refused on every kind of line" {
   number = line.trim_chars("m")
   exponent = each("e0", "E0", "e+1", "e-1", "E001", ".e1")
   expect parse("\n{number}{exponent}{line[number.size..]}") fails Mistake { line: some(2), .. }
+}
+
+test "an exponent is refused in a backdrop's first figure too, but not in its name" {
+  expect parse("backdrop MH1 3e2mm 1m") fails Mistake {
+    message: "expected a figure with no exponent, but found \"3e2mm\"",
+    ..,
+  }
+
+  expect entry("backdrop 3e2 300mm 1m").backdrop() == Backdrop { least: 300, most: 1000 }
 }
 
 test "a name, a comment or a figure that's still to come isn't taken for an exponent" {

@@ -288,6 +288,40 @@ test "a check that finds a peg a millimeter lower counts against its cover" with
   })
 }
 
+test "a backdrop has two rows, and a table of its own" with scenarios {
+  stepped = sample.replace("48.700", "48.290") + "backdrop P2 500mm 900mm"
+  with_tool(() => {
+    sheet = run_command("plan -", input: stepped).stdout
+    expect table_rows(sheet, "Peg")[2..4] == [
+      "P2 in 12.000 49.717 49.005 0.712 0.600 2 1.647 1.540",
+      "P2 out 12.000 49.717 48.495 1.222 1.110 2 2.157 2.050",
+    ]
+    expect table_rows(sheet, "Backdrop") == ["P2 0.510 0.500 0.520"]
+  })
+}
+
+test "a backdrop that's too tight for the tolerance is refused" with scenarios {
+  with_tool(() => {
+    expect run_command("plan -", input: "{sample}backdrop P2 300mm 319mm") == too_tight("P2")
+  })
+}
+
+fn too_tight(peg: Str) -> CommandResult {
+  stopped(
+    1,
+    "no drop in the backdrop at {peg} keeps within its limits at the worst setting error. "
+      + "It needs a smaller tolerance or wider limits.",
+  )
+}
+
+test "a backdrop that isn't at a peg stops the plan, but not the levels" with scenarios {
+  input = "{sample}backdrop CP1 300mm 900mm"
+  with_tool(() => {
+    expect run_command("plan -", input: input) == stopped(2, "line 33: CP1 isn't a peg")
+    expect run_command("levels -", input: input) == run_command("levels murphy.book")
+  })
+}
+
 // A made-up site, whose true levels the test knows. Each peg is sighted from a setup of its own.
 type GroundLevel = Int where -400 <= it <= 400
 type SightLevel = Int where 1000 <= it <= 2000

@@ -38,13 +38,18 @@ pub fn levels(reduction: Reduction) -> Text {
 // The sheet to lay the pipe from.
 pub fn setting_out(sheet: Sheet) -> Text {
   Sheet { reduction, design, stations } = sheet
-  [
+  var parts: List<Text> = [
     closure(reduction),
     "Least cover and worst slopes allow for setting the pipe {design.tolerance} mm high or low.\n",
     peg_table(stations),
     section_table(design, stations),
-    tripod_advice(stations),
-  ].join("\n")
+  ]
+  if stations.any(station => station.peg.backdrop is not none) {
+    parts.push(backdrop_table(design, stations))
+  }
+
+  parts.push(tripod_advice(stations))
+  parts.join("\n")
 }
 
 fn peg_table(stations: [Station]) -> Text {
@@ -53,7 +58,13 @@ fn peg_table(stations: [Station]) -> Text {
     ["Peg", "Distance", "Ground", "Invert", "depth", "cover", "Setup", "invert", "pipe top"],
   ]
   for station in stations {
-    rows.push(peg_row(station.peg.name, station, station.arriving))
+    name = station.peg.name
+    if station.peg.backdrop is none {
+      rows.push(peg_row(name, station, station.arriving))
+    } else {
+      rows.push(peg_row("{name} in", station, station.arriving))
+      rows.push(peg_row("{name} out", station, station.leaving))
+    }
   }
 
   tabulate(rows, name_columns: 1)
@@ -111,6 +122,19 @@ fn section_table(design: Design, stations: [Station]) -> Text {
   }
 
   tabulate(rows, name_columns: 2)
+}
+
+fn backdrop_table(design: Design, stations: [Station]) -> Text {
+  var rows: List<List<Text>> = [["Backdrop", "Drop", "Least", "Most"]]
+  margin = 2 * design.tolerance
+  for station in stations {
+    if station.peg.backdrop is none { continue }
+
+    drop = station.arriving.invert - station.leaving.invert
+    rows.push([station.peg.name, meters(drop), meters(drop - margin), meters(drop + margin)])
+  }
+
+  tabulate(rows, name_columns: 1)
 }
 
 type Tenths = Decimal(1)
