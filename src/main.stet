@@ -73,9 +73,7 @@ fn main() -> u8 {
       entries.Mistake(mistake) => stop(exit_bad_input, mistake.describe())
       points.NoLevel(e) => stop(exit_bad_input, e.message)
       survey.ExcessiveError(refusal) => stop(exit_refused, report.excessive_error(refusal))
-      pipe.SectionTooShort(refusal) => stop(exit_refused, report.section_too_short(refusal))
-      pipe.BackdropTooTight(refusal) => stop(exit_refused, report.backdrop_too_tight(refusal))
-      pipe.InletTooHigh(refusal) => stop(exit_refused, report.inlet_too_high(refusal))
+      pipe.Refusal(refusal) => stop(exit_refused, report.no_pipe(refusal))
     }
   }
 

@@ -34,14 +34,14 @@ pub data Inverts { arriving: Int, leaving: Int }
 // A range of falls over one section or backdrop. It's empty if `least` is above `most`.
 pub data Falls { least: Int, most: Int }
 
-// No fall between these pegs survives the tolerance.
-pub data SectionTooShort { upper: Peg, lower: Peg }
-
-// No drop in this peg's backdrop survives the tolerance.
-pub data BackdropTooTight { peg: Peg }
-
-// The pipe lacks `shortfall` of cover at this peg, even when it's as flat as it may be.
-pub data InletTooHigh { peg: Peg, shortfall: Int, highest_inlet: Int }
+// Why no pipe fits.
+pub type Refusal =
+  // No fall between these pegs survives the tolerance.
+  | section_too_short(upper: Peg, lower: Peg)
+  // No drop in this peg's backdrop does.
+  | backdrop_too_tight(peg: Peg)
+  // The pipe lacks `shortfall` of cover at this peg, even when it falls as little as it may.
+  | inlet_too_high(peg: Peg, shortfall: Int, highest_inlet: Int)
 
 // The slope is within its limits, however each end is set within the tolerance.
 pub spec fn keeps_slope(design: Design, length: Int, fall: Int) -> Bool {
@@ -154,28 +154,38 @@ pub spec fn is_nowhere_above(low: [Inverts], high: [Inverts]) -> Bool {
   }
 }
 
+pub spec fn Refusal.is_true_of(self, run: Run) -> Bool {
+  match self {
+    :section_too_short(upper, lower) => has_no_fall(run, upper, lower)
+    :backdrop_too_tight(peg) => has_no_drop(run, peg)
+    :inlet_too_high(peg, shortfall, highest) => is_inlet_too_high(run, peg, shortfall, highest)
+  }
+}
+
 // The pegs are neighbors, and no fall at all between them keeps the slope.
-pub spec fn SectionTooShort.is_true_of(self, run: Run) -> Bool {
-  (any at in 1..run.pegs.size { run.pegs[at - 1] == @upper and run.pegs[at] == @lower })
+spec fn has_no_fall(run: Run, upper: Peg, lower: Peg) -> Bool {
+  (any at in 1..run.pegs.size { run.pegs[at - 1] == upper and run.pegs[at] == lower })
     and every fall: Int {
-      not keeps_slope(run.design, @lower.distance - @upper.distance, fall)
+      not keeps_slope(run.design, lower.distance - upper.distance, fall)
     }
 }
 
-pub spec fn BackdropTooTight.is_true_of(self, run: Run) -> Bool {
-  run.pegs.has(@peg) and every drop: Int { not keeps_drop(run.design, @peg, drop) }
+spec fn has_no_drop(run: Run, peg: Peg) -> Bool {
+  run.pegs.has(peg) and every drop: Int { not keeps_drop(run.design, peg, drop) }
 }
 
-// A pipe could end at `highest_inlet`, and none any higher. Raising that one to the inlet takes no
-// more than `shortfall` from its cover, and no pipe to the inlet lacks less at this peg.
-pub spec fn InletTooHigh.is_true_of(self, run: Run) -> Bool {
-  @shortfall > 0
-    and @shortfall == run.design.inlet - @highest_inlet
-    and can_end_at(run, @highest_inlet)
+// A pipe could end at `highest`, and none any higher. Raising that one to the inlet takes no more
+// than `shortfall` from its cover, and no pipe to the inlet lacks less at this peg.
+spec fn is_inlet_too_high(run: Run, peg: Peg, shortfall: Int, highest: Int) -> Bool {
+  shortfall > 0
+    and shortfall == run.design.inlet - highest
+    and can_end_at(run, highest)
     and (every level: Int {
-      if can_end_at(run, level) { level <= @highest_inlet }
+      if can_end_at(run, level) { level <= highest }
     })
-    and any at, peg in run.pegs { peg == @peg and inlet_leaves_short(run, at, @shortfall) }
+    and any at in 0..run.pegs.size {
+      run.pegs[at] == peg and inlet_leaves_short(run, at, shortfall)
+    }
 }
 
 spec fn can_end_at(run: Run, level: Int) -> Bool {
@@ -218,23 +228,21 @@ pub fn choose_inverts(run: Run) -> List<Inverts> {
     if fits(run, other) { succeeds and is_nowhere_above(other, result) }
   }
 
-  claim if fails SectionTooShort(refusal) { refusal.is_true_of(run) }
-  claim if fails BackdropTooTight(refusal) { refusal.is_true_of(run) }
-  claim if fails InletTooHigh(refusal) { refusal.is_true_of(run) }
+  claim if fails Refusal(refusal) { refusal.is_true_of(run) }
 
   for at, peg in run.pegs {
     if at > 0 and run.falls_to(at).is_empty() {
-      fail SectionTooShort { upper: run.pegs[at - 1], lower: peg }
+      fail Refusal.section_too_short(run.pegs[at - 1], peg)
     }
 
-    if run.drops_at(at).is_empty() { fail BackdropTooTight { peg } }
+    if run.drops_at(at).is_empty() { fail Refusal.backdrop_too_tight(peg) }
   }
 
   ceilings = run.ceilings()
   highest_inlet = ceilings[ceilings.size - 1]
   if run.design.inlet > highest_inlet {
     shortfall = run.design.inlet - highest_inlet
-    fail InletTooHigh { peg: run.pegs[run.limiting_peg(ceilings)], shortfall, highest_inlet }
+    fail Refusal.inlet_too_high(run.pegs[run.limiting_peg(ceilings)], shortfall, highest_inlet)
   }
 
   run.climb_from_inlet(ceilings)

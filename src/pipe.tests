@@ -16,6 +16,11 @@ fn run_over(grounds: [Int], design: Design = usual, spacing: Int = 6000) -> Run 
   Run { design, pegs }
 }
 
+fn refusal_of(run: Run) -> Refusal {
+  _ = choose_inverts(run) catch refusal { return refusal }
+  panic("the pipe was accepted")
+}
+
 // A pipe with no drops.
 fn unbroken(inverts: [Int]) -> List<Inverts> {
   inverts.map(invert => Inverts { arriving: invert, leaving: invert })
@@ -45,22 +50,12 @@ test "cover that's a millimeter short is refused, and its peg is named" {
   var grounds = [49_932, 49_822, 49_712]
   grounds[at] -= 1
   run = run_over(grounds)
-  _ = choose_inverts(run) catch InletTooHigh(refusal) {
-    expect refusal == InletTooHigh { peg: run.pegs[at], shortfall: 1, highest_inlet: 48_999 }
-    return
-  }
-
-  panic("the pipe was accepted")
+  expect refusal_of(run) == :inlet_too_high(run.pegs[at], 1, 48_999)
 }
 
 test "of several pegs that are short of cover, the shortest is named" {
   run = run_over([49_930, 49_815, 49_709])
-  _ = choose_inverts(run) catch InletTooHigh(refusal) {
-    expect refusal == InletTooHigh { peg: run.pegs[1], shortfall: 7, highest_inlet: 48_993 }
-    return
-  }
-
-  panic("the pipe was accepted")
+  expect refusal_of(run) == :inlet_too_high(run.pegs[1], 7, 48_993)
 }
 
 test "a peg's own cover replaces the design's, whether it's more or less" {
@@ -69,12 +64,12 @@ test "a peg's own cover replaces the design's, whether it's more or less" {
   expect choose_inverts(run) == unbroken([49_220, 49_110, 49_000])
 
   run.pegs[2].cover = 601
-  expect choose_inverts(run) fails InletTooHigh { shortfall: 1, highest_inlet: 48_999, .. }
+  expect refusal_of(run) == :inlet_too_high(run.pegs[2], 1, 48_999)
 }
 
 test "a section is refused when the tolerance leaves it no fall" {
   expect choose_inverts(run_over([51_000, 51_000], spacing: 2400)) == unbroken([49_050, 49_000])
-  expect choose_inverts(run_over([51_000, 51_000], spacing: 2399)) fails SectionTooShort { .. }
+  expect choose_inverts(run_over([51_000, 51_000], spacing: 2399)) fails :section_too_short(_, _)
 }
 
 // Three pegs, with a backdrop at the middle one.
@@ -93,32 +88,27 @@ test "a backdrop drops as far as its limit and its cover allow" {
 test "a backdrop's least drop, with twice the tolerance, counts against the inlet" {
   expect choose_inverts(stepped([52_000, 50_132, 52_000], 300, 900))[1]
     == Inverts { arriving: 49_420, leaving: 49_110 }
-  expect choose_inverts(stepped([52_000, 50_131, 52_000], 300, 900)) fails InletTooHigh {
-    peg: Peg { name: "P2", .. },
-    shortfall: 1,
-    highest_inlet: 48_999,
-  }
+
+  run = stepped([52_000, 50_131, 52_000], 300, 900)
+  expect refusal_of(run) == :inlet_too_high(run.pegs[1], 1, 48_999)
 }
 
 test "a backdrop is refused when the tolerance leaves it no drop" {
   grounds = [52_000, 52_000, 52_000]
   expect choose_inverts(stepped(grounds, 300, 320))[1]
     == Inverts { arriving: 49_450, leaving: 49_140 }
-  expect choose_inverts(stepped(grounds, 300, 319)) fails BackdropTooTight { .. }
+  expect choose_inverts(stepped(grounds, 300, 319)) fails :backdrop_too_tight(_)
 }
 
 test "of a section and a backdrop that have no fall, the one upstream is refused" {
   run = stepped([52_000, 52_000, 52_000], 300, 300)
   [first, chamber, last] = run.pegs else panic("it has three pegs")
-  expect choose_inverts(Run {
-    ..run,
-    pegs: [Peg { ..first, distance: 5999 }, chamber, last],
-  }) fails SectionTooShort { .. }
+  above = Peg { ..first, distance: 5999 }
+  expect refusal_of(Run { ..run, pegs: [above, chamber, last] })
+    == :section_too_short(above, chamber)
 
-  expect choose_inverts(Run {
-    ..run,
-    pegs: [first, chamber, Peg { ..last, distance: 6001 }],
-  }) fails BackdropTooTight { .. }
+  below = Peg { ..last, distance: 6001 }
+  expect refusal_of(Run { ..run, pegs: [first, chamber, below] }) == :backdrop_too_tight(chamber)
 }
 
 // The model tries every pipe in a small world, with every setting error.

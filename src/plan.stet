@@ -67,9 +67,7 @@ pub fn plan_drain(written: [Entry], backsight: Sight?) -> Sheet {
   // true.
   claim if run_of(written) returns run {
     (if succeeds { is_shallowest(run, result) })
-      and (if fails pipe.SectionTooShort(refusal) { refusal.is_true_of(run) })
-      and (if fails pipe.BackdropTooTight(refusal) { refusal.is_true_of(run) })
-      and (if fails pipe.InletTooHigh(refusal) { refusal.is_true_of(run) })
+      and (if fails pipe.Refusal(refusal) { refusal.is_true_of(run) })
       and every other: List<Inverts> {
         if pipe.fits(run, other) { succeeds or fails points.NoLevel(_) }
       }
@@ -82,11 +80,7 @@ pub fn plan_drain(written: [Entry], backsight: Sight?) -> Sheet {
   }
 
   // The pipe is never blamed for a book that has no run.
-  claim if fails pipe.SectionTooShort(_)
-      or fails pipe.BackdropTooTight(_)
-      or fails pipe.InletTooHigh(_) {
-    run_of(written) returns _
-  }
+  claim if fails pipe.Refusal(_) { run_of(written) returns _ }
 
   reduction = survey.reduce(book.read_survey(written))
   surveyed = Points(reduction)
@@ -249,9 +243,7 @@ fn set_out(run: Run, tripods: [Tripod]) -> List<Station> {
     }
   }
 
-  claim if fails pipe.SectionTooShort(refusal) { refusal.is_true_of(run) }
-  claim if fails pipe.BackdropTooTight(refusal) { refusal.is_true_of(run) }
-  claim if fails pipe.InletTooHigh(refusal) { refusal.is_true_of(run) }
+  claim if fails pipe.Refusal(refusal) { refusal.is_true_of(run) }
 
   inverts = pipe.choose_inverts(run)
   List.filled_by(inverts.size, at => station_at(run.design, run.pegs[at], inverts[at], tripods[at]))

@@ -1,7 +1,7 @@
 // Words the results and the refusals for the contractor.
 import unicode
 import ./lengths { meters }
-import ./pipe { BackdropTooTight, Design, InletTooHigh, SectionTooShort }
+import ./pipe { Design }
 import ./plan { Sheet, Station, Target }
 import ./survey { ExcessiveError, Reduction }
 
@@ -214,19 +214,21 @@ pub fn excessive_error(refusal: ExcessiveError) -> Text {
     + "{refusal.closing_limit} mm. Check the readings, or level the loop again."
 }
 
-pub fn section_too_short(refusal: SectionTooShort) -> Text {
-  "no fall from {refusal.upper.name} to {refusal.lower.name} keeps within the slope limits at the "
-    + "worst setting error. It needs pegs further apart, a smaller tolerance or wider limits."
-}
-
-pub fn backdrop_too_tight(refusal: BackdropTooTight) -> Text {
-  "no drop in the backdrop at {refusal.peg.name} keeps within its limits at the worst setting error. "
-    + "It needs a smaller tolerance or wider limits."
-}
-
-pub fn inlet_too_high(refusal: InletTooHigh) -> Text {
-  "the cover at {refusal.peg.name} is {refusal.shortfall} mm short, even at the flattest safe slope. "
-    + "The inlet has to be at {meters(refusal.highest_inlet)} or lower."
+pub fn no_pipe(refusal: pipe.Refusal) -> Text {
+  match refusal {
+    :section_too_short(upper, lower) => {
+      "no fall from {upper.name} to {lower.name} keeps within the slope limits at the worst "
+        + "setting error. It needs pegs further apart, a smaller tolerance or wider limits."
+    }
+    :backdrop_too_tight(peg) => {
+      "no drop in the backdrop at {peg.name} keeps within its limits at the worst setting error. "
+        + "It needs a smaller tolerance or wider limits."
+    }
+    :inlet_too_high(peg, shortfall, highest_inlet) => {
+      "the cover at {peg.name} is {shortfall} mm short, even at the flattest safe slope. "
+        + "The inlet has to be at {meters(highest_inlet)} or lower."
+    }
+  }
 }
 
 fn signed(millimeters: Int) -> Text { "{if millimeters > 0 { "+" } else { "" }}{millimeters} mm" }
