@@ -160,6 +160,12 @@ pub spec fn states_design(book: [Entry], design: Design) -> Bool {
     and entries.sole(book, :cover)?.written_with_unit() == design.cover
     and entries.sole(book, :tolerance)?.written_with_unit() == design.tolerance
     and design.pipe_height == diameter - wall
+    and states_outlet(book, design)
+}
+
+spec fn states_outlet(book: [Entry], design: Design) -> Bool {
+  outlet = design.outlet else return entries.lacks(book, :outlet)
+  entries.sole(book, :outlet)?.written_meters() == outlet
 }
 
 fn read_design(book: [Entry]) -> Design {
@@ -186,6 +192,7 @@ fn read_design(book: [Entry]) -> Design {
     cover: entries.only(book, :cover).length_with_unit(),
     pipe_height: diameter - wall,
     tolerance: entries.only(book, :tolerance).length_with_unit(),
+    outlet: entries.optional(book, :outlet)?.level(),
   }
 }
 

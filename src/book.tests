@@ -153,3 +153,8 @@ test "a backdrop needs a peg of its own, and two lengths with the least first" {
   expect run_from("backdrop P1 1000mm 1m\n{sample}").pegs[1].backdrop
     == pipe.Backdrop { least: 1000, most: 1000 }
 }
+
+test "an outlet is a level, which is given at most once" {
+  expect run_from("outlet -0.5\n{sample}").design.outlet == -500
+  expect mistake_with("outlet 49\noutlet 49") == (34, "outlet was already given on line 33")
+}

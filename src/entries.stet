@@ -18,6 +18,7 @@ pub table Keyword | word: Str       | example: Str {
   tolerance       | "tolerance"     | "5mm"
   inlet           | "inlet"         | "48.700"
   peg             | "peg"           | "P1 6.0"
+  outlet          | "outlet"        | "49.450"
   cover_at        | "cover-at"      | "DRIVE 900mm"
   backdrop        | "backdrop"      | "MH1 300mm 1.2m"
 }
@@ -104,6 +105,19 @@ pub fn only(entries: [Entry], keyword: Keyword) -> Entry {
   }
 
   first
+}
+
+// Returns the entry of a keyword that may be given once, or not at all.
+pub fn optional(entries: [Entry], keyword: Keyword) -> Entry? {
+  claim if succeeds {
+    result == sole(entries, keyword) and (result is none) == lacks(entries, keyword)
+  }
+
+  if entries.any(entry => entry.keyword == keyword) { only(entries, keyword) } else { none }
+}
+
+pub spec fn lacks(entries: [Entry], keyword: Keyword) -> Bool {
+  every entry in entries { entry.keyword != keyword }
 }
 
 // The entries of a keyword that may be given once for each point, by the point's name.

@@ -322,6 +322,92 @@ test "a backdrop that isn't at a peg stops the plan, but not the levels" with sc
   })
 }
 
+test "the pipe starts at the outlet" with scenarios {
+  stdout = """
+    Closing error +5 mm over 3 setups, within the limit of 10 mm.
+    Least cover and worst slopes allow for setting the pipe 5 mm high or low.
+
+                                     Invert  Least         Staff on  Staff on
+    Peg    Distance  Ground  Invert   depth  cover  Setup    invert  pipe top
+    HOUSE     0.000  50.113  49.150   0.963  0.851      1     2.273     2.166
+    P1        6.000  49.961  49.040   0.921  0.809      1     2.383     2.276
+    P2       12.000  49.717  48.930   0.787  0.675      2     1.722     1.615
+    P3       18.000  49.712  48.802   0.910  0.798      2     1.850     1.743
+    TANK     22.500  49.547  48.700   0.847  0.735      2     1.952     1.845
+
+    From   To    Length   Fall   Slope  Worst steep  Worst flat
+    HOUSE  P1     6.000  0.110  1:54.5       1:50.0      1:60.0
+    P1     P2     6.000  0.110  1:54.5       1:50.0      1:60.0
+    P2     P3     6.000  0.128  1:46.9       1:43.4      1:50.9
+    P3     TANK   4.500  0.102  1:44.1       1:40.1      1:49.0
+
+    A reading only holds until its tripod is moved. After that, sight a surveyed
+    point and run this again with --backsight POINT METERS.
+
+    """
+  with_tool(() => {
+    expect run_command("plan -", input: "{sample}outlet 49.150") == CommandResult { stdout }
+  })
+}
+
+test "the first peg and the last may have backdrops" with scenarios {
+  input = sample.replace("48.700", "48.000")
+    + "outlet 49.350\nbackdrop HOUSE 100mm 600mm\nbackdrop TANK 0mm 500mm"
+  stdout = """
+    Closing error +5 mm over 3 setups, within the limit of 10 mm.
+    Least cover and worst slopes allow for setting the pipe 5 mm high or low.
+
+                                         Invert  Least         Staff on  Staff on
+    Peg        Distance  Ground  Invert   depth  cover  Setup    invert  pipe top
+    HOUSE in      0.000  50.113  49.350   0.763  0.651    new     2.150     2.043
+    HOUSE out     0.000  50.113  49.012   1.101  0.989    new     2.488     2.381
+    P1            6.000  49.961  48.872   1.089  0.977    new     2.628     2.521
+    P2           12.000  49.717  48.732   0.985  0.873    new     2.768     2.661
+    P3           18.000  49.712  48.592   1.120  1.008    new     2.908     2.801
+    TANK in      22.500  49.547  48.490   1.057  0.945    new     3.010     2.903
+    TANK out     22.500  49.547  48.000   1.547  1.435    new     3.500     3.393
+
+    From   To    Length   Fall   Slope  Worst steep  Worst flat
+    HOUSE  P1     6.000  0.140  1:42.9       1:40.0      1:46.2
+    P1     P2     6.000  0.140  1:42.9       1:40.0      1:46.2
+    P2     P3     6.000  0.140  1:42.9       1:40.0      1:46.2
+    P3     TANK   4.500  0.102  1:44.1       1:40.1      1:49.0
+
+    Backdrop   Drop  Least   Most
+    HOUSE     0.338  0.328  0.348
+    TANK      0.490  0.480  0.500
+
+    A reading only holds until its tripod is moved. After that, sight a surveyed
+    point and run this again with --backsight POINT METERS.
+
+    """
+  with_tool(() => {
+    expect run_command("plan - --backsight TBM 1.500", input: input) == CommandResult { stdout }
+  })
+}
+
+fn out_of_range(lowest: Str, highest: Str) -> CommandResult {
+  stopped(
+    1,
+    "no pipe within the limits ends at the inlet. "
+      + "The tank's inlet can go from {lowest} to {highest}.",
+  )
+}
+
+test "an inlet that the outlet can't reach is refused, with the range that works" with scenarios {
+  text = "{sample}outlet 49.114"
+  with_tool(() => {
+    for inlet in ["48.591", "48.700"] {
+      expect run_command("plan -", input: text.replace("48.700", inlet))
+        == out_of_range("48.592", "48.699")
+    }
+
+    for inlet in ["48.592", "48.699"] {
+      expect run_command("plan -", input: text.replace("48.700", inlet)).exit_code == 0
+    }
+  })
+}
+
 // A made-up site, whose true levels the test knows. Each peg is sighted from a setup of its own.
 type GroundLevel = Int where -400 <= it <= 400
 type SightLevel = Int where 1000 <= it <= 2000

@@ -8,9 +8,10 @@ pub data Design {
   inlet: Level,
   steepest: Gradient,
   flattest: Gradient,
-  cover: Length,        // the soil that's required over the top of the pipe
-  pipe_height: Length,  // from the invert to the top of the pipe
-  tolerance: Length,    // how far too high or too low the pipe may be set at each peg
+  cover: Length,          // the soil that's required over the top of the pipe
+  pipe_height: Length,    // from the invert to the top of the pipe
+  tolerance: Length,      // how far too high or too low the pipe may be set at each peg
+  outlet: Level? = none,  // where the pipe has to arrive at the first peg
 }
 
 // The limits of the vertical drop in a chamber.
@@ -42,6 +43,10 @@ pub type Refusal =
   | backdrop_too_tight(peg: Peg)
   // The pipe lacks `shortfall` of cover at this peg, even when it falls as little as it may.
   | inlet_too_high(peg: Peg, shortfall: Int, highest_inlet: Int)
+  // It lacks `shortfall` of cover at this peg, even when it's as low as the limits upstream allow.
+  | too_shallow(peg: Peg, shortfall: Int)
+  // It could end at any of these levels, but the inlet isn't among them.
+  | inlet_out_of_range(lowest: Int, highest: Int)
 
 // The slope is within its limits, however each end is set within the tolerance.
 pub spec fn keeps_slope(design: Design, length: Int, fall: Int) -> Bool {
@@ -136,9 +141,10 @@ spec fn passes(design: Design, peg: Peg, inverts: Inverts) -> Bool {
   keeps_cover(design, peg, peg.ground, inverts)
 }
 
-// From the first peg to wherever it stops, the pipe keeps its slopes and its drops.
+// The pipe starts at the outlet, if there is one, and keeps its slopes and drops as far as it goes.
 spec fn keeps_falls(run: Run, pipe: [Inverts]) -> Bool {
   0 < pipe.size <= run.pegs.size
+    and (run.design.outlet is none or run.design.outlet == pipe[0].arriving)
     and (every at, inverts in pipe {
       keeps_drop(run.design, run.pegs[at], inverts.arriving - inverts.leaving)
     })
@@ -159,6 +165,10 @@ pub spec fn Refusal.is_true_of(self, run: Run) -> Bool {
     :section_too_short(upper, lower) => has_no_fall(run, upper, lower)
     :backdrop_too_tight(peg) => has_no_drop(run, peg)
     :inlet_too_high(peg, shortfall, highest) => is_inlet_too_high(run, peg, shortfall, highest)
+    :too_shallow(peg, shortfall) => {
+      any at in 0..run.pegs.size { run.pegs[at] == peg and is_short_by(run, at, shortfall) }
+    }
+    :inlet_out_of_range(lowest, highest) => is_inlet_out_of_range(run, lowest, highest)
   }
 }
 
@@ -177,7 +187,8 @@ spec fn has_no_drop(run: Run, peg: Peg) -> Bool {
 // A pipe could end at `highest`, and none any higher. Raising that one to the inlet takes no more
 // than `shortfall` from its cover, and no pipe to the inlet lacks less at this peg.
 spec fn is_inlet_too_high(run: Run, peg: Peg, shortfall: Int, highest: Int) -> Bool {
-  shortfall > 0
+  run.design.outlet is none
+    and shortfall > 0
     and shortfall == run.design.inlet - highest
     and can_end_at(run, highest)
     and (every level: Int {
@@ -202,6 +213,28 @@ spec fn inlet_leaves_short(run: Run, at: Int, shortfall: Int) -> Bool {
       not keeps_cover(run.design, peg, peg.ground + shortfall - 1, pipe[at])
     }
   }
+}
+
+// Of the pipes that come to this peg, one would be covered by `shortfall` more soil, and none by
+// less.
+spec fn is_short_by(run: Run, at: Int, shortfall: Int) -> Bool {
+  peg = run.pegs.get(at) else return false
+  shortfall > 0
+    and (any pipe: List<Inverts> {
+      comes_to(run, pipe, at) and keeps_cover(run.design, peg, peg.ground + shortfall, pipe[at])
+    })
+    and every pipe: List<Inverts> {
+      if comes_to(run, pipe, at) {
+        not keeps_cover(run.design, peg, peg.ground + shortfall - 1, pipe[at])
+      }
+    }
+}
+
+// A pipe could end at every level in the range, and at no other.
+spec fn is_inlet_out_of_range(run: Run, lowest: Int, highest: Int) -> Bool {
+  lowest <= highest
+    and not (lowest <= run.design.inlet <= highest)
+    and every level: Int { can_end_at(run, level) == (lowest <= level <= highest) }
 }
 
 // The safe falls of the section that ends at this peg.
@@ -238,53 +271,80 @@ pub fn choose_inverts(run: Run) -> List<Inverts> {
     if run.drops_at(at).is_empty() { fail Refusal.backdrop_too_tight(peg) }
   }
 
-  ceilings = run.ceilings()
-  highest_inlet = ceilings[ceilings.size - 1]
-  if run.design.inlet > highest_inlet {
-    shortfall = run.design.inlet - highest_inlet
-    fail Refusal.inlet_too_high(run.pegs[run.limiting_peg(ceilings)], shortfall, highest_inlet)
+  reaches = run.reaches()
+  inlets = reaches[reaches.size - 1]
+  inlet = run.design.inlet
+  if inlets.lowest is some(lowest) and not (lowest <= inlet <= inlets.highest) {
+    fail Refusal.inlet_out_of_range(lowest, inlets.highest)
   }
 
-  run.climb_from_inlet(ceilings)
+  if inlet > inlets.highest {
+    peg = run.pegs[run.limiting_peg(reaches)]
+    fail Refusal.inlet_too_high(peg, inlet - inlets.highest, inlets.highest)
+  }
+
+  run.climb_from_inlet(reaches)
 }
 
-// The highest that the pipe can leave each peg, given the cover there and at every peg upstream.
-fn Run.ceilings(self) -> List<Int> {
-  var ceilings = List<Int>()
-  for at, peg in @pegs {
-    var arriving = @design.highest_covered_invert(peg)
-    if at > 0 {
-      arriving = min(arriving, ceilings[at - 1] - @falls_to(at).least)
-    }
+// The levels that the pipe can have at one place, by the rules upstream of it. `lowest` is none if
+// it can be as low as you like.
+data Reach { lowest: Int?, highest: Int }
 
-    ceilings.push(arriving - @drops_at(at).least)
+fn Reach.lowered(self, falls: Falls) -> Reach {
+  Reach { lowest: @lowest.map(level => level - falls.most), highest: @highest - falls.least }
+}
+
+// Works downstream, to find the levels that the pipe can leave each peg at.
+fn Run.reaches(self) -> List<Reach> {
+  var reaches = List<Reach>()
+  for at, peg in @pegs { reaches.push(@design.pass(peg, @arrival(reaches, at))) }
+  reaches
+}
+
+// The levels that the pipe can arrive at this peg with, given the reaches before it.
+fn Run.arrival(self, reaches: [Reach], at: Int) -> Reach {
+  if at > 0 { return reaches[at - 1].lowered(@falls_to(at)) }
+  if @design.outlet is some(outlet) { return Reach { lowest: outlet, highest: outlet } }
+
+  Reach { lowest: none, highest: @design.highest_covered_invert(@pegs[0]) }
+}
+
+// The levels that the pipe can leave a peg at, with that peg's own rules kept.
+fn Design.pass(self, peg: Peg, arriving: Reach) -> Reach {
+  ceiling = @highest_covered_invert(peg)
+  if arriving.lowest is some(lowest) and lowest > ceiling {
+    fail Refusal.too_shallow(peg, lowest - ceiling)
   }
 
-  ceilings
+  covered = Reach { ..arriving, highest: min(arriving.highest, ceiling) }
+  covered.lowered(@safe_drops(peg))
 }
 
 // The index of the peg whose cover sets the highest inlet.
-fn Run.limiting_peg(self, ceilings: [Int]) -> Size {
+fn Run.limiting_peg(self, reaches: [Reach]) -> Size {
   for at in reverse 1..@pegs.size {
-    arriving = ceilings[at] + @drops_at(at).least
+    arriving = reaches[at].highest + @drops_at(at).least
     if arriving == @design.highest_covered_invert(@pegs[at]) { return at }
   }
 
   0
 }
 
-// Works upstream from the tank, rising as steeply as the slopes, the drops and the ceilings allow.
-fn Run.climb_from_inlet(self, ceilings: [Int]) -> List<Inverts> {
+// Works upstream from the tank, rising as steeply as the slopes, the drops and the reaches allow.
+fn Run.climb_from_inlet(self, reaches: [Reach]) -> List<Inverts> {
   var pipe = List.filled(@pegs.size, Inverts { arriving: @design.inlet, leaving: @design.inlet })
   for at in reverse 0..@pegs.size {
     leaving = if at == @pegs.size - 1 {
       @design.inlet
     } else {
-      min(ceilings[at], pipe[at + 1].arriving + @falls_to(at + 1).most)
+      min(reaches[at].highest, pipe[at + 1].arriving + @falls_to(at + 1).most)
     }
 
     drops = @drops_at(at)
-    pipe[at] = Inverts { arriving: min(ceilings[at] + drops.least, leaving + drops.most), leaving }
+    pipe[at] = Inverts {
+      arriving: min(reaches[at].highest + drops.least, leaving + drops.most),
+      leaving,
+    }
   }
 
   pipe

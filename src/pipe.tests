@@ -111,6 +111,19 @@ test "of a section and a backdrop that have no fall, the one upstream is refused
   expect refusal_of(Run { ..run, pegs: [first, chamber, below] }) == :backdrop_too_tight(chamber)
 }
 
+test "from an outlet, the pipe stays high for as long as it can" {
+  run = run_over([51_000, 51_000, 51_000], Design { ..usual, outlet: 49_240 })
+  expect choose_inverts(run) == unbroken([49_240, 49_130, 49_000])
+}
+
+test "from an outlet, the first peg that lacks cover is named, though a later one lacks more" {
+  at = each(0..2)
+  var grounds = [49_992, 49_852, 49_000]
+  grounds[at] -= 1
+  run = run_over(grounds, Design { ..usual, outlet: 49_280 })
+  expect refusal_of(run) == :too_shallow(run.pegs[at], 1)
+}
+
 // The model tries every pipe in a small world, with every setting error.
 fn model_accepts(run: Run, inverts: [Int]) -> Bool {
   design = run.design

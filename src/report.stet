@@ -214,6 +214,8 @@ pub fn excessive_error(refusal: ExcessiveError) -> Text {
     + "{refusal.closing_limit} mm. Check the readings, or level the loop again."
 }
 
+const at_best = "This is the best that the limits upstream allow."
+
 pub fn no_pipe(refusal: pipe.Refusal) -> Text {
   match refusal {
     :section_too_short(upper, lower) => {
@@ -227,6 +229,11 @@ pub fn no_pipe(refusal: pipe.Refusal) -> Text {
     :inlet_too_high(peg, shortfall, highest_inlet) => {
       "the cover at {peg.name} is {shortfall} mm short, even at the flattest safe slope. "
         + "The inlet has to be at {meters(highest_inlet)} or lower."
+    }
+    :too_shallow(peg, shortfall) => "the cover at {peg.name} is {shortfall} mm short. {at_best}"
+    :inlet_out_of_range(lowest, highest) => {
+      "no pipe within the limits ends at the inlet. "
+        + "The tank's inlet can go from {meters(lowest)} to {meters(highest)}."
     }
   }
 }
