@@ -161,11 +161,17 @@ pub spec fn states_design(book: [Entry], design: Design) -> Bool {
     and entries.sole(book, :tolerance)?.written_with_unit() == design.tolerance
     and design.pipe_height == diameter - wall
     and states_outlet(book, design)
+    and states_max_depth(book, design)
 }
 
 spec fn states_outlet(book: [Entry], design: Design) -> Bool {
   outlet = design.outlet else return entries.lacks(book, :outlet)
   entries.sole(book, :outlet)?.written_meters() == outlet
+}
+
+spec fn states_max_depth(book: [Entry], design: Design) -> Bool {
+  max_depth = design.max_depth else return entries.lacks(book, :max_depth)
+  entries.sole(book, :max_depth)?.written_with_unit() == max_depth
 }
 
 fn read_design(book: [Entry]) -> Design {
@@ -193,6 +199,7 @@ fn read_design(book: [Entry]) -> Design {
     pipe_height: diameter - wall,
     tolerance: entries.only(book, :tolerance).length_with_unit(),
     outlet: entries.optional(book, :outlet)?.level(),
+    max_depth: entries.optional(book, :max_depth)?.length_with_unit(),
   }
 }
 
@@ -226,11 +233,14 @@ spec fn states_backdrop(book: [Entry], peg: Peg) -> Bool {
   }
 }
 
-// The peg has its line's name and distance, and its ground is the corrected level of that name.
+// The peg has its line's name and distance, and the lowest and highest levels of that name.
 spec fn states_peg(line: Entry, setups: [ReducedSetup], peg: Peg) -> Bool {
-  line.written_name() == peg.name and line.written_meters() == peg.distance and any point: Point {
-    points.locates(setups, peg.name, point) and point.level == peg.ground
-  }
+  line.written_name() == peg.name
+    and line.written_meters() == peg.distance
+    and points.is_highest_level(setups, peg.name, peg.highest_ground)
+    and any point: Point {
+      points.locates(setups, peg.name, point) and point.level == peg.ground
+    }
 }
 
 fn read_pegs(book: [Entry], surveyed: Points) -> List<Peg> {
@@ -264,9 +274,10 @@ fn read_pegs(book: [Entry], surveyed: Points) -> List<Peg> {
     }
 
     point = surveyed.find(name) catch e { fail entry.mistake(e.message) }
+    highest_ground = surveyed.highest_level(name) catch e { fail entry.mistake(e.message) }
     cover = covers.get(name)?.length_with_unit()
     backdrop = backdrops.get(name)?.backdrop()
-    pegs.push(Peg { name, distance, ground: point.level, cover, backdrop })
+    pegs.push(Peg { name, distance, ground: point.level, highest_ground, cover, backdrop })
   }
 
   for entry in book {

@@ -82,11 +82,11 @@ test "a run has its design, and the corrected ground level at each peg" {
       tolerance: 5,
     },
     pegs: [
-      Peg { name: "HOUSE", distance: 0, ground: 50_113 },
-      Peg { name: "P1", distance: 6000, ground: 49_961 },
-      Peg { name: "P2", distance: 12_000, ground: 49_717 },
-      Peg { name: "P3", distance: 18_000, ground: 49_712 },
-      Peg { name: "TANK", distance: 22_500, ground: 49_547 },
+      Peg { name: "HOUSE", distance: 0, ground: 50_113, highest_ground: 50_113 },
+      Peg { name: "P1", distance: 6000, ground: 49_961, highest_ground: 49_961 },
+      Peg { name: "P2", distance: 12_000, ground: 49_717, highest_ground: 49_717 },
+      Peg { name: "P3", distance: 18_000, ground: 49_712, highest_ground: 49_712 },
+      Peg { name: "TANK", distance: 22_500, ground: 49_547, highest_ground: 49_547 },
     ],
   }
 }
@@ -157,4 +157,11 @@ test "a backdrop needs a peg of its own, and two lengths with the least first" {
 test "an outlet is a level, which is given at most once" {
   expect run_from("outlet -0.5\n{sample}").design.outlet == -500
   expect mistake_with("outlet 49\noutlet 49") == (34, "outlet was already given on line 33")
+}
+
+test "a depth limit is a length, which is given at most once" {
+  expect run_from("max-depth 2m\n{sample}").design.max_depth == 2000
+  expect mistake_with("max-depth -2m") == (33, "expected 0 or more, but found \"-2m\"")
+  expect mistake_with("max-depth 2m\nmax-depth 2m")
+    == (34, "max-depth was already given on line 33")
 }

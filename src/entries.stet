@@ -19,6 +19,7 @@ pub table Keyword | word: Str       | example: Str {
   inlet           | "inlet"         | "48.700"
   peg             | "peg"           | "P1 6.0"
   outlet          | "outlet"        | "49.450"
+  max_depth       | "max-depth"     | "2m"
   cover_at        | "cover-at"      | "DRIVE 900mm"
   backdrop        | "backdrop"      | "MH1 300mm 1.2m"
 }

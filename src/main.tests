@@ -3,6 +3,7 @@ import server/scenarios { CommandResult, run_command }
 import ./sites { Spot }
 
 const sample: Str = embed "../examples/murphy.book"
+const hillside: Str = embed "../examples/hillside.book"
 
 fn with_tool(scene: fn()) {
   scenarios.run(main, autostart: false, files: [("murphy.book", sample)], scene)
@@ -405,6 +406,72 @@ test "an inlet that the outlet can't reach is refused, with the range that works
     for inlet in ["48.592", "48.699"] {
       expect run_command("plan -", input: text.replace("48.700", inlet)).exit_code == 0
     }
+  })
+}
+
+test "on a hillside, the pipe steps down in its chambers" with scenarios {
+  stdout = """
+    Closing error -4 mm over 3 setups, within the limit of 10 mm.
+    Least cover and worst slopes allow for setting the pipe 5 mm high or low.
+
+                                         Invert  Least         Staff on  Staff on
+    Peg        Distance  Ground  Invert   depth  cover  Setup    invert  pipe top
+    HOUSE         0.000  50.121  49.450   0.671  0.559      1     1.371     1.264
+    DRIVE in      8.000  50.181  49.306   0.875  0.763      1     1.515     1.408
+    DRIVE out     8.000  50.181  48.739   1.442  1.330      1     2.082     1.975
+    P1           14.000  49.631  48.599   1.032  0.920      1     2.222     2.115
+    MH1 in       20.000  49.171  48.459   0.712  0.600      1     2.362     2.255
+    MH1 out      20.000  49.171  47.370   1.801  1.689      1     3.451     3.344
+    P2           26.000  48.303  47.230   1.073  0.961      2     2.553     2.446
+    P3           32.000  47.893  47.090   0.803  0.691      2     2.693     2.586
+    TANK         36.000  47.943  47.000   0.943  0.831      2     2.783     2.676
+
+    From   To     Length   Fall   Slope  Worst steep  Worst flat
+    HOUSE  DRIVE   8.000  0.144  1:55.6       1:51.9      1:59.8
+    DRIVE  P1      6.000  0.140  1:42.9       1:40.0      1:46.2
+    P1     MH1     6.000  0.140  1:42.9       1:40.0      1:46.2
+    MH1    P2      6.000  0.140  1:42.9       1:40.0      1:46.2
+    P2     P3      6.000  0.140  1:42.9       1:40.0      1:46.2
+    P3     TANK    4.000  0.090  1:44.4       1:40.0      1:50.0
+
+    Backdrop   Drop  Least   Most
+    DRIVE     0.567  0.557  0.577
+    MH1       1.089  1.079  1.099
+
+    A reading only holds until its tripod is moved. After that, sight a surveyed
+    point and run this again with --backsight POINT METERS.
+
+    """
+  with_tool(() => {
+    expect run_command("plan -", input: hillside) == CommandResult { stdout }
+  })
+}
+
+fn blocked(fault: Str) -> CommandResult {
+  stopped(1, "{fault}. This is the best that the limits upstream allow.")
+}
+
+test "a backdrop can't give cover to the pipe that arrives at it" with scenarios {
+  with_tool(() => {
+    expect run_command("plan -", input: hillside.replace("750mm", "900mm"))
+      == blocked("the cover at DRIVE is 91 mm short")
+  })
+}
+
+test "a check that finds a peg higher counts against its depth" with scenarios {
+  input = sample.replace("48.700", "48.290").replace("fs TBM", "is P2 1.377\nfs TBM")
+    + "max-depth 1232mm\nbackdrop P2 500mm 900mm"
+  with_tool(() => {
+    expect run_command("plan -", input: input) == blocked("the pipe at P2 is 1 mm too deep")
+    expect run_command("plan -", input: input.replace("1232mm", "1233mm"))
+      == blocked("the pipe at P3 is 99 mm too deep")
+  })
+}
+
+test "a depth limit catches a mistyped inlet" with scenarios {
+  with_tool(() => {
+    expect run_command("plan -", input: sample.replace("48.700", "4.870") + "max-depth 1500mm")
+      == out_of_range("48.115", "48.810")
   })
 }
 

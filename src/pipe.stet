@@ -8,10 +8,11 @@ pub data Design {
   inlet: Level,
   steepest: Gradient,
   flattest: Gradient,
-  cover: Length,          // the soil that's required over the top of the pipe
-  pipe_height: Length,    // from the invert to the top of the pipe
-  tolerance: Length,      // how far too high or too low the pipe may be set at each peg
-  outlet: Level? = none,  // where the pipe has to arrive at the first peg
+  cover: Length,              // the soil that's required over the top of the pipe
+  pipe_height: Length,        // from the invert to the top of the pipe
+  tolerance: Length,          // how far too high or too low the pipe may be set at each peg
+  outlet: Level? = none,      // where the pipe has to arrive at the first peg
+  max_depth: Length? = none,  // how far an invert may be below the ground
 }
 
 // The limits of the vertical drop in a chamber.
@@ -20,7 +21,8 @@ pub data Backdrop { least: Length, most: Length }
 pub data Peg {
   name: Text,
   distance: Length,
-  ground: Int,
+  ground: Int,            // by its lowest sight, which is the worst for cover
+  highest_ground: Int,    // by its highest, which is the worst for depth
   cover: Length? = none,  // replaces the design's cover here
   backdrop: Backdrop? = none,
 }
@@ -45,6 +47,8 @@ pub type Refusal =
   | inlet_too_high(peg: Peg, shortfall: Int, highest_inlet: Int)
   // It lacks `shortfall` of cover at this peg, even when it's as low as the limits upstream allow.
   | too_shallow(peg: Peg, shortfall: Int)
+  // It's `excess` too deep at this peg, even when it's as high as they and its cover allow.
+  | too_deep(peg: Peg, excess: Int)
   // It could end at any of these levels, but the inlet isn't among them.
   | inlet_out_of_range(lowest: Int, highest: Int)
 
@@ -115,6 +119,12 @@ fn Design.highest_covered_invert(self, peg: Peg) -> Int {
   peg.ground - (peg.cover else @cover) - @pipe_height - @tolerance
 }
 
+// Neither invert is too far below this ground, even if they're set low by the tolerance.
+pub spec fn keeps_depth(design: Design, ground: Int, inverts: Inverts) -> Bool {
+  max_depth = design.max_depth else return true
+  ground - (min(inverts.arriving, inverts.leaving) - design.tolerance) <= max_depth
+}
+
 // All that's asked of a pipe.
 pub spec fn fits(run: Run, pipe: [Inverts]) -> Bool { ends_at(run, pipe, run.design.inlet) }
 
@@ -138,7 +148,7 @@ spec fn comes_to(run: Run, pipe: [Inverts], at: Int) -> Bool {
 }
 
 spec fn passes(design: Design, peg: Peg, inverts: Inverts) -> Bool {
-  keeps_cover(design, peg, peg.ground, inverts)
+  keeps_cover(design, peg, peg.ground, inverts) and keeps_depth(design, peg.highest_ground, inverts)
 }
 
 // The pipe starts at the outlet, if there is one, and keeps its slopes and drops as far as it goes.
@@ -168,6 +178,9 @@ pub spec fn Refusal.is_true_of(self, run: Run) -> Bool {
     :too_shallow(peg, shortfall) => {
       any at in 0..run.pegs.size { run.pegs[at] == peg and is_short_by(run, at, shortfall) }
     }
+    :too_deep(peg, excess) => {
+      any at in 0..run.pegs.size { run.pegs[at] == peg and is_too_deep_by(run, at, excess) }
+    }
     :inlet_out_of_range(lowest, highest) => is_inlet_out_of_range(run, lowest, highest)
   }
 }
@@ -188,6 +201,7 @@ spec fn has_no_drop(run: Run, peg: Peg) -> Bool {
 // than `shortfall` from its cover, and no pipe to the inlet lacks less at this peg.
 spec fn is_inlet_too_high(run: Run, peg: Peg, shortfall: Int, highest: Int) -> Bool {
   run.design.outlet is none
+    and run.design.max_depth is none
     and shortfall > 0
     and shortfall == run.design.inlet - highest
     and can_end_at(run, highest)
@@ -230,9 +244,30 @@ spec fn is_short_by(run: Run, at: Int, shortfall: Int) -> Bool {
     }
 }
 
+// Of the pipes that come to this peg and have their cover there, one would be within the depth
+// limit if the ground were lower by `excess`, and none if it were lower by less.
+spec fn is_too_deep_by(run: Run, at: Int, excess: Int) -> Bool {
+  peg = run.pegs.get(at) else return false
+  excess > 0
+    and (any pipe: List<Inverts> {
+      comes_covered(run, pipe, at)
+        and keeps_depth(run.design, peg.highest_ground - excess, pipe[at])
+    })
+    and every pipe: List<Inverts> {
+      if comes_covered(run, pipe, at) {
+        not keeps_depth(run.design, peg.highest_ground - excess + 1, pipe[at])
+      }
+    }
+}
+
+spec fn comes_covered(run: Run, pipe: [Inverts], at: Int) -> Bool {
+  comes_to(run, pipe, at) and keeps_cover(run.design, run.pegs[at], run.pegs[at].ground, pipe[at])
+}
+
 // A pipe could end at every level in the range, and at no other.
 spec fn is_inlet_out_of_range(run: Run, lowest: Int, highest: Int) -> Bool {
-  lowest <= highest
+  (run.design.outlet is not none or run.design.max_depth is not none)
+    and lowest <= highest
     and not (lowest <= run.design.inlet <= highest)
     and every level: Int { can_end_at(run, level) == (lowest <= level <= highest) }
 }
@@ -317,7 +352,12 @@ fn Design.pass(self, peg: Peg, arriving: Reach) -> Reach {
   }
 
   covered = Reach { ..arriving, highest: min(arriving.highest, ceiling) }
-  covered.lowered(@safe_drops(peg))
+  leaving = covered.lowered(@safe_drops(peg))
+  max_depth = @max_depth else return leaving
+  floor = peg.highest_ground - max_depth + @tolerance
+  if leaving.highest < floor { fail Refusal.too_deep(peg, floor - leaving.highest) }
+
+  Reach { ..leaving, lowest: max(leaving.lowest else floor, floor) }
 }
 
 // The index of the peg whose cover sets the highest inlet.

@@ -10,7 +10,12 @@ const usual = Design {
 
 fn run_over(grounds: [Int], design: Design = usual, spacing: Int = 6000) -> Run {
   pegs = List.filled_by(grounds.size, at => {
-    Peg { name: "P{at + 1}", distance: at * spacing, ground: grounds[at] }
+    Peg {
+      name: "P{at + 1}",
+      distance: at * spacing,
+      ground: grounds[at],
+      highest_ground: grounds[at],
+    }
   })
 
   Run { design, pegs }
@@ -122,6 +127,24 @@ test "from an outlet, the first peg that lacks cover is named, though a later on
   grounds[at] -= 1
   run = run_over(grounds, Design { ..usual, outlet: 49_280 })
   expect refusal_of(run) == :too_shallow(run.pegs[at], 1)
+}
+
+test "exactly the depth limit passes, by the highest ground and with the pipe set low" {
+  var run = run_over([49_932, 50_605, 50_000], Design { ..usual, max_depth: 1500 })
+  expect choose_inverts(run) == unbroken([49_220, 49_110, 49_000])
+
+  run.pegs[1].highest_ground += 1
+  expect refusal_of(run) == :too_deep(run.pegs[1], 1)
+}
+
+test "a depth limit can hold the pipe too high for a hollow downstream" {
+  run = run_over([51_000, 50_076, 50_000], Design { ..usual, max_depth: 1500 })
+  expect refusal_of(run) == :too_shallow(run.pegs[1], 1)
+}
+
+test "a depth limit that leaves no room for the cover is refused at the first peg" {
+  run = run_over([50_000, 50_000], Design { ..usual, max_depth: 700 })
+  expect refusal_of(run) == :too_deep(run.pegs[0], 17)
 }
 
 // The model tries every pipe in a small world, with every setting error.

@@ -53,7 +53,7 @@ pub fn plan_drain(written: [Entry], backsight: Sight?) -> Sheet {
 
   claim if succeeds {
     benchmark_level = book.read_survey(written).benchmark_level
-    every station in result.stations { is_covered_by_every_sight(result, benchmark_level, station) }
+    every station in result.stations { is_safe_by_every_sight(result, benchmark_level, station) }
   }
 
   claim if succeeds and backsight is none {
@@ -109,26 +109,26 @@ spec fn is_shallowest(run: Run, sheet: Sheet) -> Bool {
     }
 }
 
-// Whichever sight on the peg was the right one, the pipe has its cover. For the benchmark, it's the
-// stated level that counts.
-spec fn is_covered_by_every_sight(sheet: Sheet, benchmark_level: Int, station: Station) -> Bool {
+// Whichever sight on the peg was the right one, the pipe has its cover and isn't too deep. For the
+// benchmark, it's the stated level that counts.
+spec fn is_safe_by_every_sight(sheet: Sheet, benchmark_level: Int, station: Station) -> Bool {
   setups = sheet.reduction.setups
   if station.peg.name == setups[0].sights.back.point {
-    return pipe.keeps_cover(sheet.design, station.peg, benchmark_level, station.inverts())
+    return is_safe_under(sheet.design, benchmark_level, station)
   }
 
   every setup in setups {
     every sight in points.forward_sights(setup) {
       if sight.point == station.peg.name {
-        pipe.keeps_cover(
-          sheet.design,
-          station.peg,
-          setup.line_of_sight - sight.reading,
-          station.inverts(),
-        )
+        is_safe_under(sheet.design, setup.line_of_sight - sight.reading, station)
       }
     }
   }
+}
+
+spec fn is_safe_under(design: pipe.Design, ground: Int, station: Station) -> Bool {
+  pipe.keeps_cover(design, station.peg, ground, station.inverts())
+    and pipe.keeps_depth(design, ground, station.inverts())
 }
 
 // This is what the contractor could check with no levels at all. From the setup that's named, the

@@ -36,6 +36,20 @@ pub spec fn locates(setups: [ReducedSetup], name: Str, point: Point) -> Bool {
   }
 }
 
+// A sight on this name gives this level, and none gives a higher one. For the benchmark, only the
+// closing sight counts.
+pub spec fn is_highest_level(setups: [ReducedSetup], name: Str, level: Int) -> Bool {
+  last = setups.last() else return false
+  if name == closing_point(setups) { return gives_level(last, last.sights.fore, level) }
+
+  (any point: Point { point.level == level and is_sighting(setups, name, point) })
+    and every setup in setups {
+      every sight in forward_sights(setup) {
+        if sight.point == name { setup.line_of_sight - sight.reading <= level }
+      }
+    }
+}
+
 spec fn closing_point(setups: [ReducedSetup]) -> Str { setups.last()?.sights.fore.point else "" }
 
 spec fn is_closing(setups: [ReducedSetup], point: Point) -> Bool {
@@ -126,7 +140,21 @@ pub fn Points.find(self, name: Str) -> Point {
     if locates(@setups, name, point) { succeeds and result == point }
   }
 
-  sightings = @sightings.get(name) else fail NoLevel { message: "no reading was taken on {name}" }
+  sightings = @sightings.get(name) else fail never_sighted(name)
   sightings.min_by(sighting => (sighting.level, sighting.setup))
     else panic("every name has a sighting")
 }
+
+// The highest of a point's levels never flatters the depth.
+pub fn Points.highest_level(self, name: Str) -> Int {
+  claim succeeds == any setup in @setups {
+    any sight in forward_sights(setup) { sight.point == name }
+  }
+
+  claim if succeeds { is_highest_level(@setups, name, result) }
+
+  sightings = @sightings.get(name) else fail never_sighted(name)
+  sightings.max_by(sighting => sighting.level)?.level else panic("every name has a sighting")
+}
+
+fn never_sighted(name: Str) -> NoLevel { NoLevel { message: "no reading was taken on {name}" } }

@@ -29,6 +29,12 @@ test "a point that's sighted twice has its lowest level, and the first setup tha
   expect sample().find("P") == Point { level: 50_297, setup: 2 }
 }
 
+test "a point's highest level is by any sight, but the benchmark's is its stated one" {
+  expect sample().highest_level("P") == 50_300
+  expect sample().highest_level("Q") == 49_200
+  expect sample().highest_level("A") == 50_000
+}
+
 test "the benchmark keeps its stated level" { expect sample().find("A").level == 50_000 }
 
 test "a name has to match exactly" {

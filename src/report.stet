@@ -231,6 +231,7 @@ pub fn no_pipe(refusal: pipe.Refusal) -> Text {
         + "The inlet has to be at {meters(highest_inlet)} or lower."
     }
     :too_shallow(peg, shortfall) => "the cover at {peg.name} is {shortfall} mm short. {at_best}"
+    :too_deep(peg, excess) => "the pipe at {peg.name} is {excess} mm too deep. {at_best}"
     :inlet_out_of_range(lowest, highest) => {
       "no pipe within the limits ends at the inlet. "
         + "The tank's inlet can go from {meters(lowest)} to {meters(highest)}."
