@@ -576,7 +576,8 @@ fn expected_levels(site: sites.Site) -> List<Text> {
   rows
 }
 
-fn expected_peg_row(site: sites.Site, peg: sites.SitePeg, invert: Int) -> Text {
+fn expected_peg_row(site: sites.Site, row: sites.Row, invert: Int) -> Text {
+  peg = row.peg
   Spot { name, level } = peg.spot
   (setup, line_of_sight) = site.tripod(peg.spot)
   top = invert - site.limits.wall + site.limits.diameter
@@ -587,12 +588,13 @@ fn expected_peg_row(site: sites.Site, peg: sites.SitePeg, invert: Int) -> Text {
     in_meters([line_of_sight - invert, line_of_sight - top])
   }
 
-  "{name} {in_meters([peg.distance, level, invert, level - invert, cover])} {setup} {readings}"
+  figures = in_meters([peg.distance, level, invert, level - invert, cover])
+  "{name}{row.side.suffix} {figures} {setup} {readings}"
 }
 
-fn expected_section_row(site: sites.Site, inverts: [Int], at: Int) -> Text {
-  upper = site.pegs[at - 1]
-  lower = site.pegs[at]
+fn expected_section_row(site: sites.Site, rows: [sites.Row], inverts: [Int], at: Int) -> Text {
+  upper = rows[at - 1].peg
+  lower = rows[at].peg
   length = lower.distance - upper.distance
   fall = inverts[at - 1] - inverts[at]
   margin = 2 * site.limits.tolerance
@@ -610,7 +612,11 @@ type Outcome =
   | failed_benchmark
   | failed_check
   | section_too_short
+  | backdrop_too_tight
   | inlet_too_high
+  | too_shallow
+  | too_deep
+  | inlet_out_of_range
   | planned
 
 // Runs both commands on the site's book, and compares all their figures with the model's.
@@ -647,51 +653,92 @@ fn check_site(site: sites.Site) -> Outcome {
 
   expect reduced.exit_code == 0
   expect table_rows(reduced.stdout, "Setup") == expected_levels(site)
-  for at in 1..site.pegs.size {
-    if not sites.safe_falls(site.limits, site.pegs, at).is_empty() { continue }
+  rows = sites.rows_of(site.limits, site.pegs)
+  if expected_refusal(site, rows) is some((outcome, refusal)) {
+    expect planned == refusal
+    return outcome
+  }
 
-    expect planned == stopped(
-      1,
-      "no fall from {site.pegs[at - 1].spot.name} to {site.pegs[at].spot.name} keeps within the slope "
-        + "limits at the worst setting error. It needs pegs further apart, a smaller tolerance or "
-        + "wider limits.",
-    )
-    return :section_too_short
+  expect planned.exit_code == 0
+  check_sheet(site, rows, planned.stdout)
+  :planned
+}
+
+fn expected_refusal(site: sites.Site, rows: [sites.Row]) -> (Outcome, CommandResult)? {
+  for at in 1..rows.size {
+    if not rows[at].falls.is_empty() { continue }
+
+    name = rows[at].peg.spot.name
+    if rows[at].side == :leaving { return (:backdrop_too_tight, too_tight(name)) }
+
+    message =
+      "no fall from {rows[at - 1].peg.spot.name} to {name} keeps within the slope limits at "
+        + "the worst setting error. It needs pegs further apart, a smaller tolerance or wider limits."
+    return (:section_too_short, stopped(1, message))
+  }
+
+  if sites.first_obstacle(site.limits, rows) is some(obstacle) {
+    return match obstacle {
+      :short(name, amount) => (:too_shallow, blocked("the cover at {name} is {amount} mm short"))
+      :deep(name, amount) => (:too_deep, blocked("the pipe at {name} is {amount} mm too deep"))
+    }
   }
 
   highest = sites.highest_inlet(site.limits, site.pegs)
-  if site.inlet > highest {
-    at = sites.inlets_allowed(site.limits, site.pegs).find_last_where(inlet => inlet == highest)
-      else panic("one peg sets the highest inlet")
-    expect planned == stopped(
-      1,
-      "the cover at {site.pegs[at].spot.name} is {site.inlet - highest} mm short, even at the "
-        + "flattest safe slope. The inlet has to be at {sites.meters(highest)} or lower.",
-    )
-    return :inlet_too_high
+  if sites.lowest_inlet(site.limits, site.pegs) is some(lowest) {
+    if lowest <= site.inlet <= highest { return none }
+    return (:inlet_out_of_range, out_of_range(sites.meters(lowest), sites.meters(highest)))
   }
 
+  if site.inlet <= highest { return none }
+
+  at = sites.inlets_allowed(site.limits, rows).find_last_where(inlet => inlet == highest)
+    else panic("one peg sets the highest inlet")
+  message = "the cover at {rows[at].peg.spot.name} is {site.inlet - highest} mm short, even at the "
+    + "flattest safe slope. The inlet has to be at {sites.meters(highest)} or lower."
+  (:inlet_too_high, stopped(1, message))
+}
+
+fn check_sheet(site: sites.Site, rows: [sites.Row], sheet: Str) {
   inverts = site.shallowest_pipe()
-  expect planned.exit_code == 0
-  expect table_rows(planned.stdout, "Peg")
-    == List.filled_by(inverts.size, at => expected_peg_row(site, site.pegs[at], inverts[at]))
-  expect table_rows(planned.stdout, "From")
-    == List.filled_by(inverts.size - 1, at => expected_section_row(site, inverts, at + 1))
-  :planned
+  margin = 2 * site.limits.tolerance
+  var sections = List<Text>(), backdrops = List<Text>()
+  for at in 1..rows.size {
+    if rows[at].side == :leaving {
+      drop = inverts[at - 1] - inverts[at]
+      backdrops.push("{rows[at].peg.spot.name} {in_meters([drop, drop - margin, drop + margin])}")
+    } else {
+      sections.push(expected_section_row(site, rows, inverts, at))
+    }
+  }
+
+  expect table_rows(sheet, "Peg")
+    == List.filled_by(rows.size, at => expected_peg_row(site, rows[at], inverts[at]))
+  expect table_rows(sheet, "From") == sections
+  if backdrops.is_empty() {
+    expect not sheet.contains("Backdrop")
+  } else {
+    expect table_rows(sheet, "Backdrop") == backdrops
+  }
 }
 
 test "every figure for a made-up site agrees with a slow model" (seed: u32) with scenarios {
   with_tool(() => { _ = check_site(sites.made_up(seed)) })
 }
 
+test "a site with the optional lines agrees with the slow model too" (seed: u32) with scenarios {
+  with_tool(() => { _ = check_site(sites.made_up_with_options(seed)) })
+}
+
 test "the made-up sites reach every outcome, and every way to sight a peg" with scenarios {
   var outcomes = Set<Outcome>(), planned = List<sites.Site>()
   with_tool(() => {
     for seed in 0..200 {
-      site = sites.made_up(u32(seed))
-      outcome = check_site(site)
-      outcomes.add(outcome)
-      if outcome == :planned { planned.push(site) }
+      for site in [sites.made_up(u32(seed)), sites.made_up_with_options(u32(seed))] {
+        outcome = check_site(site)
+        outcomes.add(outcome)
+        if outcome == :planned { planned.push(site) }
+      }
     }
   })
 
@@ -715,6 +762,12 @@ test "the made-up sites reach every outcome, and every way to sight a peg" with 
       check.name == name and check.error != 0 and check.error != site.closing_error
     }))
   }
+
+  expect planned.any(site => {
+    site.limits.outlet is not none
+      and site.limits.max_depth is not none
+      and site.pegs.any(peg => peg.backdrop is not none and peg.cover is not none)
+  })
 
   expect planned.any(site => site.moved?.mark == site.benchmark)
   expect planned.any(site => has_peg(site, spot => spot.level > site.tripod(spot).1))

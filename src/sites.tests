@@ -9,10 +9,21 @@ pub data Limits {
   diameter: Int,
   wall: Int,
   tolerance: Int,
+  outlet: Int? = none,
+  max_depth: Int? = none,
 }
 
 pub data Spot { name: Text, level: Int }
-pub data SitePeg { spot: Spot, distance: Int }
+
+// `spot` has the lowest level that the peg was sighted at.
+pub data SitePeg {
+  spot: Spot,
+  highest_level: Int,
+  distance: Int,
+  cover: Int? = none,
+  backdrop: (Int, Int)? = none,
+}
+
 pub data SiteSetup { line_of_sight: Int, intermediates: List<Spot>, fore: Spot }
 
 // Where the tripod stands after the survey, and the point that it looks back to.
@@ -77,7 +88,12 @@ pub fn made_up(seed: u32) -> Site {
   rng.shuffle(edit on_run)
   var pegs = List<SitePeg>(), distance = between(edit rng, 0, 3000)
   for spot in on_run {
-    pegs.push(SitePeg { spot: lowest(setups, spot), distance })
+    pegs.push(SitePeg {
+      spot: lowest(setups, spot),
+      highest_level: highest_level(setups, spot),
+      distance,
+    })
+
     distance += between(edit rng, 1000, 12_000)
   }
 
@@ -98,12 +114,48 @@ pub fn made_up(seed: u32) -> Site {
   }
 }
 
+// A site that may also have backdrops, pegs with their own cover, an outlet and a depth limit.
+pub fn made_up_with_options(seed: u32) -> Site {
+  var site = made_up(seed), rng = random.new(~seed)
+  for edit peg in site.pegs {
+    if rng.below(4) == 0 { peg.cover = between(edit rng, 0, 1200) }
+    if rng.below(3) == 0 {
+      least = [0, between(edit rng, 0, 400)][rng.below(2)]
+      spare = if rng.below(6) == 0 { between(edit rng, -1, 0) } else { between(edit rng, 0, 900) }
+      peg.backdrop = (least, least + max(2 * site.limits.tolerance + spare, 0))
+    }
+  }
+
+  // Each of these is at the edge of what a pipe to the highest inlet needs, or well to either side.
+  site.inlet = highest_inlet(site.limits, site.pegs)
+  rows = rows_of(site.limits, site.pegs)
+  inverts = List.filled_by(rows.size, at => site.inlet + least_fall(rows, at, rows.size - 1))
+  if rng.below(2) == 0 { site.limits.outlet = inverts[0] - margin(edit rng) }
+  if rng.below(2) == 0 {
+    depths = List.filled_by(rows.size, at => rows[at].peg.highest_level - inverts[at])
+    deepest = depths.max() else panic("a run has pegs")
+    site.limits.max_depth = max(deepest + site.limits.tolerance + margin(edit rng), 0)
+  }
+
+  site.inlet -= margin(edit rng)
+  site
+}
+
+fn margin(edit rng: random.Rng) -> Int { [0, 0, 1, -1, between(edit rng, -300, 900)][rng.below(5)] }
+
 // The spot at the lowest level that it was sighted at. The benchmark stays as it is.
 fn lowest(setups: [SiteSetup], spot: Spot) -> Spot {
   if spot.name == "BM" { return spot }
 
   sighted = setups.flat_map(setup => setup.intermediates + [setup.fore])
   sighted.filter(other => other.name == spot.name).sorted_by(other => other.level)[0]
+}
+
+fn highest_level(setups: [SiteSetup], spot: Spot) -> Int {
+  if spot.name == "BM" { return spot.level }
+
+  sighted = setups.flat_map(setup => setup.intermediates + [setup.fore])
+  sighted.filter(other => other.name == spot.name).sorted_by(other => -other.level)[0].level
 }
 
 fn made_up_limits(edit rng: random.Rng) -> Limits {
@@ -166,6 +218,13 @@ pub fn Site.book(self) -> Text {
     "inlet {meters(@inlet)}\nflattest 1:{@limits.flattest}\nsteepest 1:{@limits.steepest}\n"
       + "cover {meters(@limits.cover)}m\npipe-diameter {@limits.diameter}mm\n"
       + "pipe-wall {@limits.wall}mm\ntolerance {@limits.tolerance}mm\n"
+  if @limits.outlet is some(outlet) { text.add("outlet {meters(outlet)}\n") }
+  for peg in reverse @pegs {
+    if peg.backdrop is some((least, most)) {
+      text.add("backdrop {peg.spot.name} {least}mm {meters(most)}m\n")
+    }
+  }
+
   peg_lines: List<Text> = @pegs.map(peg => "peg {peg.spot.name} {meters(peg.distance)}\n")
   for at, setup in @setups {
     text.add("\nBS {@back(at).name} {meters(@back_reading(at))}  # setup {at + 1}\n")
@@ -178,6 +237,11 @@ pub fn Site.book(self) -> Text {
   }
 
   for at in @setups.size..peg_lines.size { text.add(peg_lines[at]) }
+  for peg in @pegs {
+    if peg.cover is some(cover) { text.add("cover-at {peg.spot.name} {cover}mm\n") }
+  }
+
+  if @limits.max_depth is some(depth) { text.add("max-depth {depth}mm\n") }
   text + "closing-limit {@closing_limit}mm\nbenchmark BM {meters(@benchmark.level)}"
 }
 
@@ -192,7 +256,7 @@ pub fn Site.tripod(self, spot: Spot) -> (Text, Int) {
 }
 
 // Every fall that the section that ends at this peg may be planned with, least first.
-pub fn safe_falls(limits: Limits, pegs: [SitePeg], at: Int) -> List<Int> {
+fn safe_falls(limits: Limits, pegs: [SitePeg], at: Int) -> List<Int> {
   length = pegs[at].distance - pegs[at - 1].distance
   var falls = List<Int>()
   for fall in 0..=length / limits.steepest {
@@ -206,32 +270,131 @@ pub fn safe_falls(limits: Limits, pegs: [SitePeg], at: Int) -> List<Int> {
   falls
 }
 
+// Every drop that a backdrop may be planned with, least first.
+fn safe_drops(limits: Limits, least: Int, most: Int) -> List<Int> {
+  List
+    .filled_by(most + 1, drop => drop)
+    .filter(drop => least <= drop - 2 * limits.tolerance and drop + 2 * limits.tolerance <= most)
+}
+
+pub table Side | suffix: Str {
+  through      | ""
+  arriving     | " in"
+  leaving      | " out"
+}
+
+// One invert of the pipe. `falls` are the safe ones from the row before, which the first lacks.
+pub data Row { peg: SitePeg, side: Side, falls: List<Int> }
+
+pub fn rows_of(limits: Limits, pegs: [SitePeg]) -> List<Row> {
+  var rows = List<Row>()
+  for at, peg in pegs {
+    falls: List<Int> = if at == 0 { [] } else { safe_falls(limits, pegs, at) }
+    if peg.backdrop is some((least, most)) {
+      rows.push(Row { peg, side: :arriving, falls })
+      rows.push(Row { peg, side: :leaving, falls: safe_drops(limits, least, most) })
+    } else {
+      rows.push(Row { peg, side: :through, falls })
+    }
+  }
+
+  rows
+}
+
+// A row with no safe fall counts as level, so that a site that has one can still be made up.
+fn least_fall(rows: [Row], from: Int, to: Int) -> Int {
+  rows[from + 1..to + 1].sum(row => row.falls.first() else 0)
+}
+
+fn most_fall(rows: [Row], from: Int, to: Int) -> Int {
+  rows[from + 1..to + 1].sum(row => row.falls[row.falls.size - 1])
+}
+
 pub fn Limits.least_cover(self, peg: SitePeg, invert: Int) -> Int {
   peg.spot.level - (invert - @wall + @diameter + @tolerance)
 }
 
-// The highest inlet that each peg's cover allows, with the pipe below it as flat as is safe.
-pub fn inlets_allowed(limits: Limits, pegs: [SitePeg]) -> List<Int> {
-  List.filled_by(pegs.size, at => {
-    var level = limits.least_cover(pegs[at], 0) - limits.cover
-    for below in at + 1..pegs.size { level -= safe_falls(limits, pegs, below).first() else 0 }
-    level
-  })
+fn Limits.highest_invert(self, peg: SitePeg) -> Int {
+  @least_cover(peg, 0) - (peg.cover else @cover)
+}
+
+fn Limits.lowest_invert(self, peg: SitePeg) -> Int? {
+  @max_depth.map(depth => peg.highest_level - depth + @tolerance)
+}
+
+// The highest that this row can be, by the outlet and by the cover at it and at each row before.
+fn highest_at(limits: Limits, rows: [Row], at: Int) -> Int {
+  var levels = List.filled_by(
+    at + 1,
+    from => limits.highest_invert(rows[from].peg) - least_fall(rows, from, at),
+  )
+  if limits.outlet is some(outlet) { levels.push(outlet - least_fall(rows, 0, at)) }
+  levels.min() else panic("the row has its own cover")
+}
+
+// The lowest that this row can be, by the outlet and by the depth at each of the first `kept` rows.
+fn lowest_at(limits: Limits, rows: [Row], at: Int, kept: Int) -> Int? {
+  var levels = List<Int>()
+  if limits.outlet is some(outlet) { levels.push(outlet - most_fall(rows, 0, at)) }
+  for from, row in rows[..kept] {
+    if limits.lowest_invert(row.peg) is some(level) {
+      levels.push(level - most_fall(rows, from, at))
+    }
+  }
+
+  levels.max()
+}
+
+// The highest inlet that each row's cover allows, with the pipe below it as flat as is safe.
+pub fn inlets_allowed(limits: Limits, rows: [Row]) -> List<Int> {
+  List.filled_by(
+    rows.size,
+    at => limits.highest_invert(rows[at].peg) - least_fall(rows, at, rows.size - 1),
+  )
 }
 
 pub fn highest_inlet(limits: Limits, pegs: [SitePeg]) -> Int {
-  inlets_allowed(limits, pegs).min() else panic("a run has pegs")
+  rows = rows_of(limits, pegs)
+  highest_at(limits, rows, rows.size - 1)
 }
 
-// Starts with the pipe as high as its cover allows, and lowers it until no section is out of
-// limits.
+pub fn lowest_inlet(limits: Limits, pegs: [SitePeg]) -> Int? {
+  rows = rows_of(limits, pegs)
+  lowest_at(limits, rows, rows.size - 1, kept: rows.size)
+}
+
+pub type Obstacle = short(name: Text, millimeters: Int) | deep(name: Text, millimeters: Int)
+
+// The first peg that no pipe can pass, wherever the inlet is.
+pub fn first_obstacle(limits: Limits, rows: [Row]) -> Obstacle? {
+  for at, row in rows {
+    if row.side == :leaving { continue }
+
+    name = row.peg.spot.name
+    covered = limits.highest_invert(row.peg)
+    if lowest_at(limits, rows, at, kept: at) is some(level) and level > covered {
+      return :short(name, level - covered)
+    }
+
+    leaving = highest_at(limits, rows, if row.side == :arriving { at + 1 } else { at })
+    if limits.lowest_invert(row.peg) is some(level) and leaving < level {
+      return :deep(name, level - leaving)
+    }
+  }
+
+  none
+}
+
+// Starts with each row as high as its cover allows, and lowers them until no fall is out of limits.
 pub fn Site.shallowest_pipe(self) -> List<Int> {
-  var inverts = @pegs.map(peg => @limits.least_cover(peg, 0) - @limits.cover)
+  rows = rows_of(@limits, @pegs)
+  var inverts = rows.map(row => @limits.highest_invert(row.peg))
+  if @limits.outlet is some(outlet) { inverts[0] = outlet }
   inverts[inverts.size - 1] = @inlet
   loop {
     before = copy inverts
     for at in 1..inverts.size {
-      falls = safe_falls(@limits, @pegs, at)
+      falls = rows[at].falls
       inverts[at] = min(inverts[at], inverts[at - 1] - falls[0])
       inverts[at - 1] = min(inverts[at - 1], inverts[at] + falls[falls.size - 1])
     }
