@@ -261,6 +261,11 @@ fn read_pegs(book: [Entry], surveyed: Points) -> List<Peg> {
   for done, entry in book {
     invariant states_pegs(book[..done], surveyed.setups, pegs)
     invariant every peg in pegs { names.has(peg.name) }
+    invariant every name in names {
+      any peg in pegs { peg.name == name }
+    }
+
+    invariant every peg in pegs { states_cover(book, peg) and states_backdrop(book, peg) }
 
     if entry.keyword != :peg { continue }
 

@@ -1,6 +1,8 @@
 // Chooses the pipe's level at each peg. That level is the invert: the bottom of the bore.
 import ./lengths { Length, Level }
 
+part proofs/pipe
+
 // The N of a slope of 1 in N, so a larger one is flatter.
 pub type Gradient = Int where 1 <= it <= lengths.max_length
 
@@ -221,12 +223,16 @@ spec fn can_end_at(run: Run, level: Int) -> Bool {
 spec fn inlet_leaves_short(run: Run, at: Int, shortfall: Int) -> Bool {
   peg = run.pegs.get(at) else return false
   every pipe: List<Inverts> {
-    if keeps_falls(run, pipe)
-        and pipe.size == run.pegs.size
-        and pipe[pipe.size - 1].leaving == run.design.inlet {
+    if falls_to_inlet(run, pipe) {
       not keeps_cover(run.design, peg, peg.ground + shortfall - 1, pipe[at])
     }
   }
+}
+
+spec fn falls_to_inlet(run: Run, pipe: [Inverts]) -> Bool {
+  pipe.size == run.pegs.size
+    and keeps_falls(run, pipe)
+    and pipe[pipe.size - 1].leaving == run.design.inlet
 }
 
 // Of the pipes that come to this peg, one would be covered by `shortfall` more soil, and none by
@@ -298,15 +304,11 @@ pub fn choose_inverts(run: Run) -> List<Inverts> {
 
   claim if fails Refusal(refusal) { refusal.is_true_of(run) }
 
-  for at, peg in run.pegs {
-    if at > 0 and run.falls_to(at).is_empty() {
-      fail Refusal.section_too_short(run.pegs[at - 1], peg)
-    }
-
-    if run.drops_at(at).is_empty() { fail Refusal.backdrop_too_tight(peg) }
-  }
+  run.refuse_missing_falls()
 
   reaches = run.reaches()
+  proof reaches_are_exact(run, reaches)
+  proof has_lowest_if_limited(run, reaches, reaches.size - 1)
   inlets = reaches[reaches.size - 1]
   inlet = run.design.inlet
   if inlets.lowest is some(lowest) and not (lowest <= inlet <= inlets.highest) {
@@ -321,6 +323,32 @@ pub fn choose_inverts(run: Run) -> List<Inverts> {
   run.climb_from_inlet(reaches)
 }
 
+// Move the inlet to any level in a range that was given, and there's a plan. Anywhere else, there
+// isn't.
+pub proof fn range_is_exact(run: Run, moved: Run) {
+  require moved.pegs == run.pegs
+    and moved.design == Design { ..run.design, inlet: moved.design.inlet }
+  claim if choose_inverts(run) fails Refusal(:inlet_out_of_range(lowest, highest)) {
+    (choose_inverts(moved) succeeds) == (lowest <= moved.design.inlet <= highest)
+  }
+
+  prove every pipe: List<Inverts> { fits(moved, pipe) == ends_at(run, pipe, moved.design.inlet) }
+}
+
+// Refuses the first section or backdrop where no fall survives the tolerance.
+fn Run.refuse_missing_falls(self) {
+  claim succeeds == has_safe_falls(self)
+  claim if fails Refusal(refusal) { refusal.is_true_of(self) }
+  claim if fails {
+    every pipe: List<Inverts> { not fits(self, pipe) }
+  }
+
+  for at, peg in @pegs {
+    if at > 0 and @falls_to(at).is_empty() { fail Refusal.section_too_short(@pegs[at - 1], peg) }
+    if @drops_at(at).is_empty() { fail Refusal.backdrop_too_tight(peg) }
+  }
+}
+
 // The levels that the pipe can have at one place, by the rules upstream of it. `lowest` is none if
 // it can be as low as you like.
 data Reach { lowest: Int?, highest: Int }
@@ -331,38 +359,78 @@ fn Reach.lowered(self, falls: Falls) -> Reach {
 
 // Works downstream, to find the levels that the pipe can leave each peg at.
 fn Run.reaches(self) -> List<Reach> {
+  proved require has_safe_falls(self)
+  claim if succeeds { result.size == @pegs.size and are_reaches(self, result) }
+  claim if fails Refusal(refusal) { refusal.is_true_of(self) }
+  claim if fails {
+    every pipe: List<Inverts> { not fits(self, pipe) }
+  }
+
   var reaches = List<Reach>()
-  for at, peg in @pegs { reaches.push(@design.pass(peg, @arrival(reaches, at))) }
+  for at in 0..@pegs.size {
+    invariant reaches.size == at and are_reaches(self, reaches)
+
+    reaches.push(@departure(reaches, at))
+  }
+
   reaches
 }
 
 // The levels that the pipe can arrive at this peg with, given the reaches before it.
-fn Run.arrival(self, reaches: [Reach], at: Int) -> Reach {
-  if at > 0 { return reaches[at - 1].lowered(@falls_to(at)) }
+fn Run.arrival(self, upstream: [Reach], at: Int) -> Reach {
+  if at > 0 { return upstream[at - 1].lowered(@falls_to(at)) }
   if @design.outlet is some(outlet) { return Reach { lowest: outlet, highest: outlet } }
 
   Reach { lowest: none, highest: @design.highest_covered_invert(@pegs[0]) }
 }
 
-// The levels that the pipe can leave a peg at, with that peg's own rules kept.
-fn Design.pass(self, peg: Peg, arriving: Reach) -> Reach {
-  ceiling = @highest_covered_invert(peg)
+// The levels that it can leave with. The cover is tightest where it arrives, and the depth limit
+// where it leaves.
+fn Run.departure(self, upstream: [Reach], at: Int) -> Reach {
+  proved require at == upstream.size and at < @pegs.size and are_reaches(self, upstream)
+  claim if succeeds { follows(self, upstream, at, result) }
+  claim if fails Refusal(refusal) { refusal.is_true_of(self) }
+  claim if fails {
+    every pipe: List<Inverts> { not fits(self, pipe) }
+  }
+
+  peg = @pegs[at]
+  ceiling = @design.highest_covered_invert(peg)
+  arriving = @arrival(upstream, at)
+  covered = Reach { ..arriving, highest: min(arriving.highest, ceiling) }
+  leaving = covered.lowered(@drops_at(at))
+  prove covered.lowest == lowest_arrival(self, upstream, at)
+  prove covered.highest == highest_arrival(self, upstream, at)
   if arriving.lowest is some(lowest) and lowest > ceiling {
+    proof shortfall_is_least(self, upstream, at, lowest)
     fail Refusal.too_shallow(peg, lowest - ceiling)
   }
 
-  covered = Reach { ..arriving, highest: min(arriving.highest, ceiling) }
-  leaving = covered.lowered(@safe_drops(peg))
-  max_depth = @max_depth else return leaving
-  floor = peg.highest_ground - max_depth + @tolerance
-  if leaving.highest < floor { fail Refusal.too_deep(peg, floor - leaving.highest) }
+  prove is_at_least(covered.highest, covered.lowest)
+  max_depth = @design.max_depth else return leaving
+  floor = peg.highest_ground - max_depth + @design.tolerance
+  if leaving.highest < floor {
+    proof excess_is_least(self, upstream, at, leaving.highest, floor)
+    fail Refusal.too_deep(peg, floor - leaving.highest)
+  }
 
   Reach { ..leaving, lowest: max(leaving.lowest else floor, floor) }
 }
 
 // The index of the peg whose cover sets the highest inlet.
 fn Run.limiting_peg(self, reaches: [Reach]) -> Size {
+  require reaches.size == @pegs.size
+  proved require are_reaches(self, reaches) and @design.outlet is none
+  claim result < @pegs.size
+  claim inlet_leaves_short(self, result, @design.inlet - reaches[reaches.size - 1].highest)
+
+  spec shortfall = @design.inlet - reaches[reaches.size - 1].highest
   for at in reverse 1..@pegs.size {
+    // Downstream of the limiting peg, no pipe can win back any of the shortfall.
+    invariant every pipe: List<Inverts> {
+      if falls_to_inlet(self, pipe) { pipe[at - 1].leaving >= reaches[at - 1].highest + shortfall }
+    }
+
     arriving = reaches[at].highest + @drops_at(at).least
     if arriving == @design.highest_covered_invert(@pegs[at]) { return at }
   }
@@ -372,8 +440,31 @@ fn Run.limiting_peg(self, reaches: [Reach]) -> Size {
 
 // Works upstream from the tank, rising as steeply as the slopes, the drops and the reaches allow.
 fn Run.climb_from_inlet(self, reaches: [Reach]) -> List<Inverts> {
+  require reaches.size == @pegs.size
+  proved require are_reaches(self, reaches) and reaches[reaches.size - 1].has(@design.inlet)
+  claim fits(self, result)
+  claim every other: List<Inverts> {
+    if fits(self, other) and is_under_reaches(self, reaches, other) {
+      is_nowhere_above(other, result)
+    }
+  }
+
   var pipe = List.filled(@pegs.size, Inverts { arriving: @design.inlet, leaving: @design.inlet })
   for at in reverse 0..@pegs.size {
+    invariant pipe.size == @pegs.size and pipe[pipe.size - 1].leaving == @design.inlet
+    invariant every done in at..@pegs.size { is_in_reach(self, reaches, done, pipe[done]) }
+    invariant every done in at + 1..@pegs.size {
+      @falls_to(done).least <= pipe[done - 1].leaving - pipe[done].arriving <= @falls_to(done).most
+    }
+
+    invariant every other: List<Inverts> {
+      if fits(self, other) and is_under_reaches(self, reaches, other) {
+        every done in at..@pegs.size {
+          other[done].arriving <= pipe[done].arriving and other[done].leaving <= pipe[done].leaving
+        }
+      }
+    }
+
     leaving = if at == @pegs.size - 1 {
       @design.inlet
     } else {
@@ -381,10 +472,11 @@ fn Run.climb_from_inlet(self, reaches: [Reach]) -> List<Inverts> {
     }
 
     drops = @drops_at(at)
-    pipe[at] = Inverts {
-      arriving: min(reaches[at].highest + drops.least, leaving + drops.most),
-      leaving,
-    }
+    arriving = min(reaches[at].highest + drops.least, leaving + drops.most)
+    prove follows(self, reaches, at, reaches[at])
+    prove reaches[at].has(leaving)
+    pipe[at] = Inverts { arriving, leaving }
+    prove is_in_reach(self, reaches, at, pipe[at])
   }
 
   pipe
