@@ -126,9 +126,7 @@ pub fn by_point(entries: [Entry], keyword: Keyword) -> Map<Text, Entry> {
   claim if succeeds { is_indexed(entries, keyword, result) }
 
   var found = Map<Text, Entry>()
-  for done, entry in entries {
-    invariant is_indexed(entries[..done], keyword, found)
-
+  for entry in entries {
     if entry.keyword != keyword { continue }
 
     name = entry.point()

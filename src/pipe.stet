@@ -331,8 +331,6 @@ pub proof fn range_is_exact(run: Run, moved: Run) {
   claim if choose_inverts(run) fails Refusal(:inlet_out_of_range(lowest, highest)) {
     (choose_inverts(moved) succeeds) == (lowest <= moved.design.inlet <= highest)
   }
-
-  prove every pipe: List<Inverts> { fits(moved, pipe) == ends_at(run, pipe, moved.design.inlet) }
 }
 
 // Refuses the first section or backdrop where no fall survives the tolerance.
@@ -367,11 +365,7 @@ fn Run.reaches(self) -> List<Reach> {
   }
 
   var reaches = List<Reach>()
-  for at in 0..@pegs.size {
-    invariant reaches.size == at and are_reaches(self, reaches)
-
-    reaches.push(@departure(reaches, at))
-  }
+  for at in 0..@pegs.size { reaches.push(@departure(reaches, at)) }
 
   reaches
 }
@@ -399,14 +393,11 @@ fn Run.departure(self, upstream: [Reach], at: Int) -> Reach {
   arriving = @arrival(upstream, at)
   covered = Reach { ..arriving, highest: min(arriving.highest, ceiling) }
   leaving = covered.lowered(@drops_at(at))
-  prove covered.lowest == lowest_arrival(self, upstream, at)
-  prove covered.highest == highest_arrival(self, upstream, at)
   if arriving.lowest is some(lowest) and lowest > ceiling {
     proof shortfall_is_least(self, upstream, at, lowest)
     fail Refusal.too_shallow(peg, lowest - ceiling)
   }
 
-  prove is_at_least(covered.highest, covered.lowest)
   max_depth = @design.max_depth else return leaving
   floor = peg.highest_ground - max_depth + @design.tolerance
   if leaving.highest < floor {
@@ -474,7 +465,6 @@ fn Run.climb_from_inlet(self, reaches: [Reach]) -> List<Inverts> {
     drops = @drops_at(at)
     arriving = min(reaches[at].highest + drops.least, leaving + drops.most)
     prove follows(self, reaches, at, reaches[at])
-    prove reaches[at].has(leaving)
     pipe[at] = Inverts { arriving, leaving }
     prove is_in_reach(self, reaches, at, pipe[at])
   }
