@@ -92,6 +92,14 @@ pub fn plan_drain(written: [Entry], backsight: Sight?) -> Sheet {
   }
 
   stations = set_out(run, tripods)
+
+  // The cover holds by the lowest sight and the depth by the highest, so both do by every sight.
+  prove every station in stations {
+    pipe.keeps_cover(run.design, station.peg, station.peg.ground, station.inverts())
+      and pipe.keeps_depth(run.design, station.peg.highest_ground, station.inverts())
+      and points.is_highest_level(reduction.setups, station.peg.name, station.peg.highest_ground)
+  }
+
   Sheet { reduction, design: run.design, stations }
 }
 
