@@ -1,5 +1,5 @@
 #!/bin/sh
-# Runs a book of 100,000 setups and pegs, and one of the largest figures, through both commands.
+# Runs books of 100,000 setups and pegs, and one of the largest figures, through both commands.
 set -eu
 
 # The ground falls 120 mm to each peg. The first 1,000 backsights are a millimeter too large.
@@ -26,6 +26,24 @@ cmp out checked.out
 sed 's/^is GATE 1.120$/is GATE 1.118/' checked.book > slipped.book
 if "$PROGRAM" levels slipped.book 2> err; then exit 1; fi
 grep -qF "setup 100000's check on GATE is +1001 mm" err
+
+# Every peg has a backdrop and its own cover, and the ground falls 500 mm to each.
+awk 'BEGIN {
+  print "benchmark P0 50000\nclosing-limit 0m\nsteepest 1:40\nflattest 1:60\ncover 600mm"
+  print "pipe-diameter 110mm\npipe-wall 3mm\ntolerance 5mm\noutlet 49999\ninlet -1\nmax-depth 2m"
+  for (i = 1; i <= 100000; i++) {
+    printf "backdrop P%d 300mm 1.2m\ncover-at P%d 300mm\n", 100001 - i, i
+    printf "bs P%d 1\nfs P%d 1.5\npeg P%d %d\n", i - 1, i, i, 6 * i
+  }
+  print "bs P100000 50001\nfs P0 1"
+}' > stepped.book
+
+"$PROGRAM" plan stepped.book > out
+grep -qE '^P1 in +6.000 +49999.500 +49999.000 ' out
+grep -qE '^P100000 out +600000.000 +0.000 +-1.000 ' out
+grep -qE '^P100000 +0.588 +0.578 +0.598$' out
+if sed 's/^inlet .*/inlet -2/' stepped.book | "$PROGRAM" plan - 2> err; then exit 1; fi
+grep -qF 'from -1.995 to -0.722' err
 
 # A reader that stops early ends the program quietly, but not as a success.
 { "$PROGRAM" levels long.book 2> err || echo $? > code; } | head -n 1 > out
@@ -55,3 +73,13 @@ if "$PROGRAM" plan extreme.book 2> err; then exit 1; fi
 grep -qF 'the cover at A is 1 mm short' err
 sed 's/^cover .*/cover 999999.999m/' extreme.book | "$PROGRAM" plan - > out
 grep -qF '1:1000000000.0' out
+
+cat >> extreme.book <<'END'
+outlet 0
+max-depth 1000000m
+cover-at A 0mm
+backdrop A 1000000m 1000000m
+END
+
+if "$PROGRAM" plan extreme.book 2> err; then exit 1; fi
+grep -qF 'A is 1000000000 mm too deep' err
