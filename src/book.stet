@@ -270,8 +270,7 @@ fn read_pegs(book: [Entry], surveyed: Points) -> List<Peg> {
     if entry.keyword != :peg { continue }
 
     name = entry.point()
-    if names.has(name) { fail entry.mistake("{name} is already a peg") }
-    names.add(name)
+    if not names.add(name) { fail entry.mistake("{name} is already a peg") }
 
     distance = entry.length()
     if pegs.last() is some(previous) and distance <= previous.distance {

@@ -24,6 +24,8 @@ pub table Keyword | word: Str       | example: Str {
   backdrop        | "backdrop"      | "MH1 300mm 1.2m"
 }
 
+const value_counts = Keyword.all.map(keyword => keyword.example.words().count())
+
 pub data Entry { line: Int, keyword: Keyword, values: List<Text> } where values.size > 0
 
 // Something that has to be mended in the book. `line` is none if no one line is at fault.
@@ -52,19 +54,19 @@ pub fn parse(text: Str) -> List<Entry> {
       }
     }
 
-    words: List<Text> = written.words().map(word => "{word}")
+    words = written.words().list()
     first = words.first() else continue
     keyword = Keyword.all.first_where(known => first.equals_no_case_ascii(known.word)) else {
       choices = Keyword.all.map(known => known.word).join(", ")
       fail Mistake { line, message: "a line can't begin with \"{first}\". Use one of: {choices}" }
     }
 
-    if words.size != 1 + keyword.example.words().count() {
+    if words.size != 1 + value_counts[Int(keyword)] {
       fail Mistake { line, message: "expected a line like \"{keyword.sample_line()}\"" }
     }
 
     // This is refused here because `levels` never reads the pipe's figures.
-    entry = Entry { line, keyword, values: words[1..] }
+    entry = Entry { line, keyword, values: words[1..].map(word => "{word}") }
     for figure in entry.figures() {
       if has_exponent(figure) { fail entry.expected("a figure with no exponent", figure) }
     }
