@@ -1,17 +1,21 @@
 # Drain Level Book
 
 `drain-levels` reduces a loop of level readings, checks that it closes, and spreads the closing
-error over the setups. It then chooses the shallowest pipe that reaches the tank's inlet within your
-slope limits and soil cover, and prints the staff reading to aim for at each peg.
+error over the setups. It then chooses the shallowest pipe from the house's outlet to the tank's
+inlet, within your limits on slope, drop, cover and depth, and prints the staff reading to aim for
+at each peg.
 
     stet release -o out/drain-levels    # builds it
 
     out/drain-levels levels examples/murphy.book
     out/drain-levels plan examples/murphy.book
     out/drain-levels plan examples/murphy.book --backsight TBM 1.500
+    out/drain-levels plan examples/hillside.book
 
 `levels` prints each sight's corrected level. `plan` prints a table like this one, and then each
-section's fall and worst slopes. The invert is the bottom of the pipe's bore.
+section's fall and worst slopes. The invert is the bottom of the pipe's bore. A backdrop's peg has
+two rows, such as `MH1 in` and `MH1 out`, and a third table gives each drop as planned, and its
+least and most as laid.
 
                                      Invert  Least         Staff on  Staff on
     Peg    Distance  Ground  Invert   depth  cover  Setup    invert  pipe top
@@ -46,6 +50,16 @@ default, but `levels` needs only the first five kinds of line.
 | `inlet 48.700` | The level of the invert of the tank's inlet |
 | `peg P1 6` | A point where the staff stood on the ground, and its level distance along the run |
 
+These are optional, and may go anywhere. [examples/hillside.book](examples/hillside.book) has them
+all.
+
+| Line | Meaning |
+|-|-|
+| `outlet 49.450` | The level of the house's invert, where the pipe arrives at the first peg |
+| `max-depth 2m` | How far any invert may be below its peg's highest corrected level |
+| `cover-at DRIVE 900mm` | The cover at that peg, in place of `cover` |
+| `backdrop MH1 300mm 1.2m` | A chamber at that peg, with its least and greatest vertical drop |
+
 Give each point its own name, because every `is` or `fs` on a name that was sighted before is a
 check. Its error is its level less that of the point's first sight, both before any correction, and
 may be as large as the closing limit, either way. A check on the benchmark is held to its stated
@@ -56,10 +70,19 @@ first setup that gave that level. The benchmark keeps its stated level, and the 
 shows each sight's own level. If a mark is really higher than its lowest level, the pipe is set high
 by as much, so take a `--backsight` on the benchmark or on a mark whose sights agree.
 
-List the pegs downstream, with the last at the tank. Cover is only known at the pegs, so put one in
-every hollow. Check that the house's outlet isn't below the first peg's invert. The pipe's tilt
-isn't counted against its cover, so measured plumb, a 110 mm pipe is taller than is allowed for, by
-0.03 mm at 1:40 and by 2 mm at 1:5.
+List the pegs downstream, with the last at the tank. Cover and depth are only known at the pegs, so
+put one in every hollow and on every rise. If you give no `outlet`, check that the house's isn't
+below the first peg's invert. The pipe's tilt isn't counted against its cover, so measured plumb, a
+110 mm pipe is taller than is allowed for, by 0.03 mm at 1:40 and by 2 mm at 1:5.
+
+## When no pipe fits
+You're given the first of these reasons that applies.
+1. No fall survives the tolerance in a section or a backdrop. The one furthest upstream is named.
+2. With neither `outlet` nor `max-depth`, the inlet is too high. You're told which peg lacks most
+   cover, and the highest inlet that works.
+3. With either, no pipe can get past some peg, wherever the inlet is. You're told the first such
+   peg, and the least that it's short of cover or too deep.
+4. No pipe ends at the inlet. You're told the range of inlet levels that work.
 
 ## What's proved
 These hold for every book. The proofs start once its lines have been split into keywords and words,
@@ -77,16 +100,21 @@ any error that's left in the survey has to come out of your `tolerance`.
   point, are within the book's limit. There's no plan unless they are.
 
 **The pipe**
-- The plan uses the book's own inlet, slope limits, cover, pipe size and tolerance. It has a peg for
-  each `peg` line, in order and at its distance, whose ground is that point's lowest corrected
-  level, or the benchmark's stated one. The pegs go downstream, and no two have the same name.
+- The plan uses the book's own inlet, slope limits, cover, pipe size and tolerance, and its outlet
+  and depth limit if it has them. It has a peg for each `peg` line, in order and at its distance,
+  whose ground is that point's lowest corrected level, or the benchmark's stated one. The pegs go
+  downstream, and no two have the same name.
+- Each `backdrop` and `cover-at` line is applied to the peg that it names, and to no other.
 - Every section stays within the slope limits, and so runs downhill, with any setting error up to
   the tolerance at each end.
-- Every peg has its full cover by every sight on it (for the benchmark, by its stated level), even
-  with the pipe set high by the whole tolerance. The least cover that's reported is exact.
-- The pipe ends at the inlet's level.
+- Every backdrop's drop stays within its limits, and so is never a rise, with any such error at each
+  of its inverts. There's no drop at any other peg.
+- Every invert has its peg's full cover and is within any depth limit, by every sight on that peg
+  (for the benchmark, by its stated level), even if it's set high or low by the whole tolerance. The
+  least cover that's reported is exact.
+- The pipe starts at the outlet's level, if there is one, and ends at the inlet's.
 - Once the book and any `--backsight` are accepted, a pipe is chosen whenever one fits in whole
-  millimeters, and no other is shallower at any peg.
+  millimeters, and no other is shallower at any invert.
 - For a given length and fall, the worst slopes never look better than they are, are less than a
   tenth out, and never look as if they broke a limit. That each row uses its own is only tested.
 
@@ -103,9 +131,16 @@ any error that's left in the survey has to come out of your `tolerance`.
 **The refusals**
 - An excessive error is reported with its real size and the book's limit. It's the loop's own if
   that is over the limit, and otherwise the book's first bad check, with its point and its setup.
-- If a section is refused, its pegs are neighbors, and no fall between them keeps the slope.
-- If the inlet is refused, the peg that's named is short of cover by exactly the stated amount, with
-  the best pipe that keeps its slopes. A pipe could end at the stated level, and at none higher.
+- If a section is refused, its pegs are neighbors, and no fall between them keeps the slope. If a
+  backdrop is, no drop keeps its limits.
+- If the inlet is refused as too high, the book has no outlet or depth limit. The peg that's named
+  is short of cover by exactly the stated amount, with the best pipe that keeps its slopes and
+  drops. A pipe could end at the stated level, and at none higher.
+- If a peg is refused as short or too deep by the limits upstream, some pipe gets there with every
+  rule upstream kept. The stated amount is the least that such a pipe is short, or that a covered
+  one is too deep.
+- If you're given a range for the inlet, a pipe is chosen for every inlet level in it, and for no
+  other. That's of the levels that a book can hold, which end at 1,000 km.
 
 ## What's only tested
 - Splitting the book into lines, comments, keywords and words, and reading the command line.
@@ -114,16 +149,19 @@ any error that's left in the survey has to come out of your `tolerance`.
 - That `levels` refuses an exponent in a figure that only `plan` reads.
 - That a well-formed book is accepted, that a design that contradicts itself is refused, and the
   line and the message that a mistake gets.
+- That a section or backdrop with no safe fall is refused before the pipe's other faults, and that
+  the one furthest upstream is named.
 - Where along the loop the odd millimeters of the correction go.
 - Putting each figure in its column or its sentence, the figures that are only worked out for
-  printing (an invert's depth, and a section's length and fall), and the exit codes.
+  printing (an invert's depth, a section's length and fall, and a backdrop's three drops), and the
+  exit codes.
 
 Two tests survey made-up sites. One lays a pipe by the printed readings, and inspects it against the
 true ground. The other compares the figures in every table and every refusal of a plan with a slow
 model's, on sites with varied designs, intermediate sights, pegs on the benchmark, good and bad
-checks on every kind of point, and a moved tripod.
+checks on every kind of point, a moved tripod, and any mix of the optional lines.
 
 ## What's checked as it runs
 Arithmetic that would overflow, or an index that's out of range, stops the program before it prints
-anything. It isn't proved that those never happen, but a script tries the largest figures and a book
-of 100,000 pegs.
+anything. It isn't proved that those never happen, but a script tries the largest figures and books
+of 100,000 pegs, with and without backdrops.
