@@ -1,7 +1,11 @@
 # Notes
 
 ## Open questions
-None.
+- Should an `invert-at` ever move another peg? You asked that the others keep their inverts, and
+  they do whenever that pipe is within your limits. But in examples/murphy.book, `invert-at P1
+  49.060` would leave a fall of 162 mm from HOUSE, which is steeper than 1:40. Rule 3 forbids that
+  sheet, and rule 7 forbids a refusal, since a pipe fits with HOUSE 22 mm lower. So for now, other
+  inverts are lowered by the least that's needed, and the sheet doesn't mark them.
 
 ## Rules that must always hold
 1. The corrections cancel my closing error exactly, in whole millimeters, and no setup takes over a
@@ -17,10 +21,12 @@ None.
 6. If the staff shows the reading that I was given, the pipe is at its planned level.
 7. I'm never told that no pipe fits when one does, or made to dig deeper than I have to.
 8. A refusal is true: its closing error, its section, backdrop or peg, how far that is short or too
-   deep, and its highest inlet.
+   deep, its highest inlet, and how near the pipe can get to a level that I gave.
 9. The worst slopes on my sheet never look better than they are.
 10. A figure is read as the plain number that I typed, or it's refused.
 11. Every inlet level in a range that I'm given gets a plan, and no other does.
+12. On any sheet that I get, the pipe is at exactly the level that I gave for each `invert-at` peg.
+    At a backdrop, that's where it leaves the chamber.
 
 ## Other rules
 - A figure with a part of a millimeter is refused, never rounded. So is one beyond 1,000 km, which
@@ -30,8 +36,10 @@ None.
 - No limit, slope or cover is built in, so the program doesn't vouch for any regulation.
 - The pipe's end at the tank may be set wrong like any other, so the last section has the same
   margin.
-- There's no limit on a staff's length, so with neither `outlet` nor `max-depth`, `inlet 4.870` for
-  48.700 gets a plan with readings of 46 m.
+- There's no limit on a staff's length, so with no `outlet`, `max-depth` or `invert-at`,
+  `inlet 4.870` for 48.700 gets a plan with readings of 46 m.
+- An `invert-at` never overrides a limit, the outlet or the inlet. If no pipe keeps them all and
+  meets it, the plan is refused with exit code 1.
 - The sheet's ground and invert depth are by a peg's lowest level, though `max-depth` is by its
   highest. So a pipe that's at the depth limit can look a little shallower on the sheet.
 - A backdrop is always built. Even if its least drop is 0, it's planned to drop by at least twice
@@ -47,7 +55,7 @@ None.
   the book's first is, whether or not it's on the benchmark.
 - A run that's refused prints nothing on standard output, and `levels` is refused for an excessive
   closing error too.
-- With neither `outlet` nor `max-depth`, if several pegs lack cover, the one that lacks most is
-  named, and of equals the one nearest the tank.
+- With no `outlet`, `max-depth` or `invert-at`, if several pegs lack cover, the one that lacks most
+  is named, and of equals the one nearest the tank.
 - A peg whose ground is above a new setup's line of sight gets no reading.
 - If `--backsight` is given twice, the last one is used, and the other isn't read.
