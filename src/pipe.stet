@@ -27,6 +27,7 @@ pub data Peg {
   highest_ground: Int,    // by its highest, which is the worst for depth
   cover: Length? = none,  // replaces the design's cover here
   backdrop: Backdrop? = none,
+  invert: Level? = none,  // where the pipe has to leave this peg
 }
 
 // The pegs go downstream, and the last one is at the tank's inlet.
@@ -51,6 +52,8 @@ pub type Refusal =
   | too_shallow(peg: Peg, shortfall: Int)
   // It's `excess` too deep at this peg, even when it's as high as they and its cover allow.
   | too_deep(peg: Peg, excess: Int)
+  // It can't leave this peg at the `given` level. The limits there and upstream stop at `nearest`.
+  | invert_out_of_reach(peg: Peg, given: Int, nearest: Int)
   // It could end at any of these levels, but the inlet isn't among them.
   | inlet_out_of_range(lowest: Int, highest: Int)
 
@@ -150,6 +153,10 @@ spec fn comes_to(run: Run, pipe: [Inverts], at: Int) -> Bool {
 }
 
 spec fn passes(design: Design, peg: Peg, inverts: Inverts) -> Bool {
+  is_buried(design, peg, inverts) and (peg.invert is none or peg.invert == inverts.leaving)
+}
+
+spec fn is_buried(design: Design, peg: Peg, inverts: Inverts) -> Bool {
   keeps_cover(design, peg, peg.ground, inverts) and keeps_depth(design, peg.highest_ground, inverts)
 }
 
@@ -183,6 +190,11 @@ pub spec fn Refusal.is_true_of(self, run: Run) -> Bool {
     :too_deep(peg, excess) => {
       any at in 0..run.pegs.size { run.pegs[at] == peg and is_too_deep_by(run, at, excess) }
     }
+    :invert_out_of_reach(peg, given, nearest) => {
+      peg.invert == given and any at in 0..run.pegs.size {
+        run.pegs[at] == peg and gets_no_nearer(run, at, given, nearest)
+      }
+    }
     :inlet_out_of_range(lowest, highest) => is_inlet_out_of_range(run, lowest, highest)
   }
 }
@@ -202,8 +214,7 @@ spec fn has_no_drop(run: Run, peg: Peg) -> Bool {
 // A pipe could end at `highest`, and none any higher. Raising that one to the inlet takes no more
 // than `shortfall` from its cover, and no pipe to the inlet lacks less at this peg.
 spec fn is_inlet_too_high(run: Run, peg: Peg, shortfall: Int, highest: Int) -> Bool {
-  run.design.outlet is none
-    and run.design.max_depth is none
+  is_bottomless(run, run.pegs.size - 1)
     and shortfall > 0
     and shortfall == run.design.inlet - highest
     and can_end_at(run, highest)
@@ -213,6 +224,15 @@ spec fn is_inlet_too_high(run: Run, peg: Peg, shortfall: Int, highest: Int) -> B
     and any at in 0..run.pegs.size {
       run.pegs[at] == peg and inlet_leaves_short(run, at, shortfall)
     }
+}
+
+// As far as this peg, nothing limits how low the pipe may be.
+spec fn is_bottomless(run: Run, at: Int) -> Bool {
+  require at < run.pegs.size
+
+  run.design.outlet is none
+    and run.design.max_depth is none
+    and every upstream in 0..=at { run.pegs[upstream].invert is none }
 }
 
 spec fn can_end_at(run: Run, level: Int) -> Bool {
@@ -270,9 +290,25 @@ spec fn comes_covered(run: Run, pipe: [Inverts], at: Int) -> Bool {
   comes_to(run, pipe, at) and keeps_cover(run.design, run.pegs[at], run.pegs[at].ground, pipe[at])
 }
 
+// Of the pipes that come to this peg and keep its cover and depth, one leaves it at `nearest`, and
+// none on the side of that where the given level is.
+spec fn gets_no_nearer(run: Run, at: Int, given: Int, nearest: Int) -> Bool {
+  given != nearest
+    and (any pipe: List<Inverts> { comes_buried(run, pipe, at) and pipe[at].leaving == nearest })
+    and every pipe: List<Inverts> {
+      if comes_buried(run, pipe, at) {
+        if given > nearest { pipe[at].leaving <= nearest } else { pipe[at].leaving >= nearest }
+      }
+    }
+}
+
+spec fn comes_buried(run: Run, pipe: [Inverts], at: Int) -> Bool {
+  comes_to(run, pipe, at) and is_buried(run.design, run.pegs[at], pipe[at])
+}
+
 // A pipe could end at every level in the range, and at no other.
 spec fn is_inlet_out_of_range(run: Run, lowest: Int, highest: Int) -> Bool {
-  (run.design.outlet is not none or run.design.max_depth is not none)
+  not is_bottomless(run, run.pegs.size - 1)
     and lowest <= highest
     and not (lowest <= run.design.inlet <= highest)
     and every level: Int { can_end_at(run, level) == (lowest <= level <= highest) }
@@ -355,6 +391,8 @@ fn Reach.lowered(self, falls: Falls) -> Reach {
   Reach { lowest: @lowest.map(level => level - falls.most), highest: @highest - falls.least }
 }
 
+fn Reach.nearest_to(self, level: Int) -> Int { min(max(level, @lowest else level), @highest) }
+
 // Works downstream, to find the levels that the pipe can leave each peg at.
 fn Run.reaches(self) -> List<Reach> {
   proved require has_safe_falls(self)
@@ -392,20 +430,27 @@ fn Run.departure(self, upstream: [Reach], at: Int) -> Reach {
   ceiling = @design.highest_covered_invert(peg)
   arriving = @arrival(upstream, at)
   covered = Reach { ..arriving, highest: min(arriving.highest, ceiling) }
-  leaving = covered.lowered(@drops_at(at))
+  var leaving = covered.lowered(@drops_at(at))
   if arriving.lowest is some(lowest) and lowest > ceiling {
     proof shortfall_is_least(self, upstream, at, lowest)
     fail Refusal.too_shallow(peg, lowest - ceiling)
   }
 
-  max_depth = @design.max_depth else return leaving
-  floor = peg.highest_ground - max_depth + @design.tolerance
-  if leaving.highest < floor {
-    proof excess_is_least(self, upstream, at, leaving.highest, floor)
-    fail Refusal.too_deep(peg, floor - leaving.highest)
+  if @design.max_depth is some(max_depth) {
+    floor = peg.highest_ground - max_depth + @design.tolerance
+    if leaving.highest < floor {
+      proof excess_is_least(self, upstream, at, leaving.highest, floor)
+      fail Refusal.too_deep(peg, floor - leaving.highest)
+    }
+
+    leaving.lowest = max(leaving.lowest else floor, floor)
   }
 
-  Reach { ..leaving, lowest: max(leaving.lowest else floor, floor) }
+  given = peg.invert else return leaving
+  nearest = leaving.nearest_to(given)
+  if nearest != given { fail Refusal.invert_out_of_reach(peg, given, nearest) }
+
+  Reach { lowest: given, highest: given }
 }
 
 // The index of the peg whose cover sets the highest inlet.
@@ -462,8 +507,8 @@ fn Run.climb_from_inlet(self, reaches: [Reach]) -> List<Inverts> {
       min(reaches[at].highest, pipe[at + 1].arriving + @falls_to(at + 1).most)
     }
 
-    drops = @drops_at(at)
-    arriving = min(reaches[at].highest + drops.least, leaving + drops.most)
+    highest = min(@arrival(reaches, at).highest, @design.highest_covered_invert(@pegs[at]))
+    arriving = min(highest, leaving + @drops_at(at).most)
     prove follows(self, reaches, at, reaches[at])
     pipe[at] = Inverts { arriving, leaving }
     prove is_in_reach(self, reaches, at, pipe[at])

@@ -232,6 +232,10 @@ pub fn no_pipe(refusal: pipe.Refusal) -> Text {
     }
     :too_shallow(peg, shortfall) => "the cover at {peg.name} is {shortfall} mm short. {at_best}"
     :too_deep(peg, excess) => "the pipe at {peg.name} is {excess} mm too deep. {at_best}"
+    :invert_out_of_reach(peg, given, nearest) => {
+      "the invert at {peg.name} can't be {meters(given)}. The limits there and upstream allow no "
+        + "{if given > nearest { "higher" } else { "lower" }} than {meters(nearest)}."
+    }
     :inlet_out_of_range(lowest, highest) => {
       "no pipe within the limits ends at the inlet. "
         + "The tank's inlet can go from {meters(lowest)} to {meters(highest)}."
