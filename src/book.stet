@@ -211,12 +211,15 @@ pub spec fn states_pegs(book: [Entry], setups: [ReducedSetup], pegs: [Peg]) -> B
 
 // Each peg has what the book asks for there, and no line is about a peg that's missing.
 pub spec fn states_peg_limits(book: [Entry], pegs: [Peg]) -> Bool {
-  (every peg in pegs { states_cover(book, peg) and states_backdrop(book, peg) })
-    and every line in book {
-      if line.keyword is :cover_at | :backdrop {
-        any peg in pegs { peg.name == line.written_name() }
-      }
+  (every peg in pegs { states_limits_at(book, peg) }) and every line in book {
+    if line.keyword is :cover_at | :backdrop | :invert_at {
+      any peg in pegs { peg.name == line.written_name() }
     }
+  }
+}
+
+spec fn states_limits_at(book: [Entry], peg: Peg) -> Bool {
+  states_cover(book, peg) and states_backdrop(book, peg) and states_invert(book, peg)
 }
 
 spec fn states_cover(book: [Entry], peg: Peg) -> Bool {
@@ -230,6 +233,13 @@ spec fn states_backdrop(book: [Entry], peg: Peg) -> Bool {
   backdrop = peg.backdrop else return every line in book { not line.is_about(:backdrop, peg.name) }
   (any line in book { line.is_about(:backdrop, peg.name) }) and every line in book {
     if line.is_about(:backdrop, peg.name) { line.states_backdrop(backdrop) }
+  }
+}
+
+spec fn states_invert(book: [Entry], peg: Peg) -> Bool {
+  invert = peg.invert else return every line in book { not line.is_about(:invert_at, peg.name) }
+  (any line in book { line.is_about(:invert_at, peg.name) }) and every line in book {
+    if line.is_about(:invert_at, peg.name) { line.written_meters() == invert }
   }
 }
 
@@ -257,6 +267,7 @@ fn read_pegs(book: [Entry], surveyed: Points) -> List<Peg> {
 
   covers = entries.by_point(book, :cover_at)
   backdrops = entries.by_point(book, :backdrop)
+  inverts = entries.by_point(book, :invert_at)
   var pegs = List<Peg>(), names = Set<Text>()
   for done, entry in book {
     invariant states_pegs(book[..done], surveyed.setups, pegs)
@@ -265,7 +276,7 @@ fn read_pegs(book: [Entry], surveyed: Points) -> List<Peg> {
       any peg in pegs { peg.name == name }
     }
 
-    invariant every peg in pegs { states_cover(book, peg) and states_backdrop(book, peg) }
+    invariant every peg in pegs { states_limits_at(book, peg) }
 
     if entry.keyword != :peg { continue }
 
@@ -281,11 +292,12 @@ fn read_pegs(book: [Entry], surveyed: Points) -> List<Peg> {
     highest_ground = surveyed.highest_level(name) catch e { fail entry.mistake(e.message) }
     cover = covers.get(name)?.length_with_unit()
     backdrop = backdrops.get(name)?.backdrop()
-    pegs.push(Peg { name, distance, ground: point.level, highest_ground, cover, backdrop })
+    invert = inverts.get(name)?.level()
+    pegs.push(Peg { name, distance, ground: point.level, highest_ground, cover, backdrop, invert })
   }
 
   for entry in book {
-    if entry.keyword is :cover_at | :backdrop and not names.has(entry.point()) {
+    if entry.keyword is :cover_at | :backdrop | :invert_at and not names.has(entry.point()) {
       fail entry.mistake("{entry.point()} isn't a peg")
     }
   }

@@ -154,6 +154,16 @@ test "a backdrop needs a peg of its own, and two lengths with the least first" {
     == pipe.Backdrop { least: 1000, most: 1000 }
 }
 
+test "invert-at is a level, and may come before its peg or after it" {
+  text = "invert-at P3 -0.5\n{sample}INVERT-AT P1 49.06"
+  expect run_from(text).pegs.map(peg => peg.invert) == [none, 49_060, none, -500, none]
+}
+
+test "invert-at refuses a figure just as the inlet does" {
+  figure = each("49.0605", "49060mm", "49,060", "4.9e1", "1000000.001", "-1000000.001")
+  expect mistake_with("invert-at P1 {figure}") == (33, mistake_after("48.700", figure).1)
+}
+
 test "an outlet is a level, which is given at most once" {
   expect run_from("outlet -0.5\n{sample}").design.outlet == -500
   expect mistake_with("outlet 49\noutlet 49") == (34, "outlet was already given on line 33")

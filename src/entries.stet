@@ -22,6 +22,7 @@ pub table Keyword | word: Str       | example: Str {
   max_depth       | "max-depth"     | "2m"
   cover_at        | "cover-at"      | "DRIVE 900mm"
   backdrop        | "backdrop"      | "MH1 300mm 1.2m"
+  invert_at       | "invert-at"     | "P1 49.060"
 }
 
 const value_counts = Keyword.all.map(keyword => keyword.example.words().count())

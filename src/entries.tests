@@ -12,8 +12,8 @@ test "each line becomes one entry, in order, with its line number" (
 ) {
   var text = "", expected = List<Entry>(), line = 0
   for (keyword, figure, padding) in lines {
-    is_about_point =
-      keyword is :benchmark | :backsight | :intermediate | :foresight | :peg | :cover_at | :backdrop
+    is_about_point = keyword is :benchmark | :backsight | :intermediate | :foresight | :peg
+      | :cover_at | :backdrop | :invert_at
     var values: List<Text> = if is_about_point { ["P{line}", "{figure}"] } else { ["{figure}"] }
     if keyword == :backdrop { values.push("{figure}0") }
     written = "{keyword.word} {values.join(" ")}"

@@ -475,6 +475,175 @@ test "a depth limit catches a mistyped inlet" with scenarios {
   })
 }
 
+test "invert-at replaces one peg's invert, and all that's worked out from it" with scenarios {
+  input = "{sample}outlet 49.180\ninvert-at P1 49.060"
+  stdout = """
+    Closing error +5 mm over 3 setups, within the limit of 10 mm.
+    Least cover and worst slopes allow for setting the pipe 5 mm high or low.
+
+                                     Invert  Least         Staff on  Staff on
+    Peg    Distance  Ground  Invert   depth  cover  Setup    invert  pipe top
+    HOUSE     0.000  50.113  49.180   0.933  0.821      1     2.243     2.136
+    P1        6.000  49.961  49.060   0.901  0.789      1     2.363     2.256
+    P2       12.000  49.717  48.942   0.775  0.663      2     1.710     1.603
+    P3       18.000  49.712  48.802   0.910  0.798      2     1.850     1.743
+    TANK     22.500  49.547  48.700   0.847  0.735      2     1.952     1.845
+
+    From   To    Length   Fall   Slope  Worst steep  Worst flat
+    HOUSE  P1     6.000  0.120  1:50.0       1:46.1      1:54.6
+    P1     P2     6.000  0.118  1:50.8       1:46.8      1:55.6
+    P2     P3     6.000  0.140  1:42.9       1:40.0      1:46.2
+    P3     TANK   4.500  0.102  1:44.1       1:40.1      1:49.0
+
+    A reading only holds until its tripod is moved. After that, sight a surveyed
+    point and run this again with --backsight POINT METERS.
+
+    """
+  with_tool(() => {
+    expect run_command("plan -", input: input) == CommandResult { stdout }
+  })
+}
+
+test "a new backsight's readings aim at a given level" with scenarios {
+  input = "{sample}invert-at HOUSE 49.200"
+  stdout = """
+    Closing error +5 mm over 3 setups, within the limit of 10 mm.
+    Least cover and worst slopes allow for setting the pipe 5 mm high or low.
+
+                                     Invert  Least         Staff on  Staff on
+    Peg    Distance  Ground  Invert   depth  cover  Setup    invert  pipe top
+    HOUSE     0.000  50.113  49.200   0.913  0.801    new     2.300     2.193
+    P1        6.000  49.961  49.082   0.879  0.767    new     2.418     2.311
+    P2       12.000  49.717  48.942   0.775  0.663    new     2.558     2.451
+    P3       18.000  49.712  48.802   0.910  0.798    new     2.698     2.591
+    TANK     22.500  49.547  48.700   0.847  0.735    new     2.800     2.693
+
+    From   To    Length   Fall   Slope  Worst steep  Worst flat
+    HOUSE  P1     6.000  0.118  1:50.8       1:46.8      1:55.6
+    P1     P2     6.000  0.140  1:42.9       1:40.0      1:46.2
+    P2     P3     6.000  0.140  1:42.9       1:40.0      1:46.2
+    P3     TANK   4.500  0.102  1:44.1       1:40.1      1:49.0
+
+    A reading only holds until its tripod is moved. After that, sight a surveyed
+    point and run this again with --backsight POINT METERS.
+
+    """
+  with_tool(() => {
+    expect run_command("plan - --backsight TBM 1.500", input: input) == CommandResult { stdout }
+  })
+}
+
+test "at a backdrop, invert-at is where the pipe leaves" with scenarios {
+  input = "{hillside}invert-at MH1 47.350\ninvert-at DRIVE 48.720"
+  stdout = """
+    Closing error -4 mm over 3 setups, within the limit of 10 mm.
+    Least cover and worst slopes allow for setting the pipe 5 mm high or low.
+
+                                         Invert  Least         Staff on  Staff on
+    Peg        Distance  Ground  Invert   depth  cover  Setup    invert  pipe top
+    HOUSE         0.000  50.121  49.450   0.671  0.559      1     1.371     1.264
+    DRIVE in      8.000  50.181  49.306   0.875  0.763      1     1.515     1.408
+    DRIVE out     8.000  50.181  48.720   1.461  1.349      1     2.101     1.994
+    P1           14.000  49.631  48.599   1.032  0.920      1     2.222     2.115
+    MH1 in       20.000  49.171  48.459   0.712  0.600      1     2.362     2.255
+    MH1 out      20.000  49.171  47.350   1.821  1.709      1     3.471     3.364
+    P2           26.000  48.303  47.230   1.073  0.961      2     2.553     2.446
+    P3           32.000  47.893  47.090   0.803  0.691      2     2.693     2.586
+    TANK         36.000  47.943  47.000   0.943  0.831      2     2.783     2.676
+
+    From   To     Length   Fall   Slope  Worst steep  Worst flat
+    HOUSE  DRIVE   8.000  0.144  1:55.6       1:51.9      1:59.8
+    DRIVE  P1      6.000  0.121  1:49.6       1:45.8      1:54.1
+    P1     MH1     6.000  0.140  1:42.9       1:40.0      1:46.2
+    MH1    P2      6.000  0.120  1:50.0       1:46.1      1:54.6
+    P2     P3      6.000  0.140  1:42.9       1:40.0      1:46.2
+    P3     TANK    4.000  0.090  1:44.4       1:40.0      1:50.0
+
+    Backdrop   Drop  Least   Most
+    DRIVE     0.586  0.576  0.596
+    MH1       1.109  1.099  1.119
+
+    A reading only holds until its tripod is moved. After that, sight a surveyed
+    point and run this again with --backsight POINT METERS.
+
+    """
+  with_tool(() => {
+    expect run_command("plan -", input: input) == CommandResult { stdout }
+  })
+}
+
+test "given levels may be negative" with scenarios {
+  input = sample.replace("50.000", "0.000").replace("48.700", "-1.300")
+    + "outlet -0.820\ninvert-at P1 -0.935\ninvert-at P3 -1.198"
+  stdout = """
+    Closing error +5 mm over 3 setups, within the limit of 10 mm.
+    Least cover and worst slopes allow for setting the pipe 5 mm high or low.
+
+                                     Invert  Least         Staff on  Staff on
+    Peg    Distance  Ground  Invert   depth  cover  Setup    invert  pipe top
+    HOUSE     0.000   0.113  -0.820   0.933  0.821      1     2.243     2.136
+    P1        6.000  -0.039  -0.935   0.896  0.784      1     2.358     2.251
+    P2       12.000  -0.283  -1.058   0.775  0.663      2     1.710     1.603
+    P3       18.000  -0.288  -1.198   0.910  0.798      2     1.850     1.743
+    TANK     22.500  -0.453  -1.300   0.847  0.735      2     1.952     1.845
+
+    From   To    Length   Fall   Slope  Worst steep  Worst flat
+    HOUSE  P1     6.000  0.115  1:52.2       1:48.0      1:57.2
+    P1     P2     6.000  0.123  1:48.8       1:45.1      1:53.1
+    P2     P3     6.000  0.140  1:42.9       1:40.0      1:46.2
+    P3     TANK   4.500  0.102  1:44.1       1:40.1      1:49.0
+
+    A reading only holds until its tripod is moved. After that, sight a surveyed
+    point and run this again with --backsight POINT METERS.
+
+    """
+  with_tool(() => {
+    expect run_command("plan -", input: input) == CommandResult { stdout }
+  })
+}
+
+test "an invert-at with no peg of its own stops the plan, but not the levels" with scenarios {
+  stray = "{sample}invert-at CP1 49.000"
+  once = "{sample}invert-at HOUSE 49.200\n"
+  twice = "{once}invert-at HOUSE 49.200"
+  with_tool(() => {
+    expect run_command("plan -", input: stray) == stopped(2, "line 33: CP1 isn't a peg")
+    expect run_command("plan -", input: twice)
+      == stopped(2, "line 34: invert-at HOUSE was already given on line 33")
+    for input in [stray, once, twice] {
+      expect run_command("levels -", input: input) == run_command("levels murphy.book")
+    }
+  })
+}
+
+test "a peg is lowered if it would fall too steeply to a given level" with scenarios {
+  with_tool(() => {
+    sheet = run_command("plan -", input: "{sample}invert-at P1 49.060").stdout
+    expect table_rows(sheet, "Peg")[..3] == [
+      "HOUSE 0.000 50.113 49.200 0.913 0.801 1 2.223 2.116",
+      "P1 6.000 49.961 49.060 0.901 0.789 1 2.363 2.256",
+      "P2 12.000 49.717 48.942 0.775 0.663 2 1.710 1.603",
+    ]
+  })
+}
+
+fn out_of_reach(peg: Str, given: Str, limit: Str) -> CommandResult {
+  stopped(1, "the invert at {peg} can't be {given}. The limits there and upstream allow {limit}.")
+}
+
+test "a given level never overrides the cover, the outlet or the inlet" with scenarios {
+  with_tool(() => {
+    expect run_command("plan -", input: "{sample}invert-at P2 49.006")
+      == out_of_reach("P2", "49.006", "no higher than 49.005")
+    expect run_command("plan -", input: "{sample}outlet 49.180\ninvert-at HOUSE 49.179")
+      == out_of_reach("HOUSE", "49.179", "no lower than 49.180")
+    expect run_command("plan -", input: "{sample}invert-at TANK 48.699")
+      == out_of_range("48.699", "48.699")
+    expect run_command("plan -", input: "{hillside}invert-at HOUSE 49.450\ninvert-at TANK 47")
+      == run_command("plan -", input: hillside)
+  })
+}
+
 // A made-up site, whose true levels the test knows. Each peg is sighted from a setup of its own.
 type GroundLevel = Int where -400 <= it <= 400
 type SightLevel = Int where 1000 <= it <= 2000
