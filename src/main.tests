@@ -785,6 +785,8 @@ type Outcome =
   | inlet_too_high
   | too_shallow
   | too_deep
+  | invert_too_high
+  | invert_too_low
   | inlet_out_of_range
   | planned
 
@@ -850,6 +852,14 @@ fn expected_refusal(site: sites.Site, rows: [sites.Row]) -> (Outcome, CommandRes
     return match obstacle {
       :short(name, amount) => (:too_shallow, blocked("the cover at {name} is {amount} mm short"))
       :deep(name, amount) => (:too_deep, blocked("the pipe at {name} is {amount} mm too deep"))
+      :given_high(name, given, level) => {
+        limit = "no higher than {sites.meters(level)}"
+        (:invert_too_high, out_of_reach(name, sites.meters(given), limit))
+      }
+      :given_low(name, given, level) => {
+        limit = "no lower than {sites.meters(level)}"
+        (:invert_too_low, out_of_reach(name, sites.meters(given), limit))
+      }
     }
   }
 
@@ -899,11 +909,19 @@ test "a site with the optional lines agrees with the slow model too" (seed: u32)
   with_tool(() => { _ = check_site(sites.made_up_with_options(seed)) })
 }
 
+test "a site with given levels agrees with the slow model too" (seed: u32) with scenarios {
+  with_tool(() => { _ = check_site(sites.made_up_with_inverts(seed)) })
+}
+
 test "the made-up sites reach every outcome, and every way to sight a peg" with scenarios {
   var outcomes = Set<Outcome>(), planned = List<sites.Site>()
   with_tool(() => {
     for seed in 0..200 {
-      for site in [sites.made_up(u32(seed)), sites.made_up_with_options(u32(seed))] {
+      for site in [
+        sites.made_up(u32(seed)),
+        sites.made_up_with_options(u32(seed)),
+        sites.made_up_with_inverts(u32(seed)),
+      ] {
         outcome = check_site(site)
         outcomes.add(outcome)
         if outcome == :planned { planned.push(site) }
@@ -936,6 +954,11 @@ test "the made-up sites reach every outcome, and every way to sight a peg" with 
     site.limits.outlet is not none
       and site.limits.max_depth is not none
       and site.pegs.any(peg => peg.backdrop is not none and peg.cover is not none)
+  })
+
+  expect planned.any(site => {
+    site.pegs.count(peg => peg.invert is not none) > 1
+      and site.pegs.any(peg => peg.backdrop is not none and peg.invert is not none)
   })
 
   expect planned.any(site => site.moved?.mark == site.benchmark)

@@ -22,6 +22,7 @@ pub data SitePeg {
   distance: Int,
   cover: Int? = none,
   backdrop: (Int, Int)? = none,
+  invert: Int? = none,
 }
 
 pub data SiteSetup { line_of_sight: Int, intermediates: List<Spot>, fore: Spot }
@@ -141,6 +142,29 @@ pub fn made_up_with_options(seed: u32) -> Site {
   site
 }
 
+// A site that may also have levels given at its pegs. Each is near the level that the plan would
+// choose, or near the lowest that could still fall to the inlet, or well to either side.
+pub fn made_up_with_inverts(seed: u32) -> Site {
+  var site = made_up_with_options(seed), rng = random.new(seed +% 1)
+  rows = rows_of(site.limits, site.pegs)
+  has_falls = rows[1..].all(row => not row.falls.is_empty())
+  planned = if has_falls { site.shallowest_pipe() } else { rows.map(_ => site.inlet) }
+  for edit peg in site.pegs {
+    if rng.below(3) != 0 { continue }
+
+    at = rows.find_last_where(row => row.peg == peg) else panic("each peg has a row")
+    flattest = site.inlet + least_fall(rows, at, rows.size - 1)
+    levels = [
+      planned[at] - between(edit rng, 0, 20),
+      planned[at] - margin(edit rng),
+      flattest + margin(edit rng),
+    ]
+    peg.invert = levels[rng.below(levels.size)]
+  }
+
+  site
+}
+
 fn margin(edit rng: random.Rng) -> Int { [0, 0, 1, -1, between(edit rng, -300, 900)][rng.below(5)] }
 
 // The spot at the lowest level that it was sighted at. The benchmark stays as it is.
@@ -220,6 +244,7 @@ pub fn Site.book(self) -> Text {
       + "pipe-wall {@limits.wall}mm\ntolerance {@limits.tolerance}mm\n"
   if @limits.outlet is some(outlet) { text.add("outlet {meters(outlet)}\n") }
   for peg in reverse @pegs {
+    if peg.invert is some(level) { text.add("invert-at {peg.spot.name} {meters(level)}\n") }
     if peg.backdrop is some((least, most)) {
       text.add("backdrop {peg.spot.name} {least}mm {meters(most)}m\n")
     }
@@ -286,6 +311,10 @@ pub table Side | suffix: Str {
 // One invert of the pipe. `falls` are the safe ones from the row before, which the first lacks.
 pub data Row { peg: SitePeg, side: Side, falls: List<Int> }
 
+pub fn Row.given(self) -> Int? {
+  if @side == :arriving { none } else { @peg.invert }
+}
+
 pub fn rows_of(limits: Limits, pegs: [SitePeg]) -> List<Row> {
   var rows = List<Row>()
   for at, peg in pegs {
@@ -322,21 +351,28 @@ fn Limits.lowest_invert(self, peg: SitePeg) -> Int? {
   @max_depth.map(depth => peg.highest_level - depth + @tolerance)
 }
 
-// The highest that this row can be, by the outlet and by the cover at it and at each row before.
-fn highest_at(limits: Limits, rows: [Row], at: Int) -> Int {
+// The highest that this row can be, by the outlet, by the cover at it and at each row before, and
+// by any level that's given for the first `kept` rows.
+fn highest_at(limits: Limits, rows: [Row], at: Int, kept: Int) -> Int {
   var levels = List.filled_by(
     at + 1,
     from => limits.highest_invert(rows[from].peg) - least_fall(rows, from, at),
   )
   if limits.outlet is some(outlet) { levels.push(outlet - least_fall(rows, 0, at)) }
+  for from, row in rows[..kept] {
+    if row.given() is some(level) { levels.push(level - least_fall(rows, from, at)) }
+  }
+
   levels.min() else panic("the row has its own cover")
 }
 
-// The lowest that this row can be, by the outlet and by the depth at each of the first `kept` rows.
+// The lowest that this row can be, by the outlet, and by the depth and any given level at each of
+// the first `kept` rows.
 fn lowest_at(limits: Limits, rows: [Row], at: Int, kept: Int) -> Int? {
   var levels = List<Int>()
   if limits.outlet is some(outlet) { levels.push(outlet - most_fall(rows, 0, at)) }
   for from, row in rows[..kept] {
+    if row.given() is some(level) { levels.push(level - most_fall(rows, from, at)) }
     if limits.lowest_invert(row.peg) is some(level) {
       levels.push(level - most_fall(rows, from, at))
     }
@@ -355,7 +391,7 @@ pub fn inlets_allowed(limits: Limits, rows: [Row]) -> List<Int> {
 
 pub fn highest_inlet(limits: Limits, pegs: [SitePeg]) -> Int {
   rows = rows_of(limits, pegs)
-  highest_at(limits, rows, rows.size - 1)
+  highest_at(limits, rows, rows.size - 1, kept: rows.size)
 }
 
 pub fn lowest_inlet(limits: Limits, pegs: [SitePeg]) -> Int? {
@@ -363,7 +399,11 @@ pub fn lowest_inlet(limits: Limits, pegs: [SitePeg]) -> Int? {
   lowest_at(limits, rows, rows.size - 1, kept: rows.size)
 }
 
-pub type Obstacle = short(name: Text, millimeters: Int) | deep(name: Text, millimeters: Int)
+pub type Obstacle =
+  | short(name: Text, millimeters: Int)
+  | deep(name: Text, millimeters: Int)
+  | given_high(name: Text, given: Int, highest: Int)
+  | given_low(name: Text, given: Int, lowest: Int)
 
 // The first peg that no pipe can pass, wherever the inlet is.
 pub fn first_obstacle(limits: Limits, rows: [Row]) -> Obstacle? {
@@ -376,19 +416,29 @@ pub fn first_obstacle(limits: Limits, rows: [Row]) -> Obstacle? {
       return :short(name, level - covered)
     }
 
-    leaving = highest_at(limits, rows, if row.side == :arriving { at + 1 } else { at })
+    out = if row.side == :arriving { at + 1 } else { at }
+    leaving = highest_at(limits, rows, out, kept: at)
     if limits.lowest_invert(row.peg) is some(level) and leaving < level {
       return :deep(name, level - leaving)
+    }
+
+    given = row.peg.invert else continue
+    if given > leaving { return :given_high(name, given, leaving) }
+
+    floors = [lowest_at(limits, rows, out, kept: at), limits.lowest_invert(row.peg)]
+    if floors.filter_map(floor => floor).max() is some(level) and given < level {
+      return :given_low(name, given, level)
     }
   }
 
   none
 }
 
-// Starts with each row as high as its cover allows, and lowers them until no fall is out of limits.
+// Starts with each row at its given level, or as high as its cover allows, and lowers them until no
+// fall is out of limits.
 pub fn Site.shallowest_pipe(self) -> List<Int> {
   rows = rows_of(@limits, @pegs)
-  var inverts = rows.map(row => @limits.highest_invert(row.peg))
+  var inverts = rows.map(row => row.given() else @limits.highest_invert(row.peg))
   if @limits.outlet is some(outlet) { inverts[0] = outlet }
   inverts[inverts.size - 1] = @inlet
   loop {
