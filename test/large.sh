@@ -45,6 +45,15 @@ grep -qE '^P100000 +0.588 +0.578 +0.598$' out
 if sed 's/^inlet .*/inlet -2/' stepped.book | "$PROGRAM" plan - 2> err; then exit 1; fi
 grep -qF 'from -1.995 to -0.722' err
 
+# Every peg is given a level too, 1 m below its ground.
+awk '{ print } $1 == "peg" { printf "invert-at %s %.1f\n", $2, 49999 - ++n / 2 }' \
+  stepped.book > given.book
+"$PROGRAM" plan given.book > out
+test "$(awk '$2 == "out" && $6 == "1.000" { n++ } END { print n }' out)" = 100000
+grep -qE '^P100000 +0.390 +0.380 +0.400$' out
+if sed 's/ P100000 -1.0$/ P100000 0/' given.book | "$PROGRAM" plan - 2> err; then exit 1; fi
+grep -qF 'no higher than -0.920' err
+
 # A reader that stops early ends the program quietly, but not as a success.
 { "$PROGRAM" levels long.book 2> err || echo $? > code; } | head -n 1 > out
 test "$(cat code)" = 141
@@ -73,6 +82,9 @@ if "$PROGRAM" plan extreme.book 2> err; then exit 1; fi
 grep -qF 'the cover at A is 1 mm short' err
 sed 's/^cover .*/cover 999999.999m/' extreme.book | "$PROGRAM" plan - > out
 grep -qF '1:1000000000.0' out
+
+if { cat extreme.book; echo 'invert-at A 1000000'; } | "$PROGRAM" plan - 2> err; then exit 1; fi
+grep -qF 'no higher than -1000000.000' err
 
 cat >> extreme.book <<'END'
 outlet 0
