@@ -448,7 +448,10 @@ fn Run.departure(self, upstream: [Reach], at: Int) -> Reach {
 
   given = peg.invert else return leaving
   nearest = leaving.nearest_to(given)
-  if nearest != given { fail Refusal.invert_out_of_reach(peg, given, nearest) }
+  if nearest != given {
+    proof nearest_is_best(self, upstream, at, leaving, given)
+    fail Refusal.invert_out_of_reach(peg, given, nearest)
+  }
 
   Reach { lowest: given, highest: given }
 }
@@ -456,7 +459,7 @@ fn Run.departure(self, upstream: [Reach], at: Int) -> Reach {
 // The index of the peg whose cover sets the highest inlet.
 fn Run.limiting_peg(self, reaches: [Reach]) -> Size {
   require reaches.size == @pegs.size
-  proved require are_reaches(self, reaches) and @design.outlet is none
+  proved require are_reaches(self, reaches) and is_bottomless(self, @pegs.size - 1)
   claim result < @pegs.size
   claim inlet_leaves_short(self, result, @design.inlet - reaches[reaches.size - 1].highest)
 
@@ -508,6 +511,7 @@ fn Run.climb_from_inlet(self, reaches: [Reach]) -> List<Inverts> {
     }
 
     highest = min(@arrival(reaches, at).highest, @design.highest_covered_invert(@pegs[at]))
+    prove highest == highest_arrival(self, reaches, at)
     arriving = min(highest, leaving + @drops_at(at).most)
     prove follows(self, reaches, at, reaches[at])
     pipe[at] = Inverts { arriving, leaving }

@@ -56,6 +56,9 @@ pub fn plan_drain(written: [Entry], backsight: Sight?) -> Sheet {
     every station in result.stations { is_safe_by_every_sight(result, benchmark_level, station) }
   }
 
+  // The pipe leaves each peg at exactly the level that the book gives for it.
+  claim if succeeds { shows_given_levels(written, result.stations) }
+
   claim if succeeds and backsight is none {
     every station in result.stations {
       is_aimed_below_ground(result, station, station.arriving)
@@ -92,6 +95,7 @@ pub fn plan_drain(written: [Entry], backsight: Sight?) -> Sheet {
   }
 
   stations = set_out(run, tripods)
+  proof given_levels_are_shown(written, run, stations)
 
   // The cover holds by the lowest sight and the depth by the highest, so both do by every sight.
   prove every station in stations {
@@ -115,6 +119,33 @@ spec fn is_shallowest(run: Run, sheet: Sheet) -> Bool {
     and every other: List<Inverts> {
       if pipe.fits(run, other) { pipe.is_nowhere_above(other, inverts) }
     }
+}
+
+spec fn shows_given_levels(written: [Entry], stations: [Station]) -> Bool {
+  every line in written {
+    if line.keyword == :invert_at { shows_given_level(stations, line) }
+  }
+}
+
+spec fn shows_given_level(stations: [Station], line: Entry) -> Bool {
+  any station in stations {
+    station.peg.name == line.written_name()
+      and line.written_meters() == station.leaving.invert
+      and (station.peg.backdrop is not none or station.arriving.invert == station.leaving.invert)
+  }
+}
+
+proof fn given_levels_are_shown(written: [Entry], run: Run, stations: [Station]) {
+  require book.states_peg_limits(written, run.pegs)
+  require pipe.fits(run, stations.map(station => station.inverts()))
+  require every at, station in stations { station.peg == run.pegs[at] }
+  claim shows_given_levels(written, stations)
+
+  prove every at, peg in run.pegs {
+    stations[at].peg == peg
+      and (peg.invert is none or peg.invert == stations[at].leaving.invert)
+      and (peg.backdrop is not none or stations[at].arriving.invert == stations[at].leaving.invert)
+  }
 }
 
 // Whichever sight on the peg was the right one, the pipe has its cover and isn't too deep. For the

@@ -52,12 +52,27 @@ spec fn are_reaches(run: Run, reaches: [Reach]) -> Bool {
 spec fn follows(run: Run, reaches: [Reach], at: Int, reach: Reach) -> Bool {
   require 0 <= at <= reaches.size and at < run.pegs.size
 
+  given = run.pegs[at].invert else return is_free_reach(run, reaches, at, reach)
+  can_leave(run, reaches, at, given) and reach.lowest == given and reach.highest == given
+}
+
+// This would be the peg's reach if no level were given for it.
+spec fn is_free_reach(run: Run, reaches: [Reach], at: Int, reach: Reach) -> Bool {
+  require 0 <= at <= reaches.size and at < run.pegs.size
+
+  reach.highest == highest_arrival(run, reaches, at) - run.drops_at(at).least
+    and reach.lowest == lowest_leaving(run, at, lowest_arrival(run, reaches, at))
+    and can_leave(run, reaches, at, reach.highest)
+}
+
+spec fn can_leave(run: Run, reaches: [Reach], at: Int, level: Int) -> Bool {
+  require 0 <= at <= reaches.size and at < run.pegs.size
+
   lowest = lowest_arrival(run, reaches, at)
   highest = highest_arrival(run, reaches, at)
   is_at_least(highest, lowest)
-    and reach.highest == highest - run.drops_at(at).least
-    and reach.lowest == lowest_leaving(run, at, lowest)
-    and reach.has(reach.highest)
+    and is_at_least(level, lowest_leaving(run, at, lowest))
+    and level <= highest - run.drops_at(at).least
 }
 
 // These inverts keep this peg's own rules, and the pipe can get to them from upstream.
@@ -177,7 +192,7 @@ proof fn ends_in_last_reach(run: Run, reaches: [Reach], level: Int) {
 
 spec fn is_under_reaches(run: Run, reaches: [Reach], pipe: [Inverts]) -> Bool {
   pipe.size == reaches.size and reaches.size == run.pegs.size and every at in 0..pipe.size {
-    pipe[at].arriving <= reaches[at].highest + run.drops_at(at).least
+    pipe[at].arriving <= highest_arrival(run, reaches, at)
       and pipe[at].leaving <= reaches[at].highest
   }
 }
@@ -194,7 +209,7 @@ proof fn reaches_are_exact(run: Run, reaches: [Reach]) {
     if fits(run, pipe) { is_under_reaches(run, reaches, pipe) }
   } by {
     prove every at in 0..pipe.size {
-      pipe[at].arriving <= reaches[at].highest + run.drops_at(at).least
+      pipe[at].arriving <= highest_arrival(run, reaches, at)
         and pipe[at].leaving <= reaches[at].highest
     } by {
       stays_in_reach(run, reaches, pipe, at)
@@ -204,13 +219,13 @@ proof fn reaches_are_exact(run: Run, reaches: [Reach]) {
 
 proof fn has_lowest_if_limited(run: Run, reaches: [Reach], at: Int) {
   require are_reaches(run, reaches) and 0 <= at < reaches.size
-  claim (reaches[at].lowest is none) == (run.design.outlet is none and run.design.max_depth is none)
+  claim (reaches[at].lowest is none) == is_bottomless(run, at)
   decreases at
 
   if at > 0 { has_lowest_if_limited(run, reaches, at - 1) }
 }
 
-// These two are about the first peg that has no reach.
+// These three are about the first peg that has no reach.
 proof fn shortfall_is_least(run: Run, reaches: [Reach], at: Int, lowest: Int) {
   require are_reaches(run, reaches) and at == reaches.size and at < run.pegs.size
   require lowest_arrival(run, reaches, at) == lowest
@@ -233,5 +248,18 @@ proof fn excess_is_least(run: Run, reaches: [Reach], at: Int, highest: Int, floo
   claim every pipe: List<Inverts> { not fits(run, pipe) }
 
   some_pipe_arrives(run, reaches, at, highest_arrival(run, reaches, at), highest)
+  all_arrive_in_reach(run, reaches, at)
+}
+
+proof fn nearest_is_best(run: Run, reaches: [Reach], at: Int, free: Reach, given: Int) {
+  require are_reaches(run, reaches) and at == reaches.size and at < run.pegs.size
+  require is_free_reach(run, reaches, at, free)
+  require run.pegs[at].invert == given and not free.has(given)
+  claim gets_no_nearer(run, at, given, free.nearest_to(given))
+  claim every pipe: List<Inverts> { not fits(run, pipe) }
+
+  nearest = free.nearest_to(given)
+  arriving = min(highest_arrival(run, reaches, at), nearest + run.drops_at(at).most)
+  some_pipe_arrives(run, reaches, at, arriving, nearest)
   all_arrive_in_reach(run, reaches, at)
 }
