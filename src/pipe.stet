@@ -369,6 +369,49 @@ pub proof fn range_is_exact(run: Run, moved: Run) {
   }
 }
 
+// Take the pipe that's chosen with no given levels, and write those levels in by pen. If that pipe
+// fits, it's the plan, so no other invert has moved.
+pub proof fn others_keep_their_inverts(run: Run, plain: Run, amended: List<Inverts>) {
+  require is_without_given_levels(run, plain)
+  claim if choose_inverts(plain) returns chosen {
+    if is_amended(run.pegs, chosen, amended) and fits(run, amended) {
+      choose_inverts(run) returns planned and planned == amended
+    }
+  }
+
+  prove every pipe: List<Inverts> {
+    if fits(run, pipe) { fits(plain, pipe) }
+  } by {
+    fits_without_given_levels(run, plain, pipe)
+  }
+
+  prove every chosen: List<Inverts> {
+    every pipe: List<Inverts> {
+      if is_amended(run.pegs, chosen, amended)
+          and fits(run, pipe)
+          and is_nowhere_above(amended, pipe)
+          and is_nowhere_above(pipe, chosen) {
+        pipe == amended
+      }
+    }
+  }
+}
+
+spec fn is_without_given_levels(run: Run, plain: Run) -> Bool {
+  plain.design == run.design and plain.pegs == run.pegs.map(peg => Peg { ..peg, invert: none })
+}
+
+spec fn is_amended(pegs: [Peg], chosen: [Inverts], amended: [Inverts]) -> Bool {
+  chosen.size == pegs.size
+    and amended.size == pegs.size
+    and every at, peg in pegs { amended[at] == with_given_level(peg, chosen[at]) }
+}
+
+spec fn with_given_level(peg: Peg, inverts: Inverts) -> Inverts {
+  given = peg.invert else return inverts
+  Inverts { arriving: if peg.backdrop is none { given } else { inverts.arriving }, leaving: given }
+}
+
 // Refuses the first section or backdrop where no fall survives the tolerance.
 fn Run.refuse_missing_falls(self) {
   claim succeeds == has_safe_falls(self)

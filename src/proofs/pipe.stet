@@ -263,3 +263,8 @@ proof fn nearest_is_best(run: Run, reaches: [Reach], at: Int, free: Reach, given
   some_pipe_arrives(run, reaches, at, arriving, nearest)
   all_arrive_in_reach(run, reaches, at)
 }
+
+proof fn fits_without_given_levels(run: Run, plain: Run, pipe: [Inverts]) {
+  require is_without_given_levels(run, plain) and fits(run, pipe)
+  claim fits(plain, pipe)
+}
