@@ -50,8 +50,8 @@ default, but `levels` needs only the first five kinds of line.
 | `inlet 48.700` | The level of the invert of the tank's inlet |
 | `peg P1 6` | A point where the staff stood on the ground, and its level distance along the run |
 
-These are optional, and may go anywhere. [examples/hillside.book](examples/hillside.book) has them
-all.
+These are optional, and may go anywhere. [examples/hillside.book](examples/hillside.book) has all
+but the last.
 
 | Line | Meaning |
 |-|-|
@@ -59,6 +59,12 @@ all.
 | `max-depth 2m` | How far any invert may be below its peg's highest corrected level |
 | `cover-at DRIVE 900mm` | The cover at that peg, in place of `cover` |
 | `backdrop MH1 300mm 1.2m` | A chamber at that peg, with its least and greatest vertical drop |
+| `invert-at P1 49.060` | The invert's level at that peg, or at a backdrop, where the pipe leaves |
+
+An `invert-at` replaces the invert that the plan chose. The other inverts stay as they were, unless
+that would put a slope or a drop outside your limits. Then **they're lowered by the least that's
+needed,** so work from the whole of the new sheet. If no pipe within your limits meets the levels
+that you gave, you get no sheet.
 
 Give each point its own name, because every `is` or `fs` on a name that was sighted before is a
 check. Its error is its level less that of the point's first sight, both before any correction, and
@@ -78,11 +84,14 @@ below the first peg's invert. The pipe's tilt isn't counted against its cover, s
 ## When no pipe fits
 You're given the first of these reasons that applies.
 1. No fall survives the tolerance in a section or a backdrop. The one furthest upstream is named.
-2. With neither `outlet` nor `max-depth`, the inlet is too high. You're told which peg lacks most
-   cover, and the highest inlet that works.
-3. With either, no pipe can get past some peg, wherever the inlet is. You're told the first such
-   peg, and the least that it's short of cover or too deep.
-4. No pipe ends at the inlet. You're told the range of inlet levels that work.
+2. With no `outlet`, `max-depth` or `invert-at`, the inlet is too high. You're told which peg lacks
+   most cover, and the highest inlet that works.
+3. With any of those, no pipe can get past some peg, wherever the inlet is. You're told the first
+   such peg, and the least that it's short of cover or too deep. If it's only that peg's `invert-at`
+   that can't be met, you're told the nearest level that the limits there and upstream allow. Those
+   downstream may rule that one out too.
+4. No pipe ends at the inlet. You're told the range of inlet levels that work with every `invert-at`
+   as it stands.
 
 ## What's proved
 These hold for every book. The proofs start once its lines have been split into keywords and words,
@@ -104,7 +113,7 @@ any error that's left in the survey has to come out of your `tolerance`.
   and depth limit if it has them. It has a peg for each `peg` line, in order and at its distance,
   whose ground is that point's lowest corrected level, or the benchmark's stated one. The pegs go
   downstream, and no two have the same name.
-- Each `backdrop` and `cover-at` line is applied to the peg that it names, and to no other.
+- Each `backdrop`, `cover-at` and `invert-at` is applied to the peg that it names, and to no other.
 - Every section stays within the slope limits, and so runs downhill, with any setting error up to
   the tolerance at each end.
 - Every backdrop's drop stays within its limits, and so is never a rise, with any such error at each
@@ -113,8 +122,11 @@ any error that's left in the survey has to come out of your `tolerance`.
   (for the benchmark, by its stated level), even if it's set high or low by the whole tolerance. The
   least cover that's reported is exact.
 - The pipe starts at the outlet's level, if there is one, and ends at the inlet's.
-- Once the book and any `--backsight` are accepted, a pipe is chosen whenever one fits in whole
-  millimeters, and no other is shallower at any invert.
+- The pipe is at exactly the level of each `invert-at`. At a backdrop, that's where it leaves.
+- Once the book and any `--backsight` are accepted, a pipe is chosen whenever one fits all of that
+  in whole millimeters, and no other that does is shallower at any invert.
+- If writing the `invert-at` levels into the pipe that's chosen without them leaves one that fits,
+  that's the pipe that you get.
 - For a given length and fall, the worst slopes never look better than they are, are less than a
   tenth out, and never look as if they broke a limit. That each row uses its own is only tested.
 
@@ -133,12 +145,14 @@ any error that's left in the survey has to come out of your `tolerance`.
   that is over the limit, and otherwise the book's first bad check, with its point and its setup.
 - If a section is refused, its pegs are neighbors, and no fall between them keeps the slope. If a
   backdrop is, no drop keeps its limits.
-- If the inlet is refused as too high, the book has no outlet or depth limit. The peg that's named
-  is short of cover by exactly the stated amount, with the best pipe that keeps its slopes and
-  drops. A pipe could end at the stated level, and at none higher.
+- If the inlet is refused as too high, the book has no outlet, depth limit or `invert-at`. The peg
+  that's named is short of cover by exactly the stated amount, with the best pipe that keeps its
+  slopes and drops. A pipe could end at the stated level, and at none higher.
 - If a peg is refused as short or too deep by the limits upstream, some pipe gets there with every
   rule upstream kept. The stated amount is the least that such a pipe is short, or that a covered
   one is too deep.
+- If an `invert-at` is refused as out of reach, some pipe leaves its peg at the stated nearest
+  level, with that peg's limits and every rule upstream kept. No such pipe gets nearer.
 - If you're given a range for the inlet, a pipe is chosen for every inlet level in it, and for no
   other. That's of the levels that a book can hold, which end at 1,000 km.
 
@@ -164,4 +178,4 @@ checks on every kind of point, a moved tripod, and any mix of the optional lines
 ## What's checked as it runs
 Arithmetic that would overflow, or an index that's out of range, stops the program before it prints
 anything. It isn't proved that those never happen, but a script tries the largest figures and books
-of 100,000 pegs, with and without backdrops.
+of 100,000 pegs, with and without backdrops and given levels.
