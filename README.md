@@ -98,6 +98,10 @@ These hold for every book. The proofs start once its lines have been split into 
 and stop at the figures that are to be printed. They take the corrected levels as the true ones, so
 any error that's left in the survey has to come out of your `tolerance`.
 
+Sights are on the same point only if their names match exactly. If a name differs in case, or has a
+no-break space or an invisible character beside it, **it's taken for a new point, with no warning.**
+That sight is then no check, and doesn't count for the peg's cover or depth.
+
 **The survey**
 - A figure in meters is never read if it has any character but a digit, a point or a sign.
 - Each reading of the book is in the loop once, in order, with its own point and figure. The loop
@@ -118,27 +122,29 @@ any error that's left in the survey has to come out of your `tolerance`.
   the tolerance at each end.
 - Every backdrop's drop stays within its limits, and so is never a rise, with any such error at each
   of its inverts. There's no drop at any other peg.
-- Every invert has its peg's full cover and is within any depth limit, by every sight on that peg
-  (for the benchmark, by its stated level), even if it's set high or low by the whole tolerance. The
-  least cover that's reported is exact.
+- At each peg, the pipe has its full cover and is within any depth limit, even if it's set high or
+  low by the whole tolerance. That holds by every sight on the peg, or for the benchmark, by its
+  stated level. The least cover that's reported is exact. Nothing is known of the ground between
+  pegs.
 - The pipe starts at the outlet's level, if there is one, and ends at the inlet's.
 - The pipe is at exactly the level of each `invert-at`. At a backdrop, that's where it leaves.
-- Once the book and any `--backsight` are accepted, a pipe is chosen whenever one fits all of that
-  in whole millimeters, and no other that does is shallower at any invert.
-- If writing the `invert-at` levels into the pipe that's chosen without them leaves one that fits,
-  that's the pipe that you get.
+- Once the book and any `--backsight` are accepted, you get a pipe whenever one keeps all those
+  rules in whole millimeters. No other that keeps them is shallower at any invert.
+- An `invert-at` moves no other invert, so long as the pipe keeps those rules with only the given
+  levels changed. Otherwise, other inverts may be lowered.
 - For a given length and fall, the worst slopes never look better than they are, are less than a
   tenth out, and never look as if they broke a limit. That each row uses its own is only tested.
 
 **The readings**
-- The readings to aim for put the pipe at its planned level. They're from the line of sight of the
-  first setup that gave the peg's level (the last, for the benchmark), whose number they're given
-  with. With `--backsight`, the line of sight is that reading above the point's level, which is
-  chosen as a peg's is. Any point that was sighted has a level.
-- A peg has readings if, and only if, its ground isn't above that line of sight. None is negative.
-- Without `--backsight`, every peg has readings, and the one on top of the pipe is more than your
-  own reading on that peg from that setup (the closing one, for the benchmark) by at least the cover
-  and the tolerance.
+- The readings to aim for put the pipe at its planned level, from the setup whose number is beside
+  them. That's the first setup that gave the peg's level, or the last for the benchmark.
+- With `--backsight`, they do so if the mark is at its lowest corrected level, or the benchmark at
+  its stated one. If it's really higher, the pipe is set high and loses cover by as much. Any point
+  that was sighted can be the mark.
+- A peg has readings if, and only if, its ground isn't above the line of sight. None is negative.
+- Without `--backsight`, every peg has readings. From the same setup, the staff reads more on top of
+  the pipe than it did on the peg, by at least the cover plus the tolerance. For the benchmark, that
+  goes by the closing sight.
 
 **The refusals**
 - An excessive error is reported with its real size and the book's limit. It's the loop's own if
