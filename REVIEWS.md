@@ -56,3 +56,64 @@ You've already settled these two, but this is what they can cost.
 6. **A peg on the benchmark goes by its stated level.** In murphy.book, put `is TBM 1.435` for the
    sight on HOUSE and `peg TBM 0` for its peg, and add `cover-at TBM 666mm`. The sheet gives 666 mm
    of cover there, which is 654 by that sight.
+
+## 2027-01-08, a second review, at a1a83f5
+No new bug was found. The one above is still there, and has two more forms.
+
+### What was tried
+- 9,762 figures, against exact fractions: every word of up to five characters from `019.+-`, figures
+  around 2^32, 2^64 and 2^128, and up to 1,000 zeros. Each was read exactly or rightly refused.
+- 19,919 slips in hillside.book with an `invert-at`: a character lost, added, changed or swapped, or
+  the book cut off, at every place. Each that a separate reader found malformed got exit 2, and the
+  rest got the same answer as that reader's tidied copy.
+- 3,000 sites of up to 40 pegs, comparing one run with another. Every inlet or nearest level that a
+  refusal gave cleared that refusal, and a millimeter beyond it didn't. Mixing up the lines, or
+  giving a sheet's own inverts as `invert-at`, changed nothing. Moving the datum or the tripod
+  changed only what it should in the table of pegs.
+- The release build against `stet build`'s, on those sites and on 5,000 books of the largest and
+  smallest figures. They agreed, with no panic. The 1,460 sites with no `invert-at` got the same
+  answers as before that ticket, and 100,000 pegs took 0.2 s both before it and now.
+- Names such as `--help`, `0+00` and `1e3` as a `--backsight` mark; a book typed at a terminal or
+  sent a byte at a time; and input and output that don't block.
+
+### More forms of the bug above: a fada, or a direction mark
+A letter with a fada can be stored as one character, or as a plain letter and an accent, as it may
+be in pasted text. They look the same, and neither has a stray space. Here both sights are on TÓBAR:
+
+    sed -e 's/^fs CP1 .*/is T\xc3\x93BAR 1.200\nfs CP1 2.080/' \
+        -e 's/^fs CP2 .*/is TO\xcc\x81BAR 0.430\nfs CP2 1.555/' examples/murphy.book |
+      tmp/main plan -
+
+- **The right answer** is no sheet, by NOTES.md's rule 2: either exit 1 for a check that's out by
+  -100 mm, as when both names are stored alike, or exit 2 for that line.
+- **The program** exits with 0, and gives 1.852 for the tank's invert, where 1.952 is right.
+
+A direction mark (U+200E) after the second `GATE` hides the check too. `levels` leaves the mark out,
+so it lists GATE at 50.223 and 50.122 with names that are the same byte for byte.
+
+### For the owner to decide
+These are the gaps that README.md or NOTES.md names and the first review gave no example of. They
+aren't counted as bugs. Each is in murphy.book, unless it says otherwise.
+
+7. **A hollow that has no peg gets no cover, and a peg can't always be added.** Put `is DIP 1.700`
+   before `is P3`, for a hollow at 15 m. The sheet is unchanged, and leaves the pipe's top 27 mm
+   above the ground there. With `peg DIP 15`, it's rightly refused. But with this book's limits, two
+   pegs under 2.4 m apart are refused whatever the ground, so a hollow or a sleeve that near to
+   another peg can't be planned for. Should there be a line that only checks the cover?
+8. **A `--backsight` in millimeters gets a sheet.** `--backsight TBM 1500` gives a reading of
+   1501.300 at the tank. No staff is that long, so it would be noticed.
+9. **A refusal can point away from the `invert-at` that caused it.** `invert-at P3 48.750` is told
+   only to move the tank's inlet. `invert-at P1 49.300` is told "no higher than 49.249", and 49.249
+   is then told that P2's cover is 104 mm short. Should it give the levels that do get a plan?
+
+You've already settled these, but this is what they can cost.
+
+10. **An accepted closing error can break a slope limit.** If the +5 mm was all in `bs CP1`, which
+    should have been 1.205, the readings give P1 to P2 a fall of 144 mm. At the worst setting error
+    that's 1:39.0, where the sheet says 1:40.0.
+11. **A second `--backsight` is no check on the first.** `--backsight TBM 1.500 --backsight CP1
+    1.957` disagree by 100 mm. The sheet uses the last, with no warning, and doesn't name its mark.
+12. **Two checks can differ by twice the closing limit.** `is P1 0.682` and `is P1 0.702` in setup 2
+    both pass a limit of 10 mm, since each is compared with the first sight alone.
+13. **The sheet's depth can be less than the trench's.** Put `is MH1 0.600` before `is P2` in
+    hillside.book. `MH1 out` shows a depth of 1.801, which is 1.813 by that sight.
