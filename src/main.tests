@@ -67,13 +67,35 @@ fn bad_check(setup: Int, point: Str, error: Str) -> CommandResult {
   )
 }
 
+// Two foresights are misread by 100 mm, which only the sights on lines 9 and 16 can show.
+fn slipped_book(first_name: Str, second_name: Str) -> Text {
+  sample
+    .replace("fs CP1   1.980", "is {first_name} 1.200\nfs CP1 2.080")
+    .replace("fs CP2   1.655", "is {second_name} 0.430\nfs CP2 1.555")
+}
+
 test "two slips can't cancel out if a check on any other point shows one" with scenarios {
   command = each("levels -", "plan -")
-  slipped = sample
-    .replace("fs CP1   1.980", "is GATE 1.200\nfs CP1 2.080")
-    .replace("fs CP2   1.655", "is GATE 0.430\nfs CP2 1.555")
   with_tool(() => {
-    expect run_command(command, input: slipped) == bad_check(2, "GATE", "-100 mm")
+    expect run_command(command, input: slipped_book("GATE", "GATE"))
+      == bad_check(2, "GATE", "-100 mm")
+  })
+}
+
+test "a name that only looks the same can't hide a bad check" with scenarios {
+  command = each("levels -", "plan -")
+  (first_name, second_name, code) = each(
+    ("GATE", "GATE\u{a0}", "U+00A0"),
+    ("GATE", "GA\u{200b}TE", "U+200B"),
+    ("GATE", "\u{200e}GATE\u{a0}", "U+200E"),
+    ("TÓBAR", "TO\u{301}BAR", "U+0301"),
+  )
+  with_tool(() => {
+    expect run_command(command, input: slipped_book(first_name, second_name)) == stopped(
+      2,
+      "line 16: this name has the character {code} in it. "
+        + "Type it again, with only visible ASCII characters and ÁÉÍÓÚáéíóú",
+    )
   })
 }
 
