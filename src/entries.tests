@@ -91,6 +91,50 @@ test "a name, a comment or a figure that's still to come isn't taken for an expo
   expect entry("inlet {each("later", "e1", "48.7est")}").keyword == :inlet
 }
 
+const survey_words: List<Text> = ["benchmark", "bs", "is", "fs"]
+
+// No two of these look alike, and none changes the look of its neighbor.
+const name_characters = `!"$%&'()*+,-./0123456789:;<=>?@ABCDEFGHIJKLMNOPQRSTUVWXYZ[\]^_`
+  + "`abcdefghijklmnopqrstuvwxyz\{|}~ÁÉÍÓÚáéíóú"
+
+// Puts the character at the start, in the middle and at the end of a name on each line of a survey.
+fn check_in_names(character: Char) {
+  // These end a word, so they're never in a name.
+  if " \t\n\r\u{c}#".contains("{character}") { return }
+
+  code = "U+{Int(character).hex(4).upper_ascii()} "
+  for word in survey_words {
+    for name in ["{character}Bó", "B{character}ó", "Bó{character}"] {
+      text = "\n{word} {name} 1 # a note"
+      if name_characters.contains("{character}") {
+        expect parse(text)[0].point() == name
+      } else {
+        expect parse(text) fails Mistake { line: some(2), message } and message.contains(code)
+      }
+    }
+  }
+}
+
+test "a surveyed name has only visible ASCII and fadas, or it's refused" (character: Char) {
+  check_in_names(character)
+}
+
+test "that holds for each Latin letter, accent, space and mark" {
+  for code in 0..0x2100 {
+    check_in_names(Char.of(u32(code)) else panic("it's a character"))
+  }
+}
+
+test "an odd space is named, even where it joins a name to its figure" {
+  expect parse("is GATE\u{a0}0.430") fails Mistake { message, .. } and message.contains("U+00A0")
+}
+
+test "the lines about the pipe keep any name, since each has to match a surveyed one" {
+  line =
+    each("peg P\u{a0} 1", "cover-at P\u{a0} 1m", "backdrop P\u{a0} 0m 1m", "invert-at P\u{a0} 1")
+  expect entry(line).point() == "P\u{a0}"
+}
+
 test "each keyword's example is a valid line" (keyword: Keyword) {
   expect entry(keyword.sample_line()).keyword == keyword
 }
