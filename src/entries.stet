@@ -40,6 +40,16 @@ pub fn parse(text: Str) -> List<Entry> {
   var entries = List<Entry>()
   for index, content in text.lines() {
     line = index + 1
+    (written, comment) = content.cut('#')
+    words = written.words().list()
+    known = keyword_of(words)
+
+    // This goes first, since an odd space or a line break in a name would also break a later rule.
+    if known is some(:benchmark | :backsight | :intermediate | :foresight)
+        and words.get(1) is some(name) {
+      refuse_odd_characters(line, name)
+    }
+
     if unicode.trim(content).chars.any(may_end_line) {
       fail Mistake {
         line,
@@ -47,7 +57,6 @@ pub fn parse(text: Str) -> List<Entry> {
       }
     }
 
-    (written, comment) = content.cut('#')
     if comment is not none and written.chars.last() is some(before) and not before.is_space() {
       fail Mistake {
         line,
@@ -55,10 +64,9 @@ pub fn parse(text: Str) -> List<Entry> {
       }
     }
 
-    words = written.words().list()
     first = words.first() else continue
-    keyword = Keyword.all.first_where(known => first.equals_no_case_ascii(known.word)) else {
-      choices = Keyword.all.map(known => known.word).join(", ")
+    keyword = known else {
+      choices = Keyword.all.map(choice => choice.word).join(", ")
       fail Mistake { line, message: "a line can't begin with \"{first}\". Use one of: {choices}" }
     }
 
@@ -76,6 +84,31 @@ pub fn parse(text: Str) -> List<Entry> {
   }
 
   entries
+}
+
+fn keyword_of(words: [Str]) -> Keyword? {
+  first = try words.first()
+  Keyword.all.first_where(keyword => first.equals_no_case_ascii(keyword.word))
+}
+
+const fadas = "ÁÉÍÓÚáéíóú"
+
+// With any other character, two names could look the same and be taken for two points. A sight on
+// the second would then be no check on the first.
+fn may_be_in_name(character: Char) -> Bool {
+  character is '!'..='~' or fadas.chars.any(fada => fada == character)
+}
+
+fn refuse_odd_characters(line: Int, name: Str) {
+  for character in name.chars {
+    if may_be_in_name(character) { continue }
+
+    fail Mistake {
+      line,
+      message: "this name has the character U+{Int(character).hex(4).upper_ascii()} in it. "
+        + "Type it again, with only visible ASCII characters and {fadas}",
+    }
+  }
 }
 
 // Only some editors start a new line at these, so there's no telling where a comment was to end.
