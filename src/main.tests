@@ -99,6 +99,49 @@ test "a name that only looks the same can't hide a bad check" with scenarios {
   })
 }
 
+test "a change of case can't hide a bad check" with scenarios {
+  command = each("levels -", "plan -")
+  (first_name, second_name) = each(("GATE", "Gate"), ("TÓBAR", "TóBAR"))
+  with_tool(() => {
+    expect run_command(command, input: slipped_book(first_name, second_name)) == stopped(
+      2,
+      "line 16: {second_name} differs only in case from {first_name}. "
+        + "Spell them alike if they're one point, or else rename one",
+    )
+  })
+}
+
+test "a name with a fada and one without are two points" with scenarios {
+  input = sample
+      .replace("fs CP1", "is TÓBAR 1.200\nfs CP1")
+      .replace("fs CP2", "is TÓBAR 0.430\nis TOBAR 0.900\nis bóthar/2 1.000\nfs CP2")
+    + "# Seán’s well,\u{a0}by the gate"
+  stdout = """
+    Setup  Point      Back  Inter   Fore  Correction  Line of sight   Level
+    1      TBM       1.425                     -2 mm         51.423  50.000
+           HOUSE            1.310                                    50.113
+           P1               1.462                                    49.961
+           TÓBAR            1.200                                    50.223
+           CP1                     1.980                             49.443
+    2      CP1       1.210                     -1 mm         50.652  49.443
+           P2               0.935                                    49.717
+           P3               0.940                                    49.712
+           TANK             1.105                                    49.547
+           TÓBAR            0.430                                    50.222
+           TOBAR            0.900                                    49.752
+           bóthar/2         1.000                                    49.652
+           CP2                     1.655                             48.997
+    3      CP2       2.105                     -2 mm         51.100  48.997
+           TBM                     1.100                             50.000
+
+    Closing error +5 mm over 3 setups, within the limit of 10 mm.
+
+    """
+  with_tool(() => {
+    expect run_command("levels -", input: input) == CommandResult { stdout }
+  })
+}
+
 test "a foresight on a point that was sighted before is a check" with scenarios {
   command = each("levels -", "plan -")
   with_tool(() => {
