@@ -129,6 +129,54 @@ test "an odd space is named, even where it joins a name to its figure" {
   expect parse("is GATE\u{a0}0.430") fails Mistake { message, .. } and message.contains("U+00A0")
 }
 
+const capitals = "ABCDEFGHIJKLMNOPQRSTUVWXYZÁÉÍÓÚ"
+const small_letters = "abcdefghijklmnopqrstuvwxyzáéíóú"
+
+fn in_capitals(name: Str) -> Text {
+  var text = ""
+  for character in name.chars {
+    at = small_letters.char_list().find(character)
+    text.push_char(if at is some(index) { capitals.char_list()[index] } else { character })
+  }
+
+  text
+}
+
+// Each line is a keyword and a name. The first to respell an earlier name has to be refused.
+fn check_spellings(lines: [(Text, Text)]) {
+  text = lines.map(((word, name)) => "{word} {name} 1").join("\n")
+  for at, (_, later) in lines {
+    for (_, earlier) in lines[..at] {
+      if earlier == later or in_capitals(earlier) != in_capitals(later) { continue }
+
+      expect parse(text) fails Mistake { line, message }
+        and line == at + 1
+        and message.starts_with("{later} differs only in case from {earlier}.")
+      return
+    }
+  }
+
+  expect parse(text).map(parsed => "{parsed.point()}") == lines.map(((_, name)) => name)
+}
+
+type Choice = Int where 0 <= it < 4
+
+test "the first name that differs from another only in case is refused" (
+  choices: List<(Choice, Choice, Choice)>,
+) {
+  check_spellings(choices.map(((word, start, end)) => {
+    (survey_words[word], "{["b", "B", "1", "Gate"][start]}{["ó", "Ó", "o", ""][end]}")
+  }))
+}
+
+test "two characters are the same name only if they're one letter" {
+  for first in name_characters.chars {
+    for second in name_characters.chars {
+      check_spellings([("is", "P{first}"), ("is", "P{second}")])
+    }
+  }
+}
+
 test "the lines about the pipe keep any name, since each has to match a surveyed one" {
   line =
     each("peg P\u{a0} 1", "cover-at P\u{a0} 1m", "backdrop P\u{a0} 0m 1m", "invert-at P\u{a0} 1")
