@@ -27,7 +27,7 @@
 11. Every inlet level in a range that I'm given gets a plan, and no other does.
 12. On any sheet that I get, the pipe is at exactly the level that I gave for each `invert-at` peg.
     At a backdrop, that's where it leaves the chamber.
-13. A check is never lost because its name differs by a character that I can't see.
+13. A check is never lost because its name differs only in case, or by a character that I can't see.
 
 ## Other rules
 - A figure with a part of a millimeter is refused, never rounded. So is one beyond 1,000 km, which
@@ -49,7 +49,7 @@
 - A line ends with LF or CR LF. Any other line break in the middle of one is refused, even in a
   comment: a lone CR, a vertical tab, a form feed, U+0085, U+2028 or U+2029.
 - Keywords may be in either case. A point's name is one word, and has to match exactly.
-- A character that a name can't have is reported ahead of any other mistake on its line.
+- A mistake in a surveyed name is reported ahead of any other on its line.
 - A setup's correction moves all that's sighted after its backsight. The odd millimeters are spaced
   out along the loop, by rounding the running total to the nearest millimeter.
 - The first foresight on the benchmark closes the loop, and a reading after it is refused.

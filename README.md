@@ -73,7 +73,8 @@ level.
 
 A name on a `benchmark`, `bs`, `is` or `fs` line may have any visible ASCII character but `#`, and
 ÁÉÍÓÚáéíóú, each stored as one character. Anything else is refused, with its line and its code, such
-as `U+00A0` for a no-break space.
+as `U+00A0` for a no-break space. Two names on those lines that differ only in case, such as `GATE`
+and `Gate`, are refused too. `TOBAR` and `TÓBAR` are two points.
 
 Once the checks pass, a peg or a `--backsight` mark has the lowest of its corrected levels, and the
 first setup that gave that level. The benchmark keeps its stated level, and the last setup. `levels`
@@ -102,9 +103,9 @@ These hold for every book. The proofs start once its lines have been split into 
 and stop at the figures that are to be printed. They take the corrected levels as the true ones, so
 any error that's left in the survey has to come out of your `tolerance`.
 
-Sights are on the same point only if their names match exactly. If a name differs in case, **it's
-taken for a new point, with no warning.** That sight is then no check, and doesn't count for the
-peg's cover or depth.
+Sights are on the same point only if their names match exactly. A change of case or a character
+that isn't allowed is refused, but **any other misspelling makes a new point, with no warning.**
+That sight is then no check, and doesn't count for the peg's cover or depth.
 
 **The survey**
 - A figure in meters is never read if it has any character but a digit, a point or a sign.
@@ -168,7 +169,8 @@ peg's cover or depth.
 
 ## What's only tested
 - Splitting the book into lines, comments, keywords and words, and reading the command line.
-- That a name is refused if it has a character that isn't allowed.
+- That a name is refused if it has a character that isn't allowed, or differs from another only in
+  case.
 - That a plain figure in meters gets the value that it spells. The proofs take that from Stet's
   library, and a test compares it with a slow reader.
 - That `levels` refuses an exponent in a figure that only `plan` reads.

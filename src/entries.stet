@@ -37,7 +37,7 @@ pub fn Mistake.describe(self) -> Text {
 }
 
 pub fn parse(text: Str) -> List<Entry> {
-  var entries = List<Entry>()
+  var entries = List<Entry>(), spellings = Map<Text, Str>()
   for index, content in text.lines() {
     line = index + 1
     (written, comment) = content.cut('#')
@@ -48,6 +48,14 @@ pub fn parse(text: Str) -> List<Entry> {
     if known is some(:benchmark | :backsight | :intermediate | :foresight)
         and words.get(1) is some(name) {
       refuse_odd_characters(line, name)
+      earlier = spellings.get_or_insert(unicode.fold_simple(name), name)
+      if earlier != name {
+        fail Mistake {
+          line,
+          message: "{name} differs only in case from {earlier}. "
+            + "Spell them alike if they're one point, or else rename one",
+        }
+      }
     }
 
     if unicode.trim(content).chars.any(may_end_line) {
