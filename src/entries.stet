@@ -27,7 +27,8 @@ pub table Keyword | word: Str       | example: Str {
 
 const value_counts = Keyword.all.map(keyword => keyword.example.words().count())
 
-pub data Entry { line: Int, keyword: Keyword, values: List<Text> } where values.size > 0
+// The values are borrowed from the book's text, which makes a large book quicker to read.
+pub data Entry { line: Int, keyword: Keyword, values: List<Str> } where values.size > 0
 
 // Something that has to be mended in the book. `line` is none if no one line is at fault.
 pub data Mistake { line: Int?, message: Text }
@@ -41,21 +42,17 @@ pub fn parse(text: Str) -> List<Entry> {
   for index, content in text.lines() {
     line = index + 1
     (written, comment) = content.cut('#')
-    words = written.words().list()
-    known = keyword_of(words)
+    var words = written.words()
+    first_word = words.next()
+    values = words.list()
+    known = if first_word is some(word) { keyword_of(word) } else { none }
 
     // This goes first, since an odd space or a line break in a name would also break a later rule.
     if known is some(:benchmark | :backsight | :intermediate | :foresight)
-        and words.get(1) is some(name) {
+        and values.first() is some(name) {
       refuse_odd_characters(line, name)
       earlier = spellings.get_or_insert(unicode.fold_simple(name), name)
-      if earlier != name {
-        fail Mistake {
-          line,
-          message: "{name} differs only in case from {earlier}. "
-            + "Spell them alike if they're one point, or else rename one",
-        }
-      }
+      if earlier != name { fail change_of_case(line, earlier, name) }
     }
 
     if unicode.trim(content).chars.any(may_end_line) {
@@ -72,18 +69,18 @@ pub fn parse(text: Str) -> List<Entry> {
       }
     }
 
-    first = words.first() else continue
+    first = first_word else continue
     keyword = known else {
       choices = Keyword.all.map(choice => choice.word).join(", ")
       fail Mistake { line, message: "a line can't begin with \"{first}\". Use one of: {choices}" }
     }
 
-    if words.size != 1 + value_counts[Int(keyword)] {
+    if values.size != value_counts[Int(keyword)] {
       fail Mistake { line, message: "expected a line like \"{keyword.sample_line()}\"" }
     }
 
     // This is refused here because `levels` never reads the pipe's figures.
-    entry = Entry { line, keyword, values: words[1..].map(word => "{word}") }
+    entry = Entry { line, keyword, values }
     for figure in entry.figures() {
       if has_exponent(figure) { fail entry.expected("a figure with no exponent", figure) }
     }
@@ -94,17 +91,14 @@ pub fn parse(text: Str) -> List<Entry> {
   entries
 }
 
-fn keyword_of(words: [Str]) -> Keyword? {
-  first = try words.first()
-  Keyword.all.first_where(keyword => first.equals_no_case_ascii(keyword.word))
+fn keyword_of(word: Str) -> Keyword? {
+  Keyword.all.first_where(keyword => word.equals_no_case_ascii(keyword.word))
 }
-
-const fadas = "ÁÉÍÓÚáéíóú"
 
 // With any other character, two names could look the same and be taken for two points. A sight on
 // the second would then be no check on the first.
 fn may_be_in_name(character: Char) -> Bool {
-  character is '!'..='~' or fadas.chars.any(fada => fada == character)
+  character is '!'..='~' | 'Á' | 'É' | 'Í' | 'Ó' | 'Ú' | 'á' | 'é' | 'í' | 'ó' | 'ú'
 }
 
 fn refuse_odd_characters(line: Int, name: Str) {
@@ -114,8 +108,16 @@ fn refuse_odd_characters(line: Int, name: Str) {
     fail Mistake {
       line,
       message: "this name has the character U+{Int(character).hex(4).upper_ascii()} in it. "
-        + "Type it again, with only visible ASCII characters and {fadas}",
+        + "Type it again, with only visible ASCII characters and ÁÉÍÓÚáéíóú",
     }
+  }
+}
+
+fn change_of_case(line: Int, earlier: Str, later: Str) -> Mistake {
+  Mistake {
+    line,
+    message: "{later} differs only in case from {earlier}. "
+      + "Spell them alike if they're one point, or else rename one",
   }
 }
 
@@ -207,7 +209,7 @@ pub fn Entry.mistake(self, message: Str) -> Mistake { Mistake { line: @line, mes
 // In an entry about a point, its name comes first.
 pub fn Entry.point(self) -> Str { @values[0] }
 
-fn Entry.figures(self) -> [Text] {
+fn Entry.figures(self) -> [Str] {
   if @values.size == 1 { @values } else { @values[1..] }
 }
 

@@ -10,7 +10,7 @@ type Padding = bare | indented | commented | after_blank_line | after_comment
 test "each line becomes one entry, in order, with its line number" (
   lines: List<(Keyword, u16, Padding)>,
 ) {
-  var text = "", expected = List<Entry>(), line = 0
+  var text = "", expected = List<(Int, Keyword, List<Text>)>(), line = 0
   for (keyword, figure, padding) in lines {
     is_about_point = keyword is :benchmark | :backsight | :intermediate | :foresight | :peg
       | :cover_at | :backdrop | :invert_at
@@ -27,11 +27,15 @@ test "each line becomes one entry, in order, with its line number" (
 
     text.add(padded)
     line += padded.count("\n")
-    expected.push(Entry { line, keyword, values })
+    expected.push((line, keyword, values))
   }
 
-  expect parse(text) == expected
-  expect parse(text.trim_end()) == expected
+  expect parse(text).map(fields_of) == expected
+  expect parse(text.trim_end()).map(fields_of) == expected
+}
+
+fn fields_of(parsed: Entry) -> (Int, Keyword, List<Text>) {
+  (parsed.line, parsed.keyword, parsed.values.map(value => "{value}"))
 }
 
 // Besides LF, these are all the characters that Unicode says have to end a line.

@@ -42,10 +42,9 @@ type Reading = Figure where 0 <= it.millimeters <= lengths.max_length, "must be 
 Command is cli.Cli
 PlanOptions is cli.Cli { backsight as "--backsight POINT METERS" }
 
-fn read_book(file: cli.FileOrDash) -> List<entries.Entry> {
-  text = io.reader_or_stdin(file.path()).read_all().into_text()
+fn read_text(file: cli.FileOrDash) -> Text {
+  io.reader_or_stdin(file.path()).read_all().into_text()
     else fail entries.Mistake { line: none, message: "the book isn't UTF-8 text" }
-  entries.parse(text)
 }
 
 fn PlanOptions.sight(self) -> survey.Sight? {
@@ -56,8 +55,9 @@ fn PlanOptions.sight(self) -> survey.Sight? {
 // Returns the whole output, so that a run that's refused prints no figures to work from.
 fn run(command: Command) -> Text {
   match command {
-    :levels(file) => report.levels(survey.reduce(book.read_survey(read_book(file))))
-    :plan(file, options) => report.setting_out(plan.plan_drain(read_book(file), options.sight()))
+    :levels(file) => report.levels(survey.reduce(book.read_survey(entries.parse(read_text(file)))))
+    :plan(file, options) =>
+      report.setting_out(plan.plan_drain(entries.parse(read_text(file)), options.sight()))
   }
 }
 

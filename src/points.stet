@@ -102,7 +102,7 @@ pub fn Points.new(reduction: Reduction) -> Points {
       }
     }
 
-    for at, sight in setup.sights.intermediates + [setup.sights.fore] {
+    for at in 0..setup.sights.intermediates.size + 1 {
       invariant has_only_sightings(sightings, reduction.setups)
       invariant every done in 0..index {
         every earlier in forward_sights(reduction.setups[done]) {
@@ -114,6 +114,7 @@ pub fn Points.new(reduction: Reduction) -> Points {
         has_sighting(sightings, index, setup, forward_sights(setup)[done])
       }
 
+      sight = setup.sights.forward_sight(at)
       point = Point { level: setup.level_of(sight), setup: index }
       sightings.get_or_insert(sight.point, []).push(point)
     }

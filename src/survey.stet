@@ -50,6 +50,14 @@ pub spec fn misclosure(setups: [Setup]) -> Int {
 // All of a setup's sights but its backsight, in the book's order.
 pub spec fn Setup.forward_sights(self) -> [Sight] { @intermediates + [@fore] }
 
+// One of those, without copying them all.
+pub fn Setup.forward_sight(self, index: Int) -> read Sight {
+  require 0 <= index <= @intermediates.size
+  claim result == @forward_sights()[index]
+
+  if index < @intermediates.size { @intermediates[index] } else { @fore }
+}
+
 // How far above the benchmark this setup's sight puts its point, before any correction.
 spec fn raw_height(setups: [Setup], at: Int, sight: Sight) -> Int {
   require 0 <= at < setups.size
@@ -117,7 +125,7 @@ fn Survey.refuse_bad_checks(self) {
   claim if fails ExcessiveError(refusal) { refusal.is_true_of(self) }
 
   benchmark = @setups[0].back.point
-  var first_heights = Map<Text, Int>(), rise = 0
+  var first_heights = Map<Str, Int>(), rise = 0
   first_heights[benchmark] = 0
   for at, setup in @setups {
     invariant rise == misclosure(@setups[..at])
@@ -128,7 +136,7 @@ fn Survey.refuse_bad_checks(self) {
       every sight in @setups[done].forward_sights() { first_heights.has(sight.point) }
     }
 
-    for index, sight in setup.intermediates + [setup.fore] {
+    for index in 0..setup.intermediates.size + 1 {
       invariant first_heights.has(benchmark)
       invariant every point, height in first_heights { @first_height(point) == height }
       invariant every done in 0..at {
@@ -138,6 +146,7 @@ fn Survey.refuse_bad_checks(self) {
       invariant every done in 0..index { first_heights.has(setup.forward_sights()[done].point) }
       invariant every done in 0..index { @agrees(at, setup.forward_sights()[done]) }
 
+      sight = setup.forward_sight(index)
       height = rise + setup.back.reading - sight.reading
       error = height - first_heights.get_or_insert(sight.point, height)
       if error.abs() > @closing_limit {
