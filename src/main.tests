@@ -692,6 +692,58 @@ test "a peg is lowered if it would fall too steeply to a given level" with scena
   })
 }
 
+test "the sheet lists each other invert that a given level lowers" with scenarios {
+  stdout = """
+    Closing error -4 mm over 3 setups, within the limit of 10 mm.
+    Least cover and worst slopes allow for setting the pipe 5 mm high or low.
+
+                                         Invert  Least         Staff on  Staff on
+    Peg        Distance  Ground  Invert   depth  cover  Setup    invert  pipe top
+    HOUSE         0.000  50.121  49.450   0.671  0.559      1     1.371     1.264
+    DRIVE in      8.000  50.181  49.306   0.875  0.763      1     1.515     1.408
+    DRIVE out     8.000  50.181  48.450   1.731  1.619      1     2.371     2.264
+    P1           14.000  49.631  48.340   1.291  1.179      1     2.481     2.374
+    MH1 in       20.000  49.171  48.230   0.941  0.829      1     2.591     2.484
+    MH1 out      20.000  49.171  47.370   1.801  1.689      1     3.451     3.344
+    P2           26.000  48.303  47.230   1.073  0.961      2     2.553     2.446
+    P3           32.000  47.893  47.090   0.803  0.691      2     2.693     2.586
+    TANK         36.000  47.943  47.000   0.943  0.831      2     2.783     2.676
+
+    From   To     Length   Fall   Slope  Worst steep  Worst flat
+    HOUSE  DRIVE   8.000  0.144  1:55.6       1:51.9      1:59.8
+    DRIVE  P1      6.000  0.110  1:54.5       1:50.0      1:60.0
+    P1     MH1     6.000  0.110  1:54.5       1:50.0      1:60.0
+    MH1    P2      6.000  0.140  1:42.9       1:40.0      1:46.2
+    P2     P3      6.000  0.140  1:42.9       1:40.0      1:46.2
+    P3     TANK    4.000  0.090  1:44.4       1:40.0      1:50.0
+
+    Backdrop   Drop  Least   Most
+    DRIVE     0.856  0.846  0.866
+    MH1       0.860  0.850  0.870
+
+    Moved for invert-at  Lowered by
+    P1                        0.259
+    MH1 in                    0.229
+
+    A reading only holds until its tripod is moved. After that, sight a surveyed
+    point and run this again with --backsight POINT METERS.
+
+    """
+  with_tool(() => {
+    expect run_command("plan -", input: "{hillside}invert-at DRIVE 48.450")
+      == CommandResult { stdout }
+  })
+}
+
+test "a backdrop's in row is listed, even where its out was given" with scenarios {
+  command = each("plan -", "plan - --backsight TBM 1.500", "plan - --backsight P3 0.100")
+  input = sample.replace("48.700", "48.290") + "backdrop P2 300mm 400mm\ninvert-at P2 48.500"
+  with_tool(() => {
+    expect table_rows(run_command(command, input: input).stdout, "Moved")
+      == ["HOUSE 0.032", "P1 0.032", "P2 in 0.032", "P3 0.002"]
+  })
+}
+
 fn out_of_reach(peg: Str, given: Str, limit: Str) -> CommandResult {
   stopped(1, "the invert at {peg} can't be {given}. The limits there and upstream allow {limit}.")
 }
