@@ -1016,6 +1016,27 @@ fn check_sheet(site: sites.Site, rows: [sites.Row], sheet: Str) {
   } else {
     expect table_rows(sheet, "Backdrop") == backdrops
   }
+
+  moves = expected_moves(site)
+  if moves.is_empty() {
+    expect not sheet.contains("Moved")
+  } else {
+    expect table_rows(sheet, "Moved") == moves
+  }
+}
+
+// Each row whose level wasn't given, and isn't what it would be if none were.
+fn expected_moves(site: sites.Site) -> List<Text> {
+  inverts = site.shallowest_pipe()
+  unmoved = site.keeping_given_levels(0).shallowest_pipe()
+  var moves = List<Text>()
+  for at, row in sites.rows_of(site.limits, site.pegs) {
+    if row.given() is none and inverts[at] != unmoved[at] {
+      moves.push("{row.peg.spot.name}{row.side.suffix} {sites.meters(unmoved[at] - inverts[at])}")
+    }
+  }
+
+  moves
 }
 
 test "every figure for a made-up site agrees with a slow model" (seed: u32) with scenarios {
@@ -1030,6 +1051,10 @@ test "a site with given levels agrees with the slow model too" (seed: u32) with 
   with_tool(() => { _ = check_site(sites.made_up_with_inverts(seed)) })
 }
 
+test "so does a site that has a plan until its levels are given" (seed: u32) with scenarios {
+  with_tool(() => { _ = check_site(sites.made_up_with_slack(seed)) })
+}
+
 test "the made-up sites reach every outcome, and every way to sight a peg" with scenarios {
   var outcomes = Set<Outcome>(), planned = List<sites.Site>()
   with_tool(() => {
@@ -1038,6 +1063,7 @@ test "the made-up sites reach every outcome, and every way to sight a peg" with 
         sites.made_up(u32(seed)),
         sites.made_up_with_options(u32(seed)),
         sites.made_up_with_inverts(u32(seed)),
+        sites.made_up_with_slack(u32(seed)),
       ] {
         outcome = check_site(site)
         outcomes.add(outcome)
@@ -1078,6 +1104,11 @@ test "the made-up sites reach every outcome, and every way to sight a peg" with 
       and site.pegs.any(peg => peg.backdrop is not none and peg.invert is not none)
   })
 
+  for side in [" in ", " out "] {
+    expect planned.any(site => expected_moves(site).any(row => row.contains(side)))
+  }
+
+  expect planned.any(site => site.moved is not none and not expected_moves(site).is_empty())
   expect planned.any(site => site.moved?.mark == site.benchmark)
   expect planned.any(site => has_peg(site, spot => spot.level > site.tripod(spot).1))
 }

@@ -165,6 +165,35 @@ pub fn made_up_with_inverts(seed: u32) -> Site {
   site
 }
 
+// A site that would have a plan if no levels were given. Each is one that some pipe has at that
+// peg, or is just outside those, so they often move other inverts, or clash with each other.
+pub fn made_up_with_slack(seed: u32) -> Site {
+  var rng = random.new(seed)
+  loop {
+    var site = made_up_with_options(u32(rng.below(1_000_000_000)))
+    site.closing_limit = 100
+    site.inlet -= between(edit rng, 0, 300)
+    if not site.has_pipe() { continue }
+
+    rows = rows_of(site.limits, site.pegs)
+    deepest = site.deepest_pipe()
+    shallowest = site.shallowest_pipe()
+    for edit peg in site.pegs {
+      at = rows.find_last_where(row => row.peg == peg) else panic("each peg has a row")
+      if rng.below(3) == 0 { peg.invert = between(edit rng, deepest[at] - 1, shallowest[at] + 1) }
+    }
+
+    return site
+  }
+}
+
+// The same site with only the levels that are given at its first `count` pegs.
+pub fn Site.keeping_given_levels(self, count: Int) -> Site {
+  var site = self
+  for at in count..site.pegs.size { site.pegs[at].invert = none }
+  site
+}
+
 fn margin(edit rng: random.Rng) -> Int { [0, 0, 1, -1, between(edit rng, -300, 900)][rng.below(5)] }
 
 // The spot at the lowest level that it was sighted at. The benchmark stays as it is.
@@ -434,6 +463,13 @@ pub fn first_obstacle(limits: Limits, rows: [Row]) -> Obstacle? {
   none
 }
 
+pub fn Site.has_pipe(self) -> Bool {
+  rows = rows_of(@limits, @pegs)
+  rows[1..].all(row => not row.falls.is_empty())
+    and first_obstacle(@limits, rows) is none
+    and (lowest_inlet(@limits, @pegs) else @inlet) <= @inlet <= highest_inlet(@limits, @pegs)
+}
+
 // Starts with each row at its given level, or as high as its cover allows, and lowers them until no
 // fall is out of limits.
 pub fn Site.shallowest_pipe(self) -> List<Int> {
@@ -447,6 +483,25 @@ pub fn Site.shallowest_pipe(self) -> List<Int> {
       falls = rows[at].falls
       inverts[at] = min(inverts[at], inverts[at - 1] - falls[0])
       inverts[at - 1] = min(inverts[at - 1], inverts[at] + falls[falls.size - 1])
+    }
+
+    if inverts == before { return inverts }
+  }
+}
+
+// Starts with each row as low as its own limits allow, and raises them until no fall is too small
+// or too great.
+pub fn Site.deepest_pipe(self) -> List<Int> {
+  rows = rows_of(@limits, @pegs)
+  var inverts = rows.map(row => row.given() else @limits.lowest_invert(row.peg) else @inlet)
+  if @limits.outlet is some(outlet) { inverts[0] = outlet }
+  inverts[inverts.size - 1] = @inlet
+  loop {
+    before = copy inverts
+    for at in 1..inverts.size {
+      falls = rows[at].falls
+      inverts[at] = max(inverts[at], inverts[at - 1] - falls[falls.size - 1])
+      inverts[at - 1] = max(inverts[at - 1], inverts[at] + falls[0])
     }
 
     if inverts == before { return inverts }
