@@ -1,11 +1,7 @@
 # Notes
 
 ## Open questions
-- Should an `invert-at` ever move another peg? You asked that the others keep their inverts, and
-  they do whenever that pipe is within your limits. But in examples/murphy.book, `invert-at P1
-  49.060` would leave a fall of 162 mm from HOUSE, which is steeper than 1:40. Rule 3 forbids that
-  sheet, and rule 7 forbids a refusal, since a pipe fits with HOUSE 22 mm lower. So for now, other
-  inverts are lowered by the least that's needed, and the sheet doesn't mark them.
+None.
 
 ## Rules that must always hold
 1. The corrections cancel my closing error exactly, in whole millimeters, and no setup takes over a
@@ -28,6 +24,7 @@
 12. On any sheet that I get, the pipe is at exactly the level that I gave for each `invert-at` peg.
     At a backdrop, that's where it leaves the chamber.
 13. A check is never lost because its name differs only in case, or by a character that I can't see.
+14. Every other invert that an `invert-at` moves is listed, with the exact amount.
 
 ## Other rules
 - A figure with a part of a millimeter is refused, never rounded. So is one beyond 1,000 km, which

@@ -63,8 +63,15 @@ but the last.
 
 An `invert-at` replaces the invert that the plan chose. The other inverts stay as they were, unless
 that would put a slope or a drop outside your limits. Then **they're lowered by the least that's
-needed,** so work from the whole of the new sheet. If no pipe within your limits meets the levels
-that you gave, you get no sheet.
+needed,** so work from the whole of the new sheet. Its last table then has each row of the pegs'
+table whose level you didn't give, and that's lower than it would be with no `invert-at` lines. This
+is for `invert-at DRIVE 48.450` in examples/hillside.book.
+
+    Moved for invert-at  Lowered by
+    P1                        0.259
+    MH1 in                    0.229
+
+If no pipe within your limits meets the levels that you gave, you get no sheet.
 
 Give each point its own name, because every `is` or `fs` on a name that was sighted before is a
 check. Its error is its level less that of the point's first sight, both before any correction, and

@@ -359,6 +359,16 @@ pub fn choose_inverts(run: Run) -> List<Inverts> {
   run.climb_from_inlet(reaches)
 }
 
+pub fn Run.has_given_levels(self) -> Bool { @pegs.any(peg => peg.invert is not none) }
+
+// The inverts that would be chosen if no levels were given, for a run that has a pipe with them.
+pub fn choose_unmoved_inverts(run: Run) -> List<Inverts> {
+  plain = Run { design: run.design, pegs: run.pegs.map(peg => Peg { ..peg, invert: none }) }
+  choose_inverts(plain) catch _ {
+    panic("a pipe that meets the given levels fits without them")
+  }
+}
+
 // Move the inlet to any level in a range that was given, and there's a plan. Anywhere else, there
 // isn't.
 pub proof fn range_is_exact(run: Run, moved: Run) {

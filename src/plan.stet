@@ -13,7 +13,8 @@ pub data Aim { on_invert: Int, on_top: Int }
 
 // `least_cover` is what's left if the pipe is set too high by the whole tolerance. `aim` is none
 // if the ground at the peg is above the line of sight, so that the staff can't be seen.
-pub data Target { invert: Int, least_cover: Int, aim: Aim? }
+// `lowered_by` is how much higher the invert would be if the book gave no levels.
+pub data Target { invert: Int, least_cover: Int, aim: Aim?, lowered_by: Int }
 
 // The two targets are the same unless the peg has a backdrop.
 pub data Station { peg: Peg, tripod: Tripod, arriving: Target, leaving: Target }
@@ -285,7 +286,15 @@ fn set_out(run: Run, tripods: [Tripod]) -> List<Station> {
   claim if fails pipe.Refusal(refusal) { refusal.is_true_of(run) }
 
   inverts = pipe.choose_inverts(run)
-  List.filled_by(inverts.size, at => station_at(run.design, run.pegs[at], inverts[at], tripods[at]))
+  unmoved: [Inverts] = if run.has_given_levels() {
+    pipe.choose_unmoved_inverts(run)
+  } else {
+    inverts
+  }
+
+  List.filled_by(inverts.size, at => {
+    station_at(run.design, run.pegs[at], inverts[at], unmoved[at], tripods[at])
+  })
 }
 
 spec fn is_readable(design: pipe.Design, peg: Peg, target: Target) -> Bool {
@@ -324,16 +333,22 @@ pub spec fn keeps_slopes(design: pipe.Design, stations: [Station]) -> Bool {
   }
 }
 
-fn station_at(design: pipe.Design, peg: Peg, inverts: Inverts, tripod: Tripod) -> Station {
+fn station_at(
+  design: pipe.Design,
+  peg: Peg,
+  inverts: Inverts,
+  unmoved: Inverts,
+  tripod: Tripod,
+) -> Station {
   Station {
     peg,
     tripod,
-    arriving: target_at(design, peg, inverts.arriving, tripod),
-    leaving: target_at(design, peg, inverts.leaving, tripod),
+    arriving: target_at(design, peg, inverts.arriving, unmoved.arriving, tripod),
+    leaving: target_at(design, peg, inverts.leaving, unmoved.leaving, tripod),
   }
 }
 
-fn target_at(design: pipe.Design, peg: Peg, invert: Int, tripod: Tripod) -> Target {
+fn target_at(design: pipe.Design, peg: Peg, invert: Int, unmoved: Int, tripod: Tripod) -> Target {
   top = invert + design.pipe_height
   aim: Aim? = if tripod.line_of_sight < peg.ground {
     none
@@ -341,5 +356,10 @@ fn target_at(design: pipe.Design, peg: Peg, invert: Int, tripod: Tripod) -> Targ
     Aim { on_invert: tripod.line_of_sight - invert, on_top: tripod.line_of_sight - top }
   }
 
-  Target { invert, least_cover: peg.ground - top - design.tolerance, aim }
+  Target {
+    invert,
+    least_cover: peg.ground - top - design.tolerance,
+    aim,
+    lowered_by: unmoved - invert,
+  }
 }

@@ -48,6 +48,8 @@ pub fn setting_out(sheet: Sheet) -> Text {
     parts.push(backdrop_table(design, stations))
   }
 
+  if moved_table(stations) is some(moved) { parts.push(moved) }
+
   parts.push(tripod_advice(stations))
   parts.join("\n")
 }
@@ -135,6 +137,24 @@ fn backdrop_table(design: Design, stations: [Station]) -> Text {
   }
 
   tabulate(rows, name_columns: 1)
+}
+
+// The rows of the pegs' table that were lowered by a level given for another, if there are any.
+fn moved_table(stations: [Station]) -> Text? {
+  var rows: List<List<Text>> = [["Moved for invert-at", "Lowered by"]]
+  for station in stations {
+    peg = station.peg
+    if peg.backdrop is not none and station.arriving.lowered_by > 0 {
+      rows.push(["{peg.name} in", meters(station.arriving.lowered_by)])
+    }
+
+    if peg.invert is none and station.leaving.lowered_by > 0 {
+      label: Text = if peg.backdrop is none { peg.name } else { "{peg.name} out" }
+      rows.push([label, meters(station.leaving.lowered_by)])
+    }
+  }
+
+  if rows.size > 1 { tabulate(rows, name_columns: 1) } else { none }
 }
 
 type Tenths = Decimal(1)

@@ -180,7 +180,9 @@ pub fn made_up_with_slack(seed: u32) -> Site {
     shallowest = site.shallowest_pipe()
     for edit peg in site.pegs {
       at = rows.find_last_where(row => row.peg == peg) else panic("each peg has a row")
-      if rng.below(3) == 0 { peg.invert = between(edit rng, deepest[at] - 1, shallowest[at] + 1) }
+      if rng.below(3) == 0 {
+        peg.invert = between(edit rng, deepest[at] - 1, shallowest[at] + 1)
+      }
     }
 
     return site
