@@ -301,6 +301,18 @@ test "a backsight needs a surveyed point and a real reading" with scenarios {
   })
 }
 
+test "a second backsight is refused, even if it's the same" with scenarios {
+  arguments = each(
+    "murphy.book --backsight TBM 1.500 --backsight CP1 1.957",
+    "murphy.book --backsight TBM 1.500 --backsight TBM 1.500",
+    "--backsight TBM 1.500 murphy.book --backsight TBM 1.500 --backsight CP1 2.057",
+    "murphy.book --backsight NOWHERE high --backsight TBM 1.500",
+  )
+  with_tool(() => {
+    expect run_command("plan {arguments}") == stopped(2, "--backsight was given twice (see --help)")
+  })
+}
+
 test "a check that finds a peg higher, or that's on no peg, leaves the plan alone" with scenarios {
   check = each("is P1 1.138", "is CP1 1.658")
   with_tool(() => {
