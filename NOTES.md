@@ -57,4 +57,3 @@ None.
 - With no `outlet`, `max-depth` or `invert-at`, if several pegs lack cover, the one that lacks most
   is named, and of equals the one nearest the tank.
 - A peg whose ground is above a new setup's line of sight gets no reading.
-- If `--backsight` is given twice, the last one is used, and the other isn't read.

@@ -23,7 +23,8 @@ least and most as laid.
     P1        6.000  49.961  49.082   0.879  0.767      1     2.341     2.234
 
 Those readings are for the setup that each peg was surveyed from. **Once the tripod has moved,**
-read the staff on any surveyed point, and give that with `--backsight` to get new ones.
+read the staff on any surveyed point, and give that with `--backsight` to get new ones. A second
+`--backsight` is refused, even if it's the same.
 
 The exit code is 1 if the loop doesn't close, a check is bad or no pipe fits, 2 for a mistake in the
 book or the command line, and 3 if the output couldn't be written. If it's piped to a program that

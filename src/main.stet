@@ -66,7 +66,7 @@ fn stop(exit_code: u8, message: Str) -> u8 {
 }
 
 fn main() -> u8 {
-  command = cli.read<Command>("drain-levels") catch e { return cli.report(e) }
+  command = cli.read<Command>("drain-levels", reject_repeats: true) catch e { return cli.report(e) }
   output = run(command) catch failure {
     return match failure {
       io.Error(e) => stop(exit_bad_input, "{e}")
