@@ -760,14 +760,68 @@ fn out_of_reach(peg: Str, given: Str, limit: Str) -> CommandResult {
   stopped(1, "the invert at {peg} can't be {given}. The limits there and upstream allow {limit}.")
 }
 
+fn with_sentence(refusal: CommandResult, sentence: Str) -> CommandResult {
+  CommandResult { ..refusal, stderr: "{refusal.stderr.trim_end()} {sentence}\n" }
+}
+
+fn can_go(peg: Str, lowest: Str, highest: Str) -> Text {
+  "With the inlet where it is, the invert at {peg} can go from {lowest} to {highest}."
+}
+
+const not_counted = "Levels given further downstream aren't counted."
+
+test "a refusal names the invert-at that caused it, and the levels that would do" with scenarios {
+  with_tool(() => {
+    expect run_command("plan -", input: "{sample}invert-at P3 48.750")
+      == with_sentence(out_of_range("48.648", "48.665"), can_go("P3", "48.785", "48.802"))
+    expect run_command("plan -", input: "{sample}invert-at P1 49.300") == with_sentence(
+      out_of_reach("P1", "49.300", "no higher than 49.249"),
+      can_go("P1", "49.005", "49.082"),
+    )
+  })
+}
+
+test "given levels are put back going downstream, whatever the order of their lines"
+    with scenarios {
+  input = "{sample}invert-at P3 48.790\ninvert-at P1 49.300\ninvert-at HOUSE 49.200"
+  with_tool(() => {
+    expect run_command("plan -", input: input) == with_sentence(
+      out_of_reach("P1", "49.300", "no higher than 49.090"),
+      "{can_go("P1", "49.060", "49.082")} {not_counted}",
+    )
+  })
+}
+
+test "the level that's blamed may be upstream of the peg that's refused" with scenarios {
+  input = "{sample}invert-at HOUSE 49.000\ninvert-at P3 48.790"
+  with_tool(() => {
+    expect run_command("plan -", input: input) == with_sentence(
+      out_of_reach("P3", "48.790", "no higher than 48.670"),
+      "{can_go("HOUSE", "49.115", "49.222")} {not_counted}",
+    )
+  })
+}
+
+test "no level is blamed if there's no plan without them either" with scenarios {
+  input = sample.replace("48.700", "48.811") + "invert-at P3 48.750"
+  with_tool(() => {
+    expect run_command("plan -", input: input) == out_of_range("48.648", "48.665")
+  })
+}
+
 test "a given level never overrides the cover, the outlet or the inlet" with scenarios {
   with_tool(() => {
-    expect run_command("plan -", input: "{sample}invert-at P2 49.006")
-      == out_of_reach("P2", "49.006", "no higher than 49.005")
+    expect run_command("plan -", input: "{sample}invert-at P2 49.006") == with_sentence(
+      out_of_reach("P2", "49.006", "no higher than 49.005"),
+      can_go("P2", "48.895", "48.942"),
+    )
     expect run_command("plan -", input: "{sample}outlet 49.180\ninvert-at HOUSE 49.179")
-      == out_of_reach("HOUSE", "49.179", "no lower than 49.180")
+      == with_sentence(
+        out_of_reach("HOUSE", "49.179", "no lower than 49.180"),
+        can_go("HOUSE", "49.180", "49.180"),
+      )
     expect run_command("plan -", input: "{sample}invert-at TANK 48.699")
-      == out_of_range("48.699", "48.699")
+      == with_sentence(out_of_range("48.699", "48.699"), can_go("TANK", "48.700", "48.700"))
     expect run_command("plan -", input: "{hillside}invert-at HOUSE 49.450\ninvert-at TANK 47")
       == run_command("plan -", input: hillside)
   })
