@@ -1009,13 +1009,31 @@ fn check_site(site: sites.Site) -> Outcome {
   expect table_rows(reduced.stdout, "Setup") == expected_levels(site)
   rows = sites.rows_of(site.limits, site.pegs)
   if expected_refusal(site, rows) is some((outcome, refusal)) {
-    expect planned == refusal
+    check_refusal(site, refusal, planned)
     return outcome
   }
 
   expect planned.exit_code == 0
   check_sheet(site, rows, planned.stdout)
   :planned
+}
+
+// If a given level is to blame, this also tries each end of its range, and a millimeter beyond.
+fn check_refusal(site: sites.Site, refusal: CommandResult, planned: CommandResult) {
+  sites.Blame { at, lowest, highest } = site.blame() else {
+    expect planned == refusal
+    return
+  }
+
+  var advice = can_go(site.pegs[at].spot.name, sites.meters(lowest), sites.meters(highest))
+  if site.pegs[at + 1..].any(peg => peg.invert is not none) { advice.add(" {not_counted}") }
+  expect planned == with_sentence(refusal, advice)
+
+  var amended = site.keeping_given_levels(at)
+  for (level, exit_code) in [(lowest - 1, 1), (lowest, 0), (highest, 0), (highest + 1, 1)] {
+    amended.pegs[at].invert = level
+    expect run_command("plan -", input: amended.book()).exit_code == exit_code
+  }
 }
 
 fn expected_refusal(site: sites.Site, rows: [sites.Row]) -> (Outcome, CommandResult)? {
@@ -1177,6 +1195,23 @@ test "the made-up sites reach every outcome, and every way to sight a peg" with 
   expect planned.any(site => site.moved is not none and not expected_moves(site).is_empty())
   expect planned.any(site => site.moved?.mark == site.benchmark)
   expect planned.any(site => has_peg(site, spot => spot.level > site.tripod(spot).1))
+}
+
+test "the made-up sites blame every kind of given level" {
+  var kinds = Set<(Bool, Bool, Bool)>()
+  for seed in 0..300 {
+    site = sites.made_up_with_slack(u32(seed))
+    at = site.blame()?.at else continue
+    kinds.add(
+      (
+        site.pegs[..at].any(peg => peg.invert is not none),
+        site.pegs[at].backdrop is not none,
+        site.pegs[at + 1..].any(peg => peg.invert is not none),
+      )
+    )
+  }
+
+  expect kinds.size == 8
 }
 
 // The spot isn't the benchmark, and its last corrected level is above its first, or below it.

@@ -509,3 +509,22 @@ pub fn Site.deepest_pipe(self) -> List<Int> {
     if inverts == before { return inverts }
   }
 }
+
+// The peg at this index would get a plan with any level in this range, in place of its own.
+pub data Blame { at: Int, lowest: Int, highest: Int }
+
+// Puts the given levels back one at a time, until one leaves no pipe.
+pub fn Site.blame(self) -> Blame? {
+  if not @keeping_given_levels(0).has_pipe() { return none }
+
+  for at, peg in @pegs {
+    if @keeping_given_levels(at + 1).has_pipe() { continue }
+
+    before = @keeping_given_levels(at)
+    row = rows_of(@limits, @pegs).find_last_where(row => row.peg == peg)
+      else panic("each peg has a row")
+    return Blame { at, lowest: before.deepest_pipe()[row], highest: before.shallowest_pipe()[row] }
+  }
+
+  none
+}
