@@ -25,10 +25,13 @@ None.
     At a backdrop, that's where it leaves the chamber.
 13. A check is never lost because its name differs only in case, or by a character that I can't see.
 14. Every other invert that an `invert-at` moves is listed, with the exact amount.
+15. With the upstream `invert-at` lines kept and the downstream ones left out, every level in the
+    range that I'm given for a peg gets a plan, and no other does.
 
 ## Other rules
 - A figure with a part of a millimeter is refused, never rounded. So is one beyond 1,000 km, which
-  keeps the arithmetic from overflowing. That goes for an inlet too, even if a range reaches so far.
+  keeps the arithmetic from overflowing. That goes for an inlet or an `invert-at` too, even if a
+  range reaches so far.
 - `levels` doesn't read the pipe's figures, but it does refuse one that has an exponent.
 - Levels may be negative. Readings may not, so there's no inverted staff.
 - No limit, slope or cover is built in, so the program doesn't vouch for any regulation.

@@ -106,6 +106,15 @@ You're given the first of these reasons that applies.
 4. No pipe ends at the inlet. You're told the range of inlet levels that work with every `invert-at`
    as it stands.
 
+If the book would get a plan without its `invert-at` lines, a sentence follows that reason.
+
+    With the inlet where it is, the invert at P3 can go from 48.785 to 48.802.
+
+Think of those lines as put back one at a time, in their pegs' order going downstream. The sentence
+names the first that leaves no plan, and the lowest and highest levels that would get one in its
+place. If a peg further downstream has an `invert-at` too, you're told that it isn't counted, so it
+may have to change next.
+
 ## What's proved
 These hold for every book. The proofs start once its lines have been split into keywords and words,
 and stop at the figures that are to be printed. They take the corrected levels as the true ones, so

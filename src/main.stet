@@ -5,7 +5,6 @@ import system
 import ./book
 import ./entries
 import ./lengths
-import ./pipe
 import ./plan
 import ./points
 import ./report
@@ -73,7 +72,7 @@ fn main() -> u8 {
       entries.Mistake(mistake) => stop(exit_bad_input, mistake.describe())
       points.NoLevel(e) => stop(exit_bad_input, e.message)
       survey.ExcessiveError(refusal) => stop(exit_refused, report.excessive_error(refusal))
-      pipe.Refusal(refusal) => stop(exit_refused, report.no_pipe(refusal))
+      plan.NoPipe(no_pipe) => stop(exit_refused, report.no_pipe(no_pipe))
     }
   }
 

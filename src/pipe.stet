@@ -1,7 +1,7 @@
 // Chooses the pipe's level at each peg. That level is the invert: the bottom of the bore.
 import ./lengths { Length, Level }
 
-part proofs/pipe
+part blame, proofs/pipe
 
 // The N of a slope of 1 in N, so a larger one is flatter.
 pub type Gradient = Int where 1 <= it <= lengths.max_length
@@ -128,6 +128,11 @@ fn Design.highest_covered_invert(self, peg: Peg) -> Int {
 pub spec fn keeps_depth(design: Design, ground: Int, inverts: Inverts) -> Bool {
   max_depth = design.max_depth else return true
   ground - (min(inverts.arriving, inverts.leaving) - design.tolerance) <= max_depth
+}
+
+// This is none if there's no depth limit.
+fn Design.lowest_invert(self, peg: Peg) -> Int? {
+  peg.highest_ground - (try @max_depth) + @tolerance
 }
 
 // All that's asked of a pipe.
@@ -469,11 +474,32 @@ fn Run.arrival(self, upstream: [Reach], at: Int) -> Reach {
   Reach { lowest: none, highest: @design.highest_covered_invert(@pegs[0]) }
 }
 
-// The levels that it can leave with. The cover is tightest where it arrives, and the depth limit
-// where it leaves.
+// The levels that it can leave with.
 fn Run.departure(self, upstream: [Reach], at: Int) -> Reach {
   proved require at == upstream.size and at < @pegs.size and are_reaches(self, upstream)
   claim if succeeds { follows(self, upstream, at, result) }
+  claim if fails Refusal(refusal) { refusal.is_true_of(self) }
+  claim if fails {
+    every pipe: List<Inverts> { not fits(self, pipe) }
+  }
+
+  peg = @pegs[at]
+  leaving = @free_departure(upstream, at)
+  given = peg.invert else return leaving
+  nearest = leaving.nearest_to(given)
+  if nearest != given {
+    proof nearest_is_best(self, upstream, at, leaving, given)
+    fail Refusal.invert_out_of_reach(peg, given, nearest)
+  }
+
+  Reach { lowest: given, highest: given }
+}
+
+// The same, if no level were given for this peg. The cover is tightest where the pipe arrives, and
+// the depth limit where it leaves.
+fn Run.free_departure(self, upstream: [Reach], at: Int) -> Reach {
+  proved require at == upstream.size and at < @pegs.size and are_reaches(self, upstream)
+  claim if succeeds { is_free_reach(self, upstream, at, result) }
   claim if fails Refusal(refusal) { refusal.is_true_of(self) }
   claim if fails {
     every pipe: List<Inverts> { not fits(self, pipe) }
@@ -489,8 +515,7 @@ fn Run.departure(self, upstream: [Reach], at: Int) -> Reach {
     fail Refusal.too_shallow(peg, lowest - ceiling)
   }
 
-  if @design.max_depth is some(max_depth) {
-    floor = peg.highest_ground - max_depth + @design.tolerance
+  if @design.lowest_invert(peg) is some(floor) {
     if leaving.highest < floor {
       proof excess_is_least(self, upstream, at, leaving.highest, floor)
       fail Refusal.too_deep(peg, floor - leaving.highest)
@@ -499,14 +524,7 @@ fn Run.departure(self, upstream: [Reach], at: Int) -> Reach {
     leaving.lowest = max(leaving.lowest else floor, floor)
   }
 
-  given = peg.invert else return leaving
-  nearest = leaving.nearest_to(given)
-  if nearest != given {
-    proof nearest_is_best(self, upstream, at, leaving, given)
-    fail Refusal.invert_out_of_reach(peg, given, nearest)
-  }
-
-  Reach { lowest: given, highest: given }
+  leaving
 }
 
 // The index of the peg whose cover sets the highest inlet.

@@ -31,6 +31,9 @@ pub type Sheet {
 }
   claim keeps_slopes(@design, @stations)
 
+// Why there's no sheet. `blame` is none unless there would be one without the given levels.
+pub data NoPipe { refusal: pipe.Refusal, blame: pipe.Blame? }
+
 // `backsight` is the reading from a setup that was made after the survey, if there is one.
 pub fn plan_drain(written: [Entry], backsight: Sight?) -> Sheet {
   // There's no plan unless the book's own loop closes.
@@ -71,7 +74,7 @@ pub fn plan_drain(written: [Entry], backsight: Sight?) -> Sheet {
   // true.
   claim if run_of(written) returns run {
     (if succeeds { is_shallowest(run, result) })
-      and (if fails pipe.Refusal(refusal) { refusal.is_true_of(run) })
+      and (if fails NoPipe(failure) { failure.refusal.is_true_of(run) })
       and every other: List<Inverts> {
         if pipe.fits(run, other) { succeeds or fails points.NoLevel(_) }
       }
@@ -84,7 +87,7 @@ pub fn plan_drain(written: [Entry], backsight: Sight?) -> Sheet {
   }
 
   // The pipe is never blamed for a book that has no run.
-  claim if fails pipe.Refusal(_) { run_of(written) returns _ }
+  claim if fails NoPipe(_) { run_of(written) returns _ }
 
   reduction = survey.reduce(book.read_survey(written))
   surveyed = Points(reduction)
@@ -283,9 +286,12 @@ fn set_out(run: Run, tripods: [Tripod]) -> List<Station> {
     }
   }
 
-  claim if fails pipe.Refusal(refusal) { refusal.is_true_of(run) }
+  claim if fails NoPipe(failure) { failure.refusal.is_true_of(run) }
 
-  inverts = pipe.choose_inverts(run)
+  inverts = pipe.choose_inverts(run) catch refusal {
+    fail NoPipe { refusal, blame: pipe.find_blame(run) }
+  }
+
   unmoved: [Inverts] = if run.has_given_levels() {
     pipe.choose_unmoved_inverts(run)
   } else {

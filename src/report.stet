@@ -2,7 +2,7 @@
 import unicode
 import ./lengths { meters }
 import ./pipe { Design }
-import ./plan { Sheet, Station, Target }
+import ./plan { NoPipe, Sheet, Station, Target }
 import ./survey { ExcessiveError, Reduction }
 
 // The reduced level book, with a row for each sight.
@@ -234,9 +234,24 @@ pub fn excessive_error(refusal: ExcessiveError) -> Text {
     + "{refusal.closing_limit} mm. Check the readings, or level the loop again."
 }
 
+pub fn no_pipe(failure: NoPipe) -> Text {
+  var message = reason(failure.refusal)
+  if failure.blame is some(blame) {
+    message.add(
+      " With the inlet where it is, the invert at {blame.peg.name} can go from "
+        + "{meters(blame.lowest)} to {meters(blame.highest)}."
+    )
+    if blame.has_levels_downstream {
+      message.add(" Levels given further downstream aren't counted.")
+    }
+  }
+
+  message
+}
+
 const at_best = "This is the best that the limits upstream allow."
 
-pub fn no_pipe(refusal: pipe.Refusal) -> Text {
+fn reason(refusal: pipe.Refusal) -> Text {
   match refusal {
     :section_too_short(upper, lower) => {
       "no fall from {upper.name} to {lower.name} keeps within the slope limits at the worst "
