@@ -809,6 +809,21 @@ test "no level is blamed if there's no plan without them either" with scenarios 
   })
 }
 
+test "a range may reach beyond 1,000 km, but a given level may not" with scenarios {
+  book = "benchmark A 1000000\nclosing-limit 0mm\nbs A 3\nis HOUSE 1\nis TANK 1\nfs A 3\n"
+    + "steepest 1:40\nflattest 1:60\ncover 600mm\npipe-diameter 110mm\npipe-wall 3mm\n"
+    + "tolerance 5mm\ninlet 999999.880\npeg HOUSE 0\npeg TANK 6\n"
+  with_tool(() => {
+    expect run_command("plan -", input: "{book}invert-at HOUSE 0") == with_sentence(
+      out_of_range("-0.140", "-0.110"),
+      can_go("HOUSE", "999999.990", "1000000.020"),
+    )
+    expect run_command("plan -", input: "{book}invert-at HOUSE 1000000").exit_code == 0
+    expect run_command("plan -", input: "{book}invert-at HOUSE 1000000.001")
+      == stopped(2, "line 16: expected no more than 1,000 km, but found \"1000000.001\"")
+  })
+}
+
 test "a given level never overrides the cover, the outlet or the inlet" with scenarios {
   with_tool(() => {
     expect run_command("plan -", input: "{sample}invert-at P2 49.006") == with_sentence(

@@ -27,6 +27,15 @@ sed 's/^is GATE 1.120$/is GATE 1.118/' checked.book > slipped.book
 if "$PROGRAM" levels slipped.book 2> err; then exit 1; fi
 grep -qF "setup 100000's check on GATE is +1001 mm" err
 
+# The last of the names is the first one, in another case.
+if sed 's/^fs P0 /fs p0 /' long.book | "$PROGRAM" levels - 2> err; then exit 1; fi
+grep -qF 'line 300011: p0 differs only in case from P0' err
+
+# With a deep inlet, the whole pipe is as steep as it may be. So one level lowers all those upstream.
+{ sed 's/^inlet .*/inlet -3000/' long.book; echo 'invert-at P99999 -2999.890'; } > moved.book
+"$PROGRAM" plan moved.book > out
+test "$(grep -cE '^P[0-9]+ +0.030$' out)" = 99998
+
 # Every peg has a backdrop and its own cover, and the ground falls 500 mm to each.
 awk 'BEGIN {
   print "benchmark P0 50000\nclosing-limit 0m\nsteepest 1:40\nflattest 1:60\ncover 600mm"
@@ -53,6 +62,7 @@ test "$(awk '$2 == "out" && $6 == "1.000" { n++ } END { print n }' out)" = 10000
 grep -qE '^P100000 +0.390 +0.380 +0.400$' out
 if sed 's/ P100000 -1.0$/ P100000 0/' given.book | "$PROGRAM" plan - 2> err; then exit 1; fi
 grep -qF 'no higher than -0.920' err
+grep -qE 'the invert at P100000 can go from -1.000 to -1.000.$' err
 
 # A reader that stops early ends the program quietly, but not as a success.
 { "$PROGRAM" levels long.book 2> err || echo $? > code; } | head -n 1 > out
@@ -85,6 +95,9 @@ grep -qF '1:1000000000.0' out
 
 if { cat extreme.book; echo 'invert-at A 1000000'; } | "$PROGRAM" plan - 2> err; then exit 1; fi
 grep -qF 'no higher than -1000000.000' err
+if { cat extreme.book; printf 'cover-at A 0mm\ninvert-at A 1000000\n'; } | "$PROGRAM" plan - 2> err
+then exit 1; fi
+grep -qF 'the invert at A can go from -999999.999 to 0.000' err
 
 cat >> extreme.book <<'END'
 outlet 0
