@@ -55,7 +55,7 @@ pub fn parse(text: Str) -> List<Entry> {
       if earlier != name { fail change_of_case(line, earlier, name) }
     }
 
-    if unicode.trim(content).chars.any(may_end_line) {
+    if content.bytes.any(may_start_line_end) and unicode.trim(content).chars.any(may_end_line) {
       fail Mistake {
         line,
         message: "this has an unusual line break in it. Type it again as plain lines",
@@ -125,6 +125,9 @@ fn change_of_case(line: Int, earlier: Str, later: Str) -> Mistake {
 fn may_end_line(character: Char) -> Bool {
   character is '\r' | '\u{b}' | '\u{c}' | '\u{85}' | '\u{2028}' | '\u{2029}'
 }
+
+// The first byte of any of those. Few lines have one, and it's quicker to look for.
+fn may_start_line_end(byte: u8) -> Bool { byte is 0x0b..=0x0d | 0xc2 | 0xe2 }
 
 // As in 1.4e0, 6E-1m or 1:4e1.
 fn has_exponent(figure: Str) -> Bool {

@@ -184,7 +184,7 @@ fn spread(closing_error: Int, setup_count: Size) -> List<Int> {
   corrections
 }
 
-pub fn reduce(survey: Survey) -> Reduction {
+pub fn reduce(take survey: Survey) -> Reduction {
   claim succeeds == survey.closes()
   claim if fails ExcessiveError(refusal) { refusal.is_true_of(survey) }
 
@@ -224,11 +224,12 @@ pub fn reduce(survey: Survey) -> Reduction {
 
   corrections = spread(closing_error, survey.setups.size)
   var setups = List<ReducedSetup>(), level: Int = survey.benchmark_level
-  for at, sights in survey.setups {
+  spec whole = survey
+  for at, sights in take survey.setups {
     invariant setups.map(setup => setup.correction) == corrections[..at]
-    invariant level == level_after(survey.benchmark_level, setups)
+    invariant level == level_after(whole.benchmark_level, setups)
     invariant level
-      == survey.benchmark_level + misclosure(survey.setups[..at]) + corrections[..at].sum()
+      == whole.benchmark_level + misclosure(whole.setups[..at]) + corrections[..at].sum()
 
     correction = corrections[at]
     line_of_sight = level + sights.back.reading + correction
