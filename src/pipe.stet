@@ -1,7 +1,7 @@
 // Chooses the pipe's level at each peg. That level is the invert: the bottom of the bore.
 import ./lengths { Length, Level }
 
-part blame, proofs/pipe
+part blame, proofs/blame, proofs/pipe
 
 // The N of a slope of 1 in N, so a larger one is flatter.
 pub type Gradient = Int where 1 <= it <= lengths.max_length
@@ -137,6 +137,20 @@ fn Design.lowest_invert(self, peg: Peg) -> Int? {
 
 // All that's asked of a pipe.
 pub spec fn fits(run: Run, pipe: [Inverts]) -> Bool { ends_at(run, pipe, run.design.inlet) }
+
+// The pipe would fit if levels were only given at the first `kept` pegs.
+pub spec fn fits_keeping(run: Run, pipe: [Inverts], kept: Int) -> Bool {
+  pipe.size == run.pegs.size
+    and fits_so_far(run, pipe, kept)
+    and pipe[pipe.size - 1].leaving == run.design.inlet
+}
+
+spec fn fits_so_far(run: Run, pipe: [Inverts], kept: Int) -> Bool {
+  keeps_falls(run, pipe) and every at, inverts in pipe {
+    is_buried(run.design, run.pegs[at], inverts)
+      and (at >= kept or passes(run.design, run.pegs[at], inverts))
+  }
+}
 
 // The pipe would fit if the inlet were at this level.
 spec fn ends_at(run: Run, pipe: [Inverts], level: Int) -> Bool {
@@ -500,6 +514,10 @@ fn Run.departure(self, upstream: [Reach], at: Int) -> Reach {
 fn Run.free_departure(self, upstream: [Reach], at: Int) -> Reach {
   proved require at == upstream.size and at < @pegs.size and are_reaches(self, upstream)
   claim if succeeds { is_free_reach(self, upstream, at, result) }
+  claim if fails {
+    every level: Int { not can_leave(self, upstream, at, level) }
+  }
+
   claim if fails Refusal(refusal) { refusal.is_true_of(self) }
   claim if fails {
     every pipe: List<Inverts> { not fits(self, pipe) }

@@ -34,6 +34,15 @@ pub type Sheet {
 // Why there's no sheet. `blame` is none unless there would be one without the given levels.
 pub data NoPipe { refusal: pipe.Refusal, blame: pipe.Blame? }
 
+spec fn NoPipe.is_true_of(self, run: Run) -> Bool {
+  @refusal.is_true_of(run)
+    and if @blame is some(blame) {
+      blame.is_true_of(run)
+    } else {
+      not pipe.has_pipe_keeping(run, 0)
+    }
+}
+
 // `backsight` is the reading from a setup that was made after the survey, if there is one.
 pub fn plan_drain(written: [Entry], backsight: Sight?) -> Sheet {
   // There's no plan unless the book's own loop closes.
@@ -74,7 +83,7 @@ pub fn plan_drain(written: [Entry], backsight: Sight?) -> Sheet {
   // true.
   claim if run_of(written) returns run {
     (if succeeds { is_shallowest(run, result) })
-      and (if fails NoPipe(failure) { failure.refusal.is_true_of(run) })
+      and (if fails NoPipe(failure) { failure.is_true_of(run) })
       and every other: List<Inverts> {
         if pipe.fits(run, other) { succeeds or fails points.NoLevel(_) }
       }
@@ -286,7 +295,7 @@ fn set_out(run: Run, tripods: [Tripod]) -> List<Station> {
     }
   }
 
-  claim if fails NoPipe(failure) { failure.refusal.is_true_of(run) }
+  claim if fails NoPipe(failure) { failure.is_true_of(run) }
 
   inverts = pipe.choose_inverts(run) catch refusal {
     fail NoPipe { refusal, blame: pipe.find_blame(run) }
