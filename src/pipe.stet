@@ -378,11 +378,22 @@ pub fn choose_inverts(run: Run) -> List<Inverts> {
   run.climb_from_inlet(reaches)
 }
 
+// This would be the shallowest pipe that fits, if no levels were given.
+pub spec fn is_unmoved(run: Run, pipe: [Inverts]) -> Bool {
+  fits_keeping(run, pipe, 0) and every other: List<Inverts> {
+    if fits_keeping(run, other, 0) { is_nowhere_above(other, pipe) }
+  }
+}
+
 pub fn Run.has_given_levels(self) -> Bool { @pegs.any(peg => peg.invert is not none) }
 
 // The inverts that would be chosen if no levels were given, for a run that has a pipe with them.
 pub fn choose_unmoved_inverts(run: Run) -> List<Inverts> {
+  claim is_unmoved(run, result)
+
   plain = Run { design: run.design, pegs: run.pegs.map(peg => Peg { ..peg, invert: none }) }
+  prove every pipe: List<Inverts> { fits(plain, pipe) == fits_keeping(run, pipe, 0) }
+
   choose_inverts(plain) catch _ {
     panic("a pipe that meets the given levels fits without them")
   }

@@ -82,7 +82,9 @@ pub fn plan_drain(written: [Entry], backsight: Sight?) -> Sheet {
   // If any pipe fits the book's run, the sheet has the shallowest. If none does, the reason is
   // true.
   claim if run_of(written) returns run {
-    (if succeeds { is_shallowest(run, result) })
+    (if succeeds {
+      is_shallowest(run, result) and has_exact_moves(run, result.stations)
+    })
       and (if fails NoPipe(failure) { failure.is_true_of(run) })
       and every other: List<Inverts> {
         if pipe.fits(run, other) { succeeds or fails points.NoLevel(_) }
@@ -132,6 +134,23 @@ spec fn is_shallowest(run: Run, sheet: Sheet) -> Bool {
     and every other: List<Inverts> {
       if pipe.fits(run, other) { pipe.is_nowhere_above(other, inverts) }
     }
+}
+
+// Each invert is below the one that would be chosen with no given levels by just its `lowered_by`,
+// and none is above.
+spec fn has_exact_moves(run: Run, stations: [Station]) -> Bool {
+  any unmoved: List<Inverts> {
+    pipe.is_unmoved(run, unmoved)
+      and unmoved.size == stations.size
+      and every at, station in stations {
+        station.arriving.is_lowered_from(unmoved[at].arriving)
+          and station.leaving.is_lowered_from(unmoved[at].leaving)
+      }
+  }
+}
+
+spec fn Target.is_lowered_from(self, level: Int) -> Bool {
+  @lowered_by >= 0 and @invert + @lowered_by == level
 }
 
 spec fn shows_given_levels(written: [Entry], stations: [Station]) -> Bool {
@@ -261,6 +280,7 @@ fn set_out(run: Run, tripods: [Tripod]) -> List<Station> {
   }
 
   claim if succeeds { keeps_slopes(run.design, result) }
+  claim if succeeds { has_exact_moves(run, result) }
 
   // Waste runs downhill, even from an end that was set low to one that was set high.
   claim if succeeds {
@@ -307,6 +327,8 @@ fn set_out(run: Run, tripods: [Tripod]) -> List<Station> {
     inverts
   }
 
+  prove pipe.fits_keeping(run, inverts, 0)
+  prove pipe.is_unmoved(run, unmoved)
   List.filled_by(inverts.size, at => {
     station_at(run.design, run.pegs[at], inverts[at], unmoved[at], tripods[at])
   })
