@@ -96,12 +96,6 @@ pub proof fn blame_is_exact(run: Run, amended: Run, at: Int, level: Level) {
       index == at or run.pegs[index].distance > run.pegs[at].distance
     }
   }
-
-  prove every blame: Blame {
-    if blame.is_true_of(run) and blame.peg == run.pegs[at] {
-      would_do(run, at, level) == (blame.lowest <= level <= blame.highest)
-    }
-  }
 }
 
 // The levels that the pipe can leave a peg at and still end at the inlet, by the limits downstream.

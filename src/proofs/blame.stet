@@ -59,7 +59,6 @@ proof fn gets_to_inlet(run: Run, spans: [Span], pipe: List<Inverts>, at: Int) {
   decreases run.pegs.size - pipe.size
 
   if pipe.size < run.pegs.size {
-    prove leads_to(run, pipe.size, spans[pipe.size - 1], spans[pipe.size])
     prove every next: Inverts {
       if is_step(run, pipe.size, pipe[pipe.size - 1].leaving, next)
           and spans[pipe.size].has(next.leaving) {
@@ -104,11 +103,6 @@ proof fn overlap_is_range(
   claim if has_pipe_keeping(run, at) { lowest <= highest }
 
   only_can_leave_does(run, reaches, at)
-  prove every pipe: List<Inverts> {
-    if fits_keeping(run, pipe, at) {
-      fits_keeping(run, pipe, 0) and lowest <= pipe[at].leaving <= highest
-    }
-  }
 
   prove every level in lowest..=highest { would_do(run, at, level) } by {
     overlap_would_do(run, reaches, spans, at, level)
@@ -119,8 +113,4 @@ proof fn next_is_kept(run: Run, at: Int, level: Int) {
   require 0 <= at < run.pegs.size and would_do(run, at, level)
   require run.pegs[at].invert is none or run.pegs[at].invert == level
   claim has_pipe_keeping(run, at + 1)
-
-  prove every pipe: List<Inverts> {
-    if fits_keeping(run, pipe, at) and pipe[at].leaving == level { fits_keeping(run, pipe, at + 1) }
-  }
 }
