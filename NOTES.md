@@ -49,7 +49,8 @@ None.
 - A line ends with LF or CR LF. Any other line break in the middle of one is refused, even in a
   comment: a lone CR, a vertical tab, a form feed, U+0085, U+2028 or U+2029.
 - Keywords may be in either case. A point's name is one word, and has to match exactly.
-- A mistake in a surveyed name is reported ahead of any other on its line.
+- A mistake in a surveyed name is reported ahead of any other on its line. A CR or a form feed ends
+  a word, so one in a name is reported as a line break, with no code.
 - A setup's correction moves all that's sighted after its backsight. The odd millimeters are spaced
   out along the loop, by rounding the running total to the nearest millimeter.
 - The first foresight on the benchmark closes the loop, and a reading after it is refused.

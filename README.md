@@ -154,6 +154,8 @@ That sight is then no check, and doesn't count for the peg's cover or depth.
   rules in whole millimeters. No other that keeps them is shallower at any invert.
 - An `invert-at` moves no other invert, so long as the pipe keeps those rules with only the given
   levels changed. Otherwise, other inverts may be lowered.
+- No invert is higher than it would be with no `invert-at` lines, and the amount that each is
+  lowered by is exact. Choosing the rows to list is only tested.
 - For a given length and fall, the worst slopes never look better than they are, are less than a
   tenth out, and never look as if they broke a limit. That each row uses its own is only tested.
 
@@ -183,9 +185,14 @@ That sight is then no check, and doesn't count for the peg's cover or depth.
   level, with that peg's limits and every rule upstream kept. No such pipe gets nearer.
 - If you're given a range for the inlet, a pipe is chosen for every inlet level in it, and for no
   other. That's of the levels that a book can hold, which end at 1,000 km.
+- When no pipe fits, an `invert-at` is blamed if, and only if, one would fit without those lines.
+  It's the first, going downstream, that leaves no pipe. With those upstream kept and those
+  downstream left out, a pipe is chosen for every level in its range that a book can hold, and for
+  no other. It's marked as having levels downstream just when it does.
 
 ## What's only tested
-- Splitting the book into lines, comments, keywords and words, and reading the command line.
+- Splitting the book into lines, comments, keywords and words, and reading the command line, which
+  includes refusing a second `--backsight`.
 - That a name is refused if it has a character that isn't allowed, or differs from another only in
   case.
 - That a plain figure in meters gets the value that it spells. The proofs take that from Stet's
@@ -195,6 +202,7 @@ That sight is then no check, and doesn't count for the peg's cover or depth.
   line and the message that a mistake gets.
 - That a section or backdrop with no safe fall is refused before the pipe's other faults, and that
   the one furthest upstream is named.
+- Which rows go in the table of moved inverts, and that there's no table if none do.
 - Where along the loop the odd millimeters of the correction go.
 - Putting each figure in its column or its sentence, the figures that are only worked out for
   printing (an invert's depth, a section's length and fall, and a backdrop's three drops), and the
@@ -203,7 +211,8 @@ That sight is then no check, and doesn't count for the peg's cover or depth.
 Two tests survey made-up sites. One lays a pipe by the printed readings, and inspects it against the
 true ground. The other compares the figures in every table and every refusal of a plan with a slow
 model's, on sites with varied designs, intermediate sights, pegs on the benchmark, good and bad
-checks on every kind of point, a moved tripod, and any mix of the optional lines.
+checks on every kind of point, a moved tripod, and any mix of the optional lines. Where an
+`invert-at` is blamed, it also tries each end of the range, and a millimeter beyond.
 
 ## What's checked as it runs
 Arithmetic that would overflow, or an index that's out of range, stops the program before it prints

@@ -31,7 +31,7 @@ grep -qF "setup 100000's check on GATE is +1001 mm" err
 if sed 's/^fs P0 /fs p0 /' long.book | "$PROGRAM" levels - 2> err; then exit 1; fi
 grep -qF 'line 300011: p0 differs only in case from P0' err
 
-# With a deep inlet, the whole pipe is as steep as it may be. So one level lowers all those upstream.
+# With a deep inlet, the pipe is as steep as it may be, so one level lowers all those upstream.
 { sed 's/^inlet .*/inlet -3000/' long.book; echo 'invert-at P99999 -2999.890'; } > moved.book
 "$PROGRAM" plan moved.book > out
 test "$(grep -cE '^P[0-9]+ +0.030$' out)" = 99998
