@@ -1,17 +1,10 @@
-// These tests run the real main on a simulated machine.
+// Worked examples of the whole command. The tests on made-up sites are in tests/.
 import server/scenarios { CommandResult, run_command }
 import ./sites { Spot }
+import ./tests/refusals { stopped }
+import ./tests/tool { aim_at, sample, table_rows, with_tool }
 
-const sample: Str = embed "../examples/murphy.book"
 const hillside: Str = embed "../examples/hillside.book"
-
-fn with_tool(scene: fn()) {
-  scenarios.run(main, autostart: false, files: [("murphy.book", sample)], scene)
-}
-
-fn stopped(exit_code: u8, message: Str) -> CommandResult {
-  CommandResult { exit_code, stderr: "drain-levels: {message}\n" }
-}
 
 test "levels prints the reduced book" with scenarios {
   stdout = """
@@ -39,11 +32,8 @@ test "levels prints the reduced book" with scenarios {
 test "an excessive closing error prints no figures" with scenarios {
   command = each("levels -", "plan -")
   with_tool(() => {
-    expect run_command(command, input: sample.replace("1.100", "1.116")) == stopped(
-      1,
-      "the closing error is -11 mm, over the limit of 10 mm. "
-        + "Check the readings, or level the loop again.",
-    )
+    expect run_command(command, input: sample.replace("1.100", "1.116"))
+      == refusals.bad_loop("-11 mm", limit: 10)
   })
 }
 
@@ -51,20 +41,9 @@ test "two slips can't cancel out if a check on the benchmark shows one" with sce
   command = each("levels -", "plan -")
   slipped = sample.replace("1.980", "1.880").replace("fs CP2   1.655", "is TBM 0.652\nfs CP2 1.755")
   with_tool(() => {
-    expect run_command(command, input: slipped) == stopped(
-      1,
-      "the error at setup 2's check on the benchmark is +103 mm, over the limit of 10 mm. "
-        + "Check the readings, or level the loop again.",
-    )
+    expect run_command(command, input: slipped)
+      == refusals.bad_check(2, "the benchmark", "+103 mm", limit: 10)
   })
-}
-
-fn bad_check(setup: Int, point: Str, error: Str) -> CommandResult {
-  stopped(
-    1,
-    "the error at setup {setup}'s check on {point} is {error}, over the limit of 10 mm. "
-      + "Check the readings, or level the loop again.",
-  )
 }
 
 // Two foresights are misread by 100 mm, which only the sights on lines 9 and 16 can show.
@@ -78,7 +57,7 @@ test "two slips can't cancel out if a check on any other point shows one" with s
   command = each("levels -", "plan -")
   with_tool(() => {
     expect run_command(command, input: slipped_book("GATE", "GATE"))
-      == bad_check(2, "GATE", "-100 mm")
+      == refusals.bad_check(2, "GATE", "-100 mm", limit: 10)
   })
 }
 
@@ -146,7 +125,7 @@ test "a foresight on a point that was sighted before is a check" with scenarios 
   command = each("levels -", "plan -")
   with_tool(() => {
     expect run_command(command, input: sample.replace("fs CP1", "is CP2 2.436\nfs CP1"))
-      == bad_check(2, "CP2", "+11 mm")
+      == refusals.bad_check(2, "CP2", "+11 mm", limit: 10)
     expect run_command(command, input: sample.replace("fs CP1", "is CP2 2.435\nfs CP1")).exit_code
       == 0
   })
@@ -231,11 +210,8 @@ test "plan prints the readings to aim for, and each section's slopes" with scena
 
 test "an inlet that's too high is refused, with the highest one that works" with scenarios {
   with_tool(() => {
-    expect run_command("plan -", input: sample.replace("48.700", "48.811")) == stopped(
-      1,
-      "the cover at P2 is 1 mm short, even at the flattest safe slope. "
-        + "The inlet has to be at 48.810 or lower.",
-    )
+    expect run_command("plan -", input: sample.replace("48.700", "48.811"))
+      == refusals.inlet_too_high("P2", 1, "48.810")
     expect run_command("plan -", input: sample.replace("48.700", "48.810")).exit_code == 0
   })
 }
@@ -251,18 +227,9 @@ test "a comment can't hide the peg in a hollow" with scenarios {
 
 test "a section that's too short for the tolerance is refused" with scenarios {
   with_tool(() => {
-    expect run_command("plan -", input: sample.replace("22.5", "20")) == stopped(
-      1,
-      "no fall from P3 to TANK keeps within the slope limits at the worst setting error. "
-        + "It needs pegs further apart, a smaller tolerance or wider limits.",
-    )
+    expect run_command("plan -", input: sample.replace("22.5", "20"))
+      == refusals.section_too_short("P3", "TANK")
   })
-}
-
-// The setup and the two readings that end this peg's row.
-fn aim_at(peg: Str, sheet: Str) -> Text {
-  row = sheet.lines().first_where(line => line.starts_with("{peg} ")) else panic("it has a row")
-  row.words().list().last_items(3).join(" ")
 }
 
 test "a new backsight gives readings from the new setup" with scenarios {
@@ -358,11 +325,7 @@ test "a peg and a backsight's mark have the lowest of their levels" with scenari
 test "a check that finds a peg a millimeter lower counts against its cover" with scenarios {
   checked = sample.replace("48.700", "48.810").replace("fs TBM", "is P2 1.384\nfs TBM")
   with_tool(() => {
-    expect run_command("plan -", input: checked) == stopped(
-      1,
-      "the cover at P2 is 1 mm short, even at the flattest safe slope. "
-        + "The inlet has to be at 48.809 or lower.",
-    )
+    expect run_command("plan -", input: checked) == refusals.inlet_too_high("P2", 1, "48.809")
   })
 }
 
@@ -380,16 +343,9 @@ test "a backdrop has two rows, and a table of its own" with scenarios {
 
 test "a backdrop that's too tight for the tolerance is refused" with scenarios {
   with_tool(() => {
-    expect run_command("plan -", input: "{sample}backdrop P2 300mm 319mm") == too_tight("P2")
+    expect run_command("plan -", input: "{sample}backdrop P2 300mm 319mm")
+      == refusals.backdrop_too_tight("P2")
   })
-}
-
-fn too_tight(peg: Str) -> CommandResult {
-  stopped(
-    1,
-    "no drop in the backdrop at {peg} keeps within its limits at the worst setting error. "
-      + "It needs a smaller tolerance or wider limits.",
-  )
 }
 
 test "a backdrop that isn't at a peg stops the plan, but not the levels" with scenarios {
@@ -464,20 +420,12 @@ test "the first peg and the last may have backdrops" with scenarios {
   })
 }
 
-fn out_of_range(lowest: Str, highest: Str) -> CommandResult {
-  stopped(
-    1,
-    "no pipe within the limits ends at the inlet. "
-      + "The tank's inlet can go from {lowest} to {highest}.",
-  )
-}
-
 test "an inlet that the outlet can't reach is refused, with the range that works" with scenarios {
   text = "{sample}outlet 49.114"
   with_tool(() => {
     for inlet in ["48.591", "48.700"] {
       expect run_command("plan -", input: text.replace("48.700", inlet))
-        == out_of_range("48.592", "48.699")
+        == refusals.inlet_out_of_range("48.592", "48.699")
     }
 
     for inlet in ["48.592", "48.699"] {
@@ -524,14 +472,10 @@ test "on a hillside, the pipe steps down in its chambers" with scenarios {
   })
 }
 
-fn blocked(fault: Str) -> CommandResult {
-  stopped(1, "{fault}. This is the best that the limits upstream allow.")
-}
-
 test "a backdrop can't give cover to the pipe that arrives at it" with scenarios {
   with_tool(() => {
     expect run_command("plan -", input: hillside.replace("750mm", "900mm"))
-      == blocked("the cover at DRIVE is 91 mm short")
+      == refusals.too_shallow("DRIVE", 91)
   })
 }
 
@@ -539,16 +483,16 @@ test "a check that finds a peg higher counts against its depth" with scenarios {
   input = sample.replace("48.700", "48.290").replace("fs TBM", "is P2 1.377\nfs TBM")
     + "max-depth 1232mm\nbackdrop P2 500mm 900mm"
   with_tool(() => {
-    expect run_command("plan -", input: input) == blocked("the pipe at P2 is 1 mm too deep")
+    expect run_command("plan -", input: input) == refusals.too_deep("P2", 1)
     expect run_command("plan -", input: input.replace("1232mm", "1233mm"))
-      == blocked("the pipe at P3 is 99 mm too deep")
+      == refusals.too_deep("P3", 99)
   })
 }
 
 test "a depth limit catches a mistyped inlet" with scenarios {
   with_tool(() => {
     expect run_command("plan -", input: sample.replace("48.700", "4.870") + "max-depth 1500mm")
-      == out_of_range("48.115", "48.810")
+      == refusals.inlet_out_of_range("48.115", "48.810")
   })
 }
 
@@ -756,27 +700,15 @@ test "a backdrop's in row is listed, even where its out was given" with scenario
   })
 }
 
-fn out_of_reach(peg: Str, given: Str, limit: Str) -> CommandResult {
-  stopped(1, "the invert at {peg} can't be {given}. The limits there and upstream allow {limit}.")
-}
-
-fn with_sentence(refusal: CommandResult, sentence: Str) -> CommandResult {
-  CommandResult { ..refusal, stderr: "{refusal.stderr.trim_end()} {sentence}\n" }
-}
-
-fn can_go(peg: Str, lowest: Str, highest: Str) -> Text {
-  "With the inlet where it is, the invert at {peg} can go from {lowest} to {highest}."
-}
-
-const not_counted = "Levels given further downstream aren't counted."
-
 test "a refusal names the invert-at that caused it, and the levels that would do" with scenarios {
   with_tool(() => {
     expect run_command("plan -", input: "{sample}invert-at P3 48.750")
-      == with_sentence(out_of_range("48.648", "48.665"), can_go("P3", "48.785", "48.802"))
-    expect run_command("plan -", input: "{sample}invert-at P1 49.300") == with_sentence(
-      out_of_reach("P1", "49.300", "no higher than 49.249"),
-      can_go("P1", "49.005", "49.082"),
+      == refusals.blaming(refusals.inlet_out_of_range("48.648", "48.665"), "P3", "48.785", "48.802")
+    expect run_command("plan -", input: "{sample}invert-at P1 49.300") == refusals.blaming(
+      refusals.invert_too_high("P1", "49.300", "49.249"),
+      "P1",
+      "49.005",
+      "49.082",
     )
   })
 }
@@ -785,9 +717,12 @@ test "given levels are put back going downstream, whatever the order of their li
     with scenarios {
   input = "{sample}invert-at P3 48.790\ninvert-at P1 49.300\ninvert-at HOUSE 49.200"
   with_tool(() => {
-    expect run_command("plan -", input: input) == with_sentence(
-      out_of_reach("P1", "49.300", "no higher than 49.090"),
-      "{can_go("P1", "49.060", "49.082")} {not_counted}",
+    expect run_command("plan -", input: input) == refusals.blaming(
+      refusals.invert_too_high("P1", "49.300", "49.090"),
+      "P1",
+      "49.060",
+      "49.082",
+      has_levels_downstream: true,
     )
   })
 }
@@ -795,9 +730,12 @@ test "given levels are put back going downstream, whatever the order of their li
 test "the level that's blamed may be upstream of the peg that's refused" with scenarios {
   input = "{sample}invert-at HOUSE 49.000\ninvert-at P3 48.790"
   with_tool(() => {
-    expect run_command("plan -", input: input) == with_sentence(
-      out_of_reach("P3", "48.790", "no higher than 48.670"),
-      "{can_go("HOUSE", "49.115", "49.222")} {not_counted}",
+    expect run_command("plan -", input: input) == refusals.blaming(
+      refusals.invert_too_high("P3", "48.790", "48.670"),
+      "HOUSE",
+      "49.115",
+      "49.222",
+      has_levels_downstream: true,
     )
   })
 }
@@ -805,7 +743,7 @@ test "the level that's blamed may be upstream of the peg that's refused" with sc
 test "no level is blamed if there's no plan without them either" with scenarios {
   input = sample.replace("48.700", "48.811") + "invert-at P3 48.750"
   with_tool(() => {
-    expect run_command("plan -", input: input) == out_of_range("48.648", "48.665")
+    expect run_command("plan -", input: input) == refusals.inlet_out_of_range("48.648", "48.665")
   })
 }
 
@@ -814,9 +752,11 @@ test "a range may reach beyond 1,000 km, but a given level may not" with scenari
     + "steepest 1:40\nflattest 1:60\ncover 600mm\npipe-diameter 110mm\npipe-wall 3mm\n"
     + "tolerance 5mm\ninlet 999999.880\npeg HOUSE 0\npeg TANK 6\n"
   with_tool(() => {
-    expect run_command("plan -", input: "{book}invert-at HOUSE 0") == with_sentence(
-      out_of_range("-0.140", "-0.110"),
-      can_go("HOUSE", "999999.990", "1000000.020"),
+    expect run_command("plan -", input: "{book}invert-at HOUSE 0") == refusals.blaming(
+      refusals.inlet_out_of_range("-0.140", "-0.110"),
+      "HOUSE",
+      "999999.990",
+      "1000000.020",
     )
     expect run_command("plan -", input: "{book}invert-at HOUSE 1000000").exit_code == 0
     expect run_command("plan -", input: "{book}invert-at HOUSE 1000000.001")
@@ -826,17 +766,25 @@ test "a range may reach beyond 1,000 km, but a given level may not" with scenari
 
 test "a given level never overrides the cover, the outlet or the inlet" with scenarios {
   with_tool(() => {
-    expect run_command("plan -", input: "{sample}invert-at P2 49.006") == with_sentence(
-      out_of_reach("P2", "49.006", "no higher than 49.005"),
-      can_go("P2", "48.895", "48.942"),
+    expect run_command("plan -", input: "{sample}invert-at P2 49.006") == refusals.blaming(
+      refusals.invert_too_high("P2", "49.006", "49.005"),
+      "P2",
+      "48.895",
+      "48.942",
     )
     expect run_command("plan -", input: "{sample}outlet 49.180\ninvert-at HOUSE 49.179")
-      == with_sentence(
-        out_of_reach("HOUSE", "49.179", "no lower than 49.180"),
-        can_go("HOUSE", "49.180", "49.180"),
+      == refusals.blaming(
+        refusals.invert_too_low("HOUSE", "49.179", "49.180"),
+        "HOUSE",
+        "49.180",
+        "49.180",
       )
-    expect run_command("plan -", input: "{sample}invert-at TANK 48.699")
-      == with_sentence(out_of_range("48.699", "48.699"), can_go("TANK", "48.700", "48.700"))
+    expect run_command("plan -", input: "{sample}invert-at TANK 48.699") == refusals.blaming(
+      refusals.inlet_out_of_range("48.699", "48.699"),
+      "TANK",
+      "48.700",
+      "48.700",
+    )
     expect run_command("plan -", input: "{hillside}invert-at HOUSE 49.450\ninvert-at TANK 47")
       == run_command("plan -", input: hillside)
   })
@@ -906,19 +854,6 @@ test "a pipe that's laid to the printed readings passes inspection" (
       lay_and_inspect(site, sheet, inlet)
     }
   })
-}
-
-// The words of each row of the table under the heading that begins with this word.
-fn table_rows(output: Str, heading: Str) -> List<Text> {
-  lines = output.lines()
-  top = lines.find_where(line => line.starts_with("{heading} ")) else panic("the table is there")
-  var rows = List<Text>()
-  for line in lines[top + 1..] {
-    if line.is_empty() { break }
-    rows.push(line.words().list().join(" "))
-  }
-
-  rows
 }
 
 fn signed(millimeters: Int) -> Text {
@@ -1001,22 +936,15 @@ fn check_site(site: sites.Site) -> Outcome {
   planned = run_command(command, input: site.book())
   if site.closing_error.abs() > site.closing_limit {
     expect planned == reduced
-    expect planned == stopped(
-      1,
-      "the closing error is {signed(site.closing_error)}, over the limit of {site.closing_limit} mm. "
-        + "Check the readings, or level the loop again.",
-    )
+    expect planned == refusals.bad_loop(signed(site.closing_error), site.closing_limit)
     return :unclosed
   }
 
   if site.checks().first_where(check => check.error.abs() > site.closing_limit) is some(check) {
     point: Str = if check.name == site.benchmark.name { "the benchmark" } else { check.name }
     expect planned == reduced
-    expect planned == stopped(
-      1,
-      "the error at setup {check.setup + 1}'s check on {point} is {signed(check.error)}, over the "
-        + "limit of {site.closing_limit} mm. Check the readings, or level the loop again.",
-    )
+    expect planned
+      == refusals.bad_check(check.setup + 1, point, signed(check.error), site.closing_limit)
     return if check.name == site.benchmark.name { :failed_benchmark } else { :failed_check }
   }
 
@@ -1040,9 +968,13 @@ fn check_refusal(site: sites.Site, refusal: CommandResult, planned: CommandResul
     return
   }
 
-  var advice = can_go(site.pegs[at].spot.name, sites.meters(lowest), sites.meters(highest))
-  if site.pegs[at + 1..].any(peg => peg.invert is not none) { advice.add(" {not_counted}") }
-  expect planned == with_sentence(refusal, advice)
+  expect planned == refusals.blaming(
+    refusal,
+    site.pegs[at].spot.name,
+    sites.meters(lowest),
+    sites.meters(highest),
+    has_levels_downstream: site.pegs[at + 1..].any(peg => peg.invert is not none),
+  )
 
   var amended = site.keeping_given_levels(at)
   for (level, exit_code) in [(lowest - 1, 1), (lowest, 0), (highest, 0), (highest + 1, 1)] {
@@ -1056,25 +988,22 @@ fn expected_refusal(site: sites.Site, rows: [sites.Row]) -> (Outcome, CommandRes
     if not rows[at].falls.is_empty() { continue }
 
     name = rows[at].peg.spot.name
-    if rows[at].side == :leaving { return (:backdrop_too_tight, too_tight(name)) }
+    if rows[at].side == :leaving {
+      return (:backdrop_too_tight, refusals.backdrop_too_tight(name))
+    }
 
-    message =
-      "no fall from {rows[at - 1].peg.spot.name} to {name} keeps within the slope limits at "
-        + "the worst setting error. It needs pegs further apart, a smaller tolerance or wider limits."
-    return (:section_too_short, stopped(1, message))
+    return (:section_too_short, refusals.section_too_short(rows[at - 1].peg.spot.name, name))
   }
 
   if sites.first_obstacle(site.limits, rows) is some(obstacle) {
     return match obstacle {
-      :short(name, amount) => (:too_shallow, blocked("the cover at {name} is {amount} mm short"))
-      :deep(name, amount) => (:too_deep, blocked("the pipe at {name} is {amount} mm too deep"))
+      :short(name, amount) => (:too_shallow, refusals.too_shallow(name, amount))
+      :deep(name, amount) => (:too_deep, refusals.too_deep(name, amount))
       :given_high(name, given, level) => {
-        limit = "no higher than {sites.meters(level)}"
-        (:invert_too_high, out_of_reach(name, sites.meters(given), limit))
+        (:invert_too_high, refusals.invert_too_high(name, sites.meters(given), sites.meters(level)))
       }
       :given_low(name, given, level) => {
-        limit = "no lower than {sites.meters(level)}"
-        (:invert_too_low, out_of_reach(name, sites.meters(given), limit))
+        (:invert_too_low, refusals.invert_too_low(name, sites.meters(given), sites.meters(level)))
       }
     }
   }
@@ -1082,16 +1011,18 @@ fn expected_refusal(site: sites.Site, rows: [sites.Row]) -> (Outcome, CommandRes
   highest = sites.highest_inlet(site.limits, site.pegs)
   if sites.lowest_inlet(site.limits, site.pegs) is some(lowest) {
     if lowest <= site.inlet <= highest { return none }
-    return (:inlet_out_of_range, out_of_range(sites.meters(lowest), sites.meters(highest)))
+    return (
+      :inlet_out_of_range,
+      refusals.inlet_out_of_range(sites.meters(lowest), sites.meters(highest)),
+    )
   }
 
   if site.inlet <= highest { return none }
 
   at = sites.inlets_allowed(site.limits, rows).find_last_where(inlet => inlet == highest)
     else panic("one peg sets the highest inlet")
-  message = "the cover at {rows[at].peg.spot.name} is {site.inlet - highest} mm short, even at the "
-    + "flattest safe slope. The inlet has to be at {sites.meters(highest)} or lower."
-  (:inlet_too_high, stopped(1, message))
+  name = rows[at].peg.spot.name
+  (:inlet_too_high, refusals.inlet_too_high(name, site.inlet - highest, sites.meters(highest)))
 }
 
 fn check_sheet(site: sites.Site, rows: [sites.Row], sheet: Str) {
