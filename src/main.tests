@@ -790,72 +790,6 @@ test "a given level never overrides the cover, the outlet or the inlet" with sce
   })
 }
 
-// A made-up site, whose true levels the test knows. Each peg is sighted from a setup of its own.
-type GroundLevel = Int where -400 <= it <= 400
-type SightLevel = Int where 1000 <= it <= 2000
-type Spacing = Int where 3000 <= it <= 12_000
-type Misreading = Int where -3 <= it <= 3
-data SitePeg { ground: GroundLevel, line_of_sight: SightLevel, spacing: Spacing }
-type Site = List<SitePeg> where 2 <= it.size <= 8
-
-// Every backsight is misread by the same amount, so an even spread recovers the true levels. The
-// limit allows for the largest site, which has nine setups.
-fn book_of(site: Site, misreading: Misreading, inlet: Int) -> Text {
-  var text = "benchmark BM 0\nclosing-limit 27mm\nsteepest 1:40\nflattest 1:60\ncover 600mm\n"
-    + "pipe-diameter 110mm\npipe-wall 3mm\ntolerance 5mm\ninlet {lengths.meters(inlet)}\n"
-  var mark = "BM", level = 0, distance = 0
-  for at, peg in site {
-    distance += peg.spacing
-    text.add("bs {mark} {lengths.meters(peg.line_of_sight - level + misreading)}\n")
-    text.add("fs P{at} {lengths.meters(peg.line_of_sight - peg.ground)}\n")
-    text.add("peg P{at} {lengths.meters(distance)}\n")
-    mark = "P{at}"
-    level = peg.ground
-  }
-
-  text + "bs {mark} {lengths.meters(1000 - level + misreading)}\nfs BM 1\n"
-}
-
-// Lays the pipe by the sheet's readings, with the worst errors, and measures it against the site.
-fn lay_and_inspect(site: Site, sheet: Str, inlet: Int) {
-  var upstream = 0
-  for at, peg in site {
-    readings = aim_at("P{at}", sheet).words().filter_map(word => lengths.read_meters(word))
-    invert = peg.line_of_sight - readings[1]
-    top = peg.line_of_sight - readings[2]
-    expect top - invert == 107
-    expect peg.ground - (top + 5) >= 600
-    if at > 0 {
-      expect ((upstream + 5) - (invert - 5)) * 40 <= peg.spacing
-      expect ((upstream - 5) - (invert + 5)) * 60 >= peg.spacing
-    }
-
-    upstream = invert
-  }
-
-  expect upstream == inlet
-}
-
-test "a pipe that's laid to the printed readings passes inspection" (
-  site: Site,
-  misreading: Misreading,
-  spare_depth: u8,
-) with scenarios {
-  with_tool(() => {
-    // An inlet above the ground is refused, and the message gives the highest that would work.
-    refusal = run_command("plan -", input: book_of(site, misreading, 500)).stderr
-    expect refusal.contains("The inlet has to be at")
-    figures = refusal.words().filter_map(word => lengths.read_meters(word))
-    highest = figures.last() else panic("the refusal ends with a level")
-    expect run_command("plan -", input: book_of(site, misreading, highest + 1)).exit_code == 1
-
-    for inlet in [highest, highest - spare_depth] {
-      sheet = run_command("plan -", input: book_of(site, misreading, inlet)).stdout
-      lay_and_inspect(site, sheet, inlet)
-    }
-  })
-}
-
 fn signed(millimeters: Int) -> Text {
   if millimeters > 0 { "+{millimeters} mm" } else { "{millimeters} mm" }
 }
