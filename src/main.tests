@@ -1,6 +1,5 @@
 // Worked examples of the whole command. The tests on made-up sites are in tests/.
 import server/scenarios { CommandResult, run_command }
-import ./sites { Spot }
 import ./tests/refusals { stopped }
 import ./tests/tool { aim_at, sample, table_rows, with_tool }
 
@@ -788,319 +787,4 @@ test "a given level never overrides the cover, the outlet or the inlet" with sce
     expect run_command("plan -", input: "{hillside}invert-at HOUSE 49.450\ninvert-at TANK 47")
       == run_command("plan -", input: hillside)
   })
-}
-
-fn signed(millimeters: Int) -> Text {
-  if millimeters > 0 { "+{millimeters} mm" } else { "{millimeters} mm" }
-}
-
-fn in_meters(figures: [Int]) -> Text { figures.map(sites.meters).join(" ") }
-
-fn expected_levels(site: sites.Site) -> List<Text> {
-  var rows = List<Text>()
-  for at, setup in site.setups {
-    back = site.back(at)
-    rows.push(
-      "{at + 1} {back.name} {sites.meters(site.back_reading(at))} {signed(-site.misreading(at))} "
-        + in_meters([setup.line_of_sight, back.level])
-    )
-    for spot in setup.intermediates + [setup.fore] {
-      rows.push("{spot.name} {in_meters([setup.line_of_sight - spot.level, spot.level])}")
-    }
-  }
-
-  rows
-}
-
-fn expected_peg_row(site: sites.Site, row: sites.Row, invert: Int) -> Text {
-  peg = row.peg
-  Spot { name, level } = peg.spot
-  (setup, line_of_sight) = site.tripod(peg.spot)
-  top = invert - site.limits.wall + site.limits.diameter
-  cover = site.limits.least_cover(peg, invert)
-  readings: Text = if level > line_of_sight {
-    "- -"
-  } else {
-    in_meters([line_of_sight - invert, line_of_sight - top])
-  }
-
-  figures = in_meters([peg.distance, level, invert, level - invert, cover])
-  "{name}{row.side.suffix} {figures} {setup} {readings}"
-}
-
-fn expected_section_row(site: sites.Site, rows: [sites.Row], inverts: [Int], at: Int) -> Text {
-  upper = rows[at - 1].peg
-  lower = rows[at].peg
-  length = lower.distance - upper.distance
-  fall = inverts[at - 1] - inverts[at]
-  margin = 2 * site.limits.tolerance
-  tenths = [
-    (20 * length + fall) / (2 * fall),
-    10 * length / (fall + margin),
-    (10 * length).ceil_div(fall - margin),
-  ]
-  slopes = tenths.map(slope => "1:{slope / 10}.{slope % 10}").join(" ")
-  "{upper.spot.name} {lower.spot.name} {in_meters([length, fall])} {slopes}"
-}
-
-type Outcome =
-  | unclosed
-  | failed_benchmark
-  | failed_check
-  | section_too_short
-  | backdrop_too_tight
-  | inlet_too_high
-  | too_shallow
-  | too_deep
-  | invert_too_high
-  | invert_too_low
-  | inlet_out_of_range
-  | planned
-
-// Runs both commands on the site's book, and compares all their figures with the model's.
-fn check_site(site: sites.Site) -> Outcome {
-  var command: Text = "plan -"
-  if site.moved is some(move) {
-    command.add(
-      " --backsight {move.mark.name} {sites.meters(move.line_of_sight - move.mark.level)}"
-    )
-  }
-
-  reduced = run_command("levels -", input: site.book())
-  planned = run_command(command, input: site.book())
-  if site.closing_error.abs() > site.closing_limit {
-    expect planned == reduced
-    expect planned == refusals.bad_loop(signed(site.closing_error), site.closing_limit)
-    return :unclosed
-  }
-
-  if site.checks().first_where(check => check.error.abs() > site.closing_limit) is some(check) {
-    point: Str = if check.name == site.benchmark.name { "the benchmark" } else { check.name }
-    expect planned == reduced
-    expect planned
-      == refusals.bad_check(check.setup + 1, point, signed(check.error), site.closing_limit)
-    return if check.name == site.benchmark.name { :failed_benchmark } else { :failed_check }
-  }
-
-  expect reduced.exit_code == 0
-  expect table_rows(reduced.stdout, "Setup") == expected_levels(site)
-  rows = sites.rows_of(site.limits, site.pegs)
-  if expected_refusal(site, rows) is some((outcome, refusal)) {
-    check_refusal(site, refusal, planned)
-    return outcome
-  }
-
-  expect planned.exit_code == 0
-  check_sheet(site, rows, planned.stdout)
-  :planned
-}
-
-// If a given level is to blame, this also tries each end of its range, and a millimeter beyond.
-fn check_refusal(site: sites.Site, refusal: CommandResult, planned: CommandResult) {
-  sites.Blame { at, lowest, highest } = site.blame() else {
-    expect planned == refusal
-    return
-  }
-
-  expect planned == refusals.blaming(
-    refusal,
-    site.pegs[at].spot.name,
-    sites.meters(lowest),
-    sites.meters(highest),
-    has_levels_downstream: site.pegs[at + 1..].any(peg => peg.invert is not none),
-  )
-
-  var amended = site.keeping_given_levels(at)
-  for (level, exit_code) in [(lowest - 1, 1), (lowest, 0), (highest, 0), (highest + 1, 1)] {
-    amended.pegs[at].invert = level
-    expect run_command("plan -", input: amended.book()).exit_code == exit_code
-  }
-}
-
-fn expected_refusal(site: sites.Site, rows: [sites.Row]) -> (Outcome, CommandResult)? {
-  for at in 1..rows.size {
-    if not rows[at].falls.is_empty() { continue }
-
-    name = rows[at].peg.spot.name
-    if rows[at].side == :leaving {
-      return (:backdrop_too_tight, refusals.backdrop_too_tight(name))
-    }
-
-    return (:section_too_short, refusals.section_too_short(rows[at - 1].peg.spot.name, name))
-  }
-
-  if sites.first_obstacle(site.limits, rows) is some(obstacle) {
-    return match obstacle {
-      :short(name, amount) => (:too_shallow, refusals.too_shallow(name, amount))
-      :deep(name, amount) => (:too_deep, refusals.too_deep(name, amount))
-      :given_high(name, given, level) => {
-        (:invert_too_high, refusals.invert_too_high(name, sites.meters(given), sites.meters(level)))
-      }
-      :given_low(name, given, level) => {
-        (:invert_too_low, refusals.invert_too_low(name, sites.meters(given), sites.meters(level)))
-      }
-    }
-  }
-
-  highest = sites.highest_inlet(site.limits, site.pegs)
-  if sites.lowest_inlet(site.limits, site.pegs) is some(lowest) {
-    if lowest <= site.inlet <= highest { return none }
-    return (
-      :inlet_out_of_range,
-      refusals.inlet_out_of_range(sites.meters(lowest), sites.meters(highest)),
-    )
-  }
-
-  if site.inlet <= highest { return none }
-
-  at = sites.inlets_allowed(site.limits, rows).find_last_where(inlet => inlet == highest)
-    else panic("one peg sets the highest inlet")
-  name = rows[at].peg.spot.name
-  (:inlet_too_high, refusals.inlet_too_high(name, site.inlet - highest, sites.meters(highest)))
-}
-
-fn check_sheet(site: sites.Site, rows: [sites.Row], sheet: Str) {
-  inverts = site.shallowest_pipe()
-  margin = 2 * site.limits.tolerance
-  var sections = List<Text>(), backdrops = List<Text>()
-  for at in 1..rows.size {
-    if rows[at].side == :leaving {
-      drop = inverts[at - 1] - inverts[at]
-      backdrops.push("{rows[at].peg.spot.name} {in_meters([drop, drop - margin, drop + margin])}")
-    } else {
-      sections.push(expected_section_row(site, rows, inverts, at))
-    }
-  }
-
-  expect table_rows(sheet, "Peg")
-    == List.filled_by(rows.size, at => expected_peg_row(site, rows[at], inverts[at]))
-  expect table_rows(sheet, "From") == sections
-  if backdrops.is_empty() {
-    expect not sheet.contains("Backdrop")
-  } else {
-    expect table_rows(sheet, "Backdrop") == backdrops
-  }
-
-  moves = expected_moves(site)
-  if moves.is_empty() {
-    expect not sheet.contains("Moved")
-  } else {
-    expect table_rows(sheet, "Moved") == moves
-  }
-}
-
-// Each row whose level wasn't given, and isn't what it would be if none were.
-fn expected_moves(site: sites.Site) -> List<Text> {
-  inverts = site.shallowest_pipe()
-  unmoved = site.keeping_given_levels(0).shallowest_pipe()
-  var moves = List<Text>()
-  for at, row in sites.rows_of(site.limits, site.pegs) {
-    if row.given() is none and inverts[at] != unmoved[at] {
-      moves.push("{row.peg.spot.name}{row.side.suffix} {sites.meters(unmoved[at] - inverts[at])}")
-    }
-  }
-
-  moves
-}
-
-test "every figure for a made-up site agrees with a slow model" (seed: u32) with scenarios {
-  with_tool(() => { _ = check_site(sites.made_up(seed)) })
-}
-
-test "a site with the optional lines agrees with the slow model too" (seed: u32) with scenarios {
-  with_tool(() => { _ = check_site(sites.made_up_with_options(seed)) })
-}
-
-test "a site with given levels agrees with the slow model too" (seed: u32) with scenarios {
-  with_tool(() => { _ = check_site(sites.made_up_with_inverts(seed)) })
-}
-
-test "so does a site that has a plan until its levels are given" (seed: u32) with scenarios {
-  with_tool(() => { _ = check_site(sites.made_up_with_slack(seed)) })
-}
-
-test "the made-up sites reach every outcome, and every way to sight a peg" with scenarios {
-  var outcomes = Set<Outcome>(), planned = List<sites.Site>()
-  with_tool(() => {
-    for seed in 0..200 {
-      for site in [
-        sites.made_up(u32(seed)),
-        sites.made_up_with_options(u32(seed)),
-        sites.made_up_with_inverts(u32(seed)),
-        sites.made_up_with_slack(u32(seed)),
-      ] {
-        outcome = check_site(site)
-        outcomes.add(outcome)
-        if outcome == :planned { planned.push(site) }
-      }
-    }
-  })
-
-  expect outcomes.size == Outcome.all.size
-  unmoved = planned.filter(site => site.moved is none)
-  expect unmoved.any(site => has_peg(site, spot => spot == site.benchmark and site.setups.size > 1))
-  expect unmoved.any(site => has_peg(site, spot => site.setups[0].intermediates.has(spot)))
-  expect unmoved.any(site => has_peg(site, spot => site.setups[0].fore == spot))
-  expect unmoved.any(site => has_peg(site, spot => {
-    site.setups.count(setup => setup.intermediates.has(spot)) > 1
-  }))
-
-  // A peg's or a mark's lowest sight may be its first, or a later one.
-  for sign in [-1, 1] {
-    expect unmoved.any(site => has_peg(site, spot => is_checked(site, spot, sign)))
-    expect planned.any(site => site.moved is some(move) and is_checked(site, move.mark, sign))
-  }
-
-  for name in ["BM", "GATE"] {
-    expect planned.any(site => site.checks().any(check => {
-      check.name == name and check.error != 0 and check.error != site.closing_error
-    }))
-  }
-
-  expect planned.any(site => {
-    site.limits.outlet is not none
-      and site.limits.max_depth is not none
-      and site.pegs.any(peg => peg.backdrop is not none and peg.cover is not none)
-  })
-
-  expect planned.any(site => {
-    site.pegs.count(peg => peg.invert is not none) > 1
-      and site.pegs.any(peg => peg.backdrop is not none and peg.invert is not none)
-  })
-
-  for side in [" in ", " out "] {
-    expect planned.any(site => expected_moves(site).any(row => row.contains(side)))
-  }
-
-  expect planned.any(site => site.moved is not none and not expected_moves(site).is_empty())
-  expect planned.any(site => site.moved?.mark == site.benchmark)
-  expect planned.any(site => has_peg(site, spot => spot.level > site.tripod(spot).1))
-}
-
-test "the made-up sites blame every kind of given level" {
-  var kinds = Set<(Bool, Bool, Bool)>()
-  for seed in 0..300 {
-    site = sites.made_up_with_slack(u32(seed))
-    at = site.blame()?.at else continue
-    kinds.add(
-      (
-        site.pegs[..at].any(peg => peg.invert is not none),
-        site.pegs[at].backdrop is not none,
-        site.pegs[at + 1..].any(peg => peg.invert is not none),
-      )
-    )
-  }
-
-  expect kinds.size == 8
-}
-
-// The spot isn't the benchmark, and its last corrected level is above its first, or below it.
-fn is_checked(site: sites.Site, spot: Spot, sign: Int) -> Bool {
-  sighted = site.setups.flat_map(setup => setup.intermediates + [setup.fore])
-  levels = sighted.filter(other => other.name == spot.name).map(other => other.level)
-  spot != site.benchmark and (levels[levels.size - 1] - levels[0]).sign() == sign
-}
-
-fn has_peg(site: sites.Site, matches: fn(Spot) -> Bool) -> Bool {
-  site.pegs.any(peg => matches(peg.spot))
 }

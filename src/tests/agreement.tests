@@ -1,0 +1,200 @@
+// Compares the command with the slow model, on made-up sites.
+import server/scenarios { CommandResult, run_command }
+import ./made_up
+import ./model { Blame, Outcome, Row }
+import ./refusals
+import ./sites { Site, Spot, meters }
+import ./tool { table_rows, with_tool }
+
+// Runs both commands on the site's book, and compares all their figures with the model's.
+fn check_site(site: Site) -> Outcome {
+  var command: Text = "plan -"
+  if site.moved is some(move) {
+    command.add(" --backsight {move.mark.name} {meters(move.line_of_sight - move.mark.level)}")
+  }
+
+  reduced = run_command("levels -", input: site.book())
+  planned = run_command(command, input: site.book())
+  if site.closing_error.abs() > site.closing_limit {
+    expect planned == reduced
+    expect planned == refusals.bad_loop(model.signed(site.closing_error), site.closing_limit)
+    return :unclosed
+  }
+
+  if model.checks(site).first_where(check => check.error.abs() > site.closing_limit)
+      is some(check) {
+    point: Str = if check.name == site.benchmark.name { "the benchmark" } else { check.name }
+    expect planned == reduced
+    expect planned
+      == refusals.bad_check(check.setup + 1, point, model.signed(check.error), site.closing_limit)
+    return if check.name == site.benchmark.name { :failed_benchmark } else { :failed_check }
+  }
+
+  expect reduced.exit_code == 0
+  expect table_rows(reduced.stdout, "Setup") == model.expected_levels(site)
+  rows = model.rows_of(site.limits, site.pegs)
+  if model.expected_refusal(site, rows) is some((outcome, refusal)) {
+    check_refusal(site, refusal, planned)
+    return outcome
+  }
+
+  expect planned.exit_code == 0
+  check_sheet(site, rows, planned.stdout)
+  :planned
+}
+
+// If a given level is to blame, this also tries each end of its range, and a millimeter beyond.
+fn check_refusal(site: Site, refusal: CommandResult, planned: CommandResult) {
+  Blame { at, lowest, highest } = model.blame(site) else {
+    expect planned == refusal
+    return
+  }
+
+  expect planned == refusals.blaming(
+    refusal,
+    site.pegs[at].spot.name,
+    meters(lowest),
+    meters(highest),
+    has_levels_downstream: site.pegs[at + 1..].any(peg => peg.invert is not none),
+  )
+
+  var amended = site.keeping_given_levels(at)
+  for (level, exit_code) in [(lowest - 1, 1), (lowest, 0), (highest, 0), (highest + 1, 1)] {
+    amended.pegs[at].invert = level
+    expect run_command("plan -", input: amended.book()).exit_code == exit_code
+  }
+}
+
+fn check_sheet(site: Site, rows: [Row], sheet: Str) {
+  inverts = model.shallowest_pipe(site)
+  margin = 2 * site.limits.tolerance
+  var sections = List<Text>(), backdrops = List<Text>()
+  for at in 1..rows.size {
+    if rows[at].side == :leaving {
+      drop = inverts[at - 1] - inverts[at]
+      backdrops.push(
+        "{rows[at].peg.spot.name} {model.in_meters([drop, drop - margin, drop + margin])}"
+      )
+    } else {
+      sections.push(model.expected_section_row(site, rows, inverts, at))
+    }
+  }
+
+  expect table_rows(sheet, "Peg")
+    == List.filled_by(rows.size, at => model.expected_peg_row(site, rows[at], inverts[at]))
+  expect table_rows(sheet, "From") == sections
+  if backdrops.is_empty() {
+    expect not sheet.contains("Backdrop")
+  } else {
+    expect table_rows(sheet, "Backdrop") == backdrops
+  }
+
+  moves = model.expected_moves(site)
+  if moves.is_empty() {
+    expect not sheet.contains("Moved")
+  } else {
+    expect table_rows(sheet, "Moved") == moves
+  }
+}
+
+test "every figure for a made-up site agrees with a slow model" (seed: u32) with scenarios {
+  with_tool(() => { _ = check_site(made_up.basic_site(seed)) })
+}
+
+test "a site with the optional lines agrees with the slow model too" (seed: u32) with scenarios {
+  with_tool(() => { _ = check_site(made_up.site_with_options(seed)) })
+}
+
+test "a site with given levels agrees with the slow model too" (seed: u32) with scenarios {
+  with_tool(() => { _ = check_site(made_up.site_with_given_levels(seed)) })
+}
+
+test "so does a site that has a plan until its levels are given" (seed: u32) with scenarios {
+  with_tool(() => { _ = check_site(made_up.site_with_slack(seed)) })
+}
+
+test "the made-up sites reach every outcome, and every way to sight a peg" with scenarios {
+  var outcomes = Set<Outcome>(), planned = List<Site>()
+  with_tool(() => {
+    for seed in 0..200 {
+      for site in [
+        made_up.basic_site(u32(seed)),
+        made_up.site_with_options(u32(seed)),
+        made_up.site_with_given_levels(u32(seed)),
+        made_up.site_with_slack(u32(seed)),
+      ] {
+        outcome = check_site(site)
+        outcomes.add(outcome)
+        if outcome == :planned { planned.push(site) }
+      }
+    }
+  })
+
+  expect outcomes.size == Outcome.all.size
+  unmoved = planned.filter(site => site.moved is none)
+  expect unmoved.any(site => has_peg(site, spot => spot == site.benchmark and site.setups.size > 1))
+  expect unmoved.any(site => has_peg(site, spot => site.setups[0].intermediates.has(spot)))
+  expect unmoved.any(site => has_peg(site, spot => site.setups[0].fore == spot))
+  expect unmoved.any(site => has_peg(site, spot => {
+    site.setups.count(setup => setup.intermediates.has(spot)) > 1
+  }))
+
+  // A peg's or a mark's lowest sight may be its first, or a later one.
+  for sign in [-1, 1] {
+    expect unmoved.any(site => has_peg(site, spot => is_checked(site, spot, sign)))
+    expect planned.any(site => site.moved is some(move) and is_checked(site, move.mark, sign))
+  }
+
+  for name in ["BM", "GATE"] {
+    expect planned.any(site => model.checks(site).any(check => {
+      check.name == name and check.error != 0 and check.error != site.closing_error
+    }))
+  }
+
+  expect planned.any(site => {
+    site.limits.outlet is not none
+      and site.limits.max_depth is not none
+      and site.pegs.any(peg => peg.backdrop is not none and peg.cover is not none)
+  })
+
+  expect planned.any(site => {
+    site.pegs.count(peg => peg.invert is not none) > 1
+      and site.pegs.any(peg => peg.backdrop is not none and peg.invert is not none)
+  })
+
+  for side in [" in ", " out "] {
+    expect planned.any(site => model.expected_moves(site).any(row => row.contains(side)))
+  }
+
+  expect planned.any(site => site.moved is not none and not model.expected_moves(site).is_empty())
+  expect planned.any(site => site.moved?.mark == site.benchmark)
+  expect planned.any(site => has_peg(site, spot => spot.level > model.tripod(site, spot).1))
+}
+
+test "the made-up sites blame every kind of given level" {
+  var kinds = Set<(Bool, Bool, Bool)>()
+  for seed in 0..300 {
+    site = made_up.site_with_slack(u32(seed))
+    at = model.blame(site)?.at else continue
+    kinds.add(
+      (
+        site.pegs[..at].any(peg => peg.invert is not none),
+        site.pegs[at].backdrop is not none,
+        site.pegs[at + 1..].any(peg => peg.invert is not none),
+      )
+    )
+  }
+
+  expect kinds.size == 8
+}
+
+// The spot isn't the benchmark, and its last corrected level is above its first, or below it.
+fn is_checked(site: Site, spot: Spot, sign: Int) -> Bool {
+  sighted = site.setups.flat_map(setup => setup.intermediates + [setup.fore])
+  levels = sighted.filter(other => other.name == spot.name).map(other => other.level)
+  spot != site.benchmark and (levels[levels.size - 1] - levels[0]).sign() == sign
+}
+
+fn has_peg(site: Site, matches: fn(Spot) -> Bool) -> Bool {
+  site.pegs.any(peg => matches(peg.spot))
+}
