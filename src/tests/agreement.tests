@@ -1,7 +1,7 @@
 // Compares the command with the slow model, on made-up sites.
 import server/scenarios { CommandResult, run_command }
 import ./made_up
-import ./model { Blame, Outcome, Row }
+import ./model { Blame, Outcome }
 import ./refusals
 import ./sites { Site, Spot, meters }
 import ./tool { table_rows, with_tool }
@@ -15,31 +15,21 @@ fn check_site(site: Site) -> Outcome {
 
   reduced = run_command("levels -", input: site.book())
   planned = run_command(command, input: site.book())
-  if site.closing_error.abs() > site.closing_limit {
-    expect planned == reduced
-    expect planned == refusals.bad_loop(model.signed(site.closing_error), site.closing_limit)
-    return :unclosed
-  }
-
-  if model.checks(site).first_where(check => check.error.abs() > site.closing_limit)
-      is some(check) {
-    point: Str = if check.name == site.benchmark.name { "the benchmark" } else { check.name }
-    expect planned == reduced
-    expect planned
-      == refusals.bad_check(check.setup + 1, point, model.signed(check.error), site.closing_limit)
-    return if check.name == site.benchmark.name { :failed_benchmark } else { :failed_check }
+  if model.expected_survey_refusal(site) is some((outcome, refusal)) {
+    expect reduced == refusal
+    expect planned == refusal
+    return outcome
   }
 
   expect reduced.exit_code == 0
   expect table_rows(reduced.stdout, "Setup") == model.expected_levels(site)
-  rows = model.rows_of(site.limits, site.pegs)
-  if model.expected_refusal(site, rows) is some((outcome, refusal)) {
+  if model.expected_pipe_refusal(site) is some((outcome, refusal)) {
     check_refusal(site, refusal, planned)
     return outcome
   }
 
   expect planned.exit_code == 0
-  check_sheet(site, rows, planned.stdout)
+  check_sheet(site, planned.stdout)
   :planned
 }
 
@@ -65,35 +55,19 @@ fn check_refusal(site: Site, refusal: CommandResult, planned: CommandResult) {
   }
 }
 
-fn check_sheet(site: Site, rows: [Row], sheet: Str) {
-  inverts = model.shallowest_pipe(site)
-  margin = 2 * site.limits.tolerance
-  var sections = List<Text>(), backdrops = List<Text>()
-  for at in 1..rows.size {
-    if rows[at].side == :leaving {
-      drop = inverts[at - 1] - inverts[at]
-      backdrops.push(
-        "{rows[at].peg.spot.name} {model.in_meters([drop, drop - margin, drop + margin])}"
-      )
-    } else {
-      sections.push(model.expected_section_row(site, rows, inverts, at))
-    }
-  }
+fn check_sheet(site: Site, sheet: Str) {
+  expected = model.expected_tables(site)
+  expect table_rows(sheet, "Peg") == expected.pegs
+  expect table_rows(sheet, "From") == expected.sections
+  check_optional_table(sheet, "Backdrop", expected.backdrops)
+  check_optional_table(sheet, "Moved", expected.moves)
+}
 
-  expect table_rows(sheet, "Peg")
-    == List.filled_by(rows.size, at => model.expected_peg_row(site, rows[at], inverts[at]))
-  expect table_rows(sheet, "From") == sections
-  if backdrops.is_empty() {
-    expect not sheet.contains("Backdrop")
+fn check_optional_table(sheet: Str, heading: Str, rows: [Text]) {
+  if rows.is_empty() {
+    expect not sheet.contains(heading)
   } else {
-    expect table_rows(sheet, "Backdrop") == backdrops
-  }
-
-  moves = model.expected_moves(site)
-  if moves.is_empty() {
-    expect not sheet.contains("Moved")
-  } else {
-    expect table_rows(sheet, "Moved") == moves
+    expect table_rows(sheet, heading) == rows
   }
 }
 

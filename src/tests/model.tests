@@ -18,6 +18,22 @@ pub type Outcome =
   | inlet_out_of_range
   | planned
 
+pub fn expected_survey_refusal(site: Site) -> (Outcome, CommandResult)? {
+  limit = site.closing_limit
+  if site.closing_error.abs() > limit {
+    return (:unclosed, refusals.bad_loop(signed(site.closing_error), limit))
+  }
+
+  bad = try checks(site).first_where(check => check.error.abs() > limit)
+  (outcome, point): (Outcome, Str) = if bad.name == site.benchmark.name {
+    (:failed_benchmark, "the benchmark")
+  } else {
+    (:failed_check, bad.name)
+  }
+
+  (outcome, refusals.bad_check(bad.setup + 1, point, signed(bad.error), limit))
+}
+
 pub fn expected_levels(site: Site) -> List<Text> {
   var rows = List<Text>()
   for at, setup in site.setups {
@@ -34,7 +50,9 @@ pub fn expected_levels(site: Site) -> List<Text> {
   rows
 }
 
-pub fn expected_refusal(site: Site, rows: [Row]) -> (Outcome, CommandResult)? {
+// This leaves out the sentence on any given level that's to blame.
+pub fn expected_pipe_refusal(site: Site) -> (Outcome, CommandResult)? {
+  rows = rows_of(site.limits, site.pegs)
   for at in 1..rows.size {
     if not rows[at].falls.is_empty() { continue }
 
@@ -73,7 +91,28 @@ pub fn expected_refusal(site: Site, rows: [Row]) -> (Outcome, CommandResult)? {
   (:inlet_too_high, refusals.inlet_too_high(name, site.inlet - highest, meters(highest)))
 }
 
-pub fn expected_peg_row(site: Site, row: Row, invert: Int) -> Text {
+// The rows of each table on a sheet.
+pub data Tables { pegs: List<Text>, sections: List<Text>, backdrops: List<Text>, moves: List<Text> }
+
+pub fn expected_tables(site: Site) -> Tables {
+  rows = rows_of(site.limits, site.pegs)
+  inverts = shallowest_pipe(site)
+  margin = 2 * site.limits.tolerance
+  var sections = List<Text>(), backdrops = List<Text>()
+  for at in 1..rows.size {
+    if rows[at].side == :leaving {
+      drop = inverts[at - 1] - inverts[at]
+      backdrops.push("{rows[at].peg.spot.name} {in_meters([drop, drop - margin, drop + margin])}")
+    } else {
+      sections.push(expected_section_row(site, rows, inverts, at))
+    }
+  }
+
+  pegs = List.filled_by(rows.size, at => expected_peg_row(site, rows[at], inverts[at]))
+  Tables { pegs, sections, backdrops, moves: expected_moves(site) }
+}
+
+fn expected_peg_row(site: Site, row: Row, invert: Int) -> Text {
   peg = row.peg
   Spot { name, level } = peg.spot
   (setup, line_of_sight) = tripod(site, peg.spot)
@@ -89,7 +128,7 @@ pub fn expected_peg_row(site: Site, row: Row, invert: Int) -> Text {
   "{name}{row.side.suffix} {figures} {setup} {readings}"
 }
 
-pub fn expected_section_row(site: Site, rows: [Row], inverts: [Int], at: Int) -> Text {
+fn expected_section_row(site: Site, rows: [Row], inverts: [Int], at: Int) -> Text {
   upper = rows[at - 1].peg
   lower = rows[at].peg
   length = lower.distance - upper.distance
@@ -118,11 +157,11 @@ pub fn expected_moves(site: Site) -> List<Text> {
   moves
 }
 
-pub fn signed(millimeters: Int) -> Text {
+fn signed(millimeters: Int) -> Text {
   if millimeters > 0 { "+{millimeters} mm" } else { "{millimeters} mm" }
 }
 
-pub fn in_meters(figures: [Int]) -> Text { figures.map(meters).join(" ") }
+fn in_meters(figures: [Int]) -> Text { figures.map(meters).join(" ") }
 
 pub data SiteCheck { setup: Int, name: Text, error: Int }
 
