@@ -164,8 +164,7 @@ test "the made-up sites blame every kind of given level" {
 
 // The spot isn't the benchmark, and its last corrected level is above its first, or below it.
 fn is_checked(site: Site, spot: Spot, sign: Int) -> Bool {
-  sighted = site.setups.flat_map(setup => setup.intermediates + [setup.fore])
-  levels = sighted.filter(other => other.name == spot.name).map(other => other.level)
+  levels = sites.sighted_levels(site.setups, spot.name)
   spot != site.benchmark and (levels[levels.size - 1] - levels[0]).sign() == sign
 }
 

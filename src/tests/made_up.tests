@@ -49,16 +49,13 @@ pub fn basic_site(seed: u32) -> Site {
   rng.shuffle(edit on_run)
   var pegs = List<SitePeg>(), distance = between(edit rng, 0, 3000)
   for spot in on_run {
-    pegs.push(SitePeg {
-      spot: lowest(setups, spot),
-      highest_level: highest_level(setups, spot),
-      distance,
-    })
-
+    (level, highest_level) = level_range(setups, spot)
+    pegs.push(SitePeg { spot: Spot { ..spot, level }, highest_level, distance })
     distance += between(edit rng, 1000, 12_000)
   }
 
-  mark = lowest(setups, marks[rng.below(marks.size)])
+  chosen = marks[rng.below(marks.size)]
+  mark = Spot { ..chosen, level: level_range(setups, chosen).0 }
   move = Move { mark, line_of_sight: mark.level + between(edit rng, 0, 900) }
 
   closing_error = between(edit rng, -20, 20)
@@ -113,7 +110,7 @@ pub fn site_with_given_levels(seed: u32) -> Site {
   for edit peg in site.pegs {
     if rng.below(3) != 0 { continue }
 
-    at = rows.find_last_where(row => row.peg == peg) else panic("each peg has a row")
+    at = model.leaving_row(rows, peg)
     flattest = site.inlet + model.least_fall(rows, at, rows.size - 1)
     levels = [
       planned[at] - between(edit rng, 0, 20),
@@ -140,7 +137,7 @@ pub fn site_with_slack(seed: u32) -> Site {
     deepest = model.deepest_pipe(site)
     shallowest = model.shallowest_pipe(site)
     for edit peg in site.pegs {
-      at = rows.find_last_where(row => row.peg == peg) else panic("each peg has a row")
+      at = model.leaving_row(rows, peg)
       if rng.below(3) == 0 {
         peg.invert = between(edit rng, deepest[at] - 1, shallowest[at] + 1)
       }
@@ -166,17 +163,10 @@ fn between(edit rng: random.Rng, low: Int, high: Int) -> Int { low + rng.below(h
 
 fn margin(edit rng: random.Rng) -> Int { [0, 0, 1, -1, between(edit rng, -300, 900)][rng.below(5)] }
 
-// The spot at the lowest level that it was sighted at. The benchmark stays as it is.
-fn lowest(setups: [SiteSetup], spot: Spot) -> Spot {
-  if spot.name == "BM" { return spot }
+// The lowest and the highest level that the spot was sighted at. The benchmark keeps its own.
+fn level_range(setups: [SiteSetup], spot: Spot) -> (Int, Int) {
+  if spot.name == "BM" { return (spot.level, spot.level) }
 
-  sighted = setups.flat_map(setup => setup.intermediates + [setup.fore])
-  sighted.filter(other => other.name == spot.name).sorted_by(other => other.level)[0]
-}
-
-fn highest_level(setups: [SiteSetup], spot: Spot) -> Int {
-  if spot.name == "BM" { return spot.level }
-
-  sighted = setups.flat_map(setup => setup.intermediates + [setup.fore])
-  sighted.filter(other => other.name == spot.name).sorted_by(other => -other.level)[0].level
+  levels = sites.sighted_levels(setups, spot.name).sorted()
+  (levels[0], levels[levels.size - 1])
 }

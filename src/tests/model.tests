@@ -242,6 +242,11 @@ pub fn rows_of(limits: Limits, pegs: [SitePeg]) -> List<Row> {
   rows
 }
 
+// The index of the row where the pipe leaves this peg.
+pub fn leaving_row(rows: [Row], peg: SitePeg) -> Int {
+  rows.find_last_where(row => row.peg == peg) else panic("each peg has a row")
+}
+
 // A row with no safe fall counts as level, so that a site that has one can still be made up.
 pub fn least_fall(rows: [Row], from: Int, to: Int) -> Int {
   rows[from + 1..to + 1].sum(row => row.falls.first() else 0)
@@ -404,8 +409,7 @@ pub fn blame(site: Site) -> Blame? {
     if has_pipe(site.keeping_given_levels(at + 1)) { continue }
 
     before = site.keeping_given_levels(at)
-    row = rows_of(site.limits, site.pegs).find_last_where(row => row.peg == peg)
-      else panic("each peg has a row")
+    row = leaving_row(rows_of(site.limits, site.pegs), peg)
     return Blame { at, lowest: deepest_pipe(before)[row], highest: shallowest_pipe(before)[row] }
   }
 

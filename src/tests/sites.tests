@@ -61,6 +61,12 @@ pub fn Site.error_after(self, setups: Int) -> Int {
   (exact - 0.5).ceil().to_int() else panic("the error is small")
 }
 
+// The level that each sight on this name gives, in the book's order.
+pub fn sighted_levels(setups: [SiteSetup], name: Str) -> List<Int> {
+  sighted = setups.flat_map(setup => setup.intermediates + [setup.fore])
+  sighted.filter(spot => spot.name == name).map(spot => spot.level)
+}
+
 // The point that this setup looks back to.
 pub fn Site.back(self, at: Int) -> Spot {
   if at == 0 { @benchmark } else { @setups[at - 1].fore }
