@@ -5,6 +5,8 @@ import ./tests/tool { aim_at, sample, table_rows, with_tool }
 
 const hillside: Str = embed "../examples/hillside.book"
 
+// The loop and its checks
+
 test "levels prints the reduced book" with scenarios {
   stdout = """
     Setup  Point   Back  Inter   Fore  Correction  Line of sight   Level
@@ -57,6 +59,16 @@ test "two slips can't cancel out if a check on any other point shows one" with s
   with_tool(() => {
     expect run_command(command, input: slipped_book("GATE", "GATE"))
       == refusals.bad_check(2, "GATE", "-100 mm", limit: 10)
+  })
+}
+
+test "a foresight on a point that was sighted before is a check" with scenarios {
+  command = each("levels -", "plan -")
+  with_tool(() => {
+    expect run_command(command, input: sample.replace("fs CP1", "is CP2 2.436\nfs CP1"))
+      == refusals.bad_check(2, "CP2", "+11 mm", limit: 10)
+    expect run_command(command, input: sample.replace("fs CP1", "is CP2 2.435\nfs CP1")).exit_code
+      == 0
   })
 }
 
@@ -120,15 +132,7 @@ test "a name with a fada and one without are two points" with scenarios {
   })
 }
 
-test "a foresight on a point that was sighted before is a check" with scenarios {
-  command = each("levels -", "plan -")
-  with_tool(() => {
-    expect run_command(command, input: sample.replace("fs CP1", "is CP2 2.436\nfs CP1"))
-      == refusals.bad_check(2, "CP2", "+11 mm", limit: 10)
-    expect run_command(command, input: sample.replace("fs CP1", "is CP2 2.435\nfs CP1")).exit_code
-      == 0
-  })
-}
+// Reading the book
 
 test "a book that can't be read exits with 2" with scenarios {
   with_tool(() => {
@@ -153,13 +157,6 @@ test "a figure with an exponent is refused" with scenarios {
   })
 }
 
-test "a backsight with an exponent is refused" with scenarios {
-  with_tool(() => {
-    expect run_command("plan murphy.book --backsight TBM 1.5E0")
-      == stopped(2, "--backsight has to be a number with at most 3 decimal places (see --help)")
-  })
-}
-
 test "a figure may have a plus, a bare point or spare zeros" with scenarios {
   figure = each("+.5", ".5", "0.50000", "00.5")
   with_tool(() => {
@@ -178,6 +175,39 @@ test "a comment that touches a figure is refused" with scenarios {
       == stopped(2, "line 8: a # touches the word before it. To start a comment, put a space first")
   })
 }
+
+test "a comment can't hide the peg in a hollow" with scenarios {
+  hollow = sample.replace("0.935", "1.100")
+  with_tool(() => {
+    expect run_command("plan -", input: hollow).stderr.contains("the cover at P2 is 55 mm short")
+    expect run_command("plan -", input: hollow.replace("\npeg P2", " # the gate\u{2028}peg P2"))
+      == stopped(2, "line 29: this has an unusual line break in it. Type it again as plain lines")
+  })
+}
+
+test "a backdrop that isn't at a peg stops the plan, but not the levels" with scenarios {
+  input = "{sample}backdrop CP1 300mm 900mm"
+  with_tool(() => {
+    expect run_command("plan -", input: input) == stopped(2, "line 33: CP1 isn't a peg")
+    expect run_command("levels -", input: input) == run_command("levels murphy.book")
+  })
+}
+
+test "an invert-at with no peg of its own stops the plan, but not the levels" with scenarios {
+  stray = "{sample}invert-at CP1 49.000"
+  once = "{sample}invert-at HOUSE 49.200\n"
+  twice = "{once}invert-at HOUSE 49.200"
+  with_tool(() => {
+    expect run_command("plan -", input: stray) == stopped(2, "line 33: CP1 isn't a peg")
+    expect run_command("plan -", input: twice)
+      == stopped(2, "line 34: invert-at HOUSE was already given on line 33")
+    for input in [stray, once, twice] {
+      expect run_command("levels -", input: input) == run_command("levels murphy.book")
+    }
+  })
+}
+
+// The sheet
 
 test "plan prints the readings to aim for, and each section's slopes" with scenarios {
   stdout = """
@@ -207,29 +237,121 @@ test "plan prints the readings to aim for, and each section's slopes" with scena
   })
 }
 
-test "an inlet that's too high is refused, with the highest one that works" with scenarios {
+test "the pipe starts at the outlet" with scenarios {
+  stdout = """
+    Closing error +5 mm over 3 setups, within the limit of 10 mm.
+    Least cover and worst slopes allow for setting the pipe 5 mm high or low.
+
+                                     Invert  Least         Staff on  Staff on
+    Peg    Distance  Ground  Invert   depth  cover  Setup    invert  pipe top
+    HOUSE     0.000  50.113  49.150   0.963  0.851      1     2.273     2.166
+    P1        6.000  49.961  49.040   0.921  0.809      1     2.383     2.276
+    P2       12.000  49.717  48.930   0.787  0.675      2     1.722     1.615
+    P3       18.000  49.712  48.802   0.910  0.798      2     1.850     1.743
+    TANK     22.500  49.547  48.700   0.847  0.735      2     1.952     1.845
+
+    From   To    Length   Fall   Slope  Worst steep  Worst flat
+    HOUSE  P1     6.000  0.110  1:54.5       1:50.0      1:60.0
+    P1     P2     6.000  0.110  1:54.5       1:50.0      1:60.0
+    P2     P3     6.000  0.128  1:46.9       1:43.4      1:50.9
+    P3     TANK   4.500  0.102  1:44.1       1:40.1      1:49.0
+
+    A reading only holds until its tripod is moved. After that, sight a surveyed
+    point and run this again with --backsight POINT METERS.
+
+    """
   with_tool(() => {
-    expect run_command("plan -", input: sample.replace("48.700", "48.811"))
-      == refusals.inlet_too_high("P2", 1, "48.810")
-    expect run_command("plan -", input: sample.replace("48.700", "48.810")).exit_code == 0
+    expect run_command("plan -", input: "{sample}outlet 49.150") == CommandResult { stdout }
   })
 }
 
-test "a comment can't hide the peg in a hollow" with scenarios {
-  hollow = sample.replace("0.935", "1.100")
+test "a backdrop has two rows, and a table of its own" with scenarios {
+  stepped = sample.replace("48.700", "48.290") + "backdrop P2 500mm 900mm"
   with_tool(() => {
-    expect run_command("plan -", input: hollow).stderr.contains("the cover at P2 is 55 mm short")
-    expect run_command("plan -", input: hollow.replace("\npeg P2", " # the gate\u{2028}peg P2"))
-      == stopped(2, "line 29: this has an unusual line break in it. Type it again as plain lines")
+    sheet = run_command("plan -", input: stepped).stdout
+    expect table_rows(sheet, "Peg")[2..4] == [
+      "P2 in 12.000 49.717 49.005 0.712 0.600 2 1.647 1.540",
+      "P2 out 12.000 49.717 48.495 1.222 1.110 2 2.157 2.050",
+    ]
+    expect table_rows(sheet, "Backdrop") == ["P2 0.510 0.500 0.520"]
   })
 }
 
-test "a section that's too short for the tolerance is refused" with scenarios {
+test "the first peg and the last may have backdrops" with scenarios {
+  input = sample.replace("48.700", "48.000")
+    + "outlet 49.350\nbackdrop HOUSE 100mm 600mm\nbackdrop TANK 0mm 500mm"
+  stdout = """
+    Closing error +5 mm over 3 setups, within the limit of 10 mm.
+    Least cover and worst slopes allow for setting the pipe 5 mm high or low.
+
+                                         Invert  Least         Staff on  Staff on
+    Peg        Distance  Ground  Invert   depth  cover  Setup    invert  pipe top
+    HOUSE in      0.000  50.113  49.350   0.763  0.651    new     2.150     2.043
+    HOUSE out     0.000  50.113  49.012   1.101  0.989    new     2.488     2.381
+    P1            6.000  49.961  48.872   1.089  0.977    new     2.628     2.521
+    P2           12.000  49.717  48.732   0.985  0.873    new     2.768     2.661
+    P3           18.000  49.712  48.592   1.120  1.008    new     2.908     2.801
+    TANK in      22.500  49.547  48.490   1.057  0.945    new     3.010     2.903
+    TANK out     22.500  49.547  48.000   1.547  1.435    new     3.500     3.393
+
+    From   To    Length   Fall   Slope  Worst steep  Worst flat
+    HOUSE  P1     6.000  0.140  1:42.9       1:40.0      1:46.2
+    P1     P2     6.000  0.140  1:42.9       1:40.0      1:46.2
+    P2     P3     6.000  0.140  1:42.9       1:40.0      1:46.2
+    P3     TANK   4.500  0.102  1:44.1       1:40.1      1:49.0
+
+    Backdrop   Drop  Least   Most
+    HOUSE     0.338  0.328  0.348
+    TANK      0.490  0.480  0.500
+
+    A reading only holds until its tripod is moved. After that, sight a surveyed
+    point and run this again with --backsight POINT METERS.
+
+    """
   with_tool(() => {
-    expect run_command("plan -", input: sample.replace("22.5", "20"))
-      == refusals.section_too_short("P3", "TANK")
+    expect run_command("plan - --backsight TBM 1.500", input: input) == CommandResult { stdout }
   })
 }
+
+test "on a hillside, the pipe steps down in its chambers" with scenarios {
+  stdout = """
+    Closing error -4 mm over 3 setups, within the limit of 10 mm.
+    Least cover and worst slopes allow for setting the pipe 5 mm high or low.
+
+                                         Invert  Least         Staff on  Staff on
+    Peg        Distance  Ground  Invert   depth  cover  Setup    invert  pipe top
+    HOUSE         0.000  50.121  49.450   0.671  0.559      1     1.371     1.264
+    DRIVE in      8.000  50.181  49.306   0.875  0.763      1     1.515     1.408
+    DRIVE out     8.000  50.181  48.739   1.442  1.330      1     2.082     1.975
+    P1           14.000  49.631  48.599   1.032  0.920      1     2.222     2.115
+    MH1 in       20.000  49.171  48.459   0.712  0.600      1     2.362     2.255
+    MH1 out      20.000  49.171  47.370   1.801  1.689      1     3.451     3.344
+    P2           26.000  48.303  47.230   1.073  0.961      2     2.553     2.446
+    P3           32.000  47.893  47.090   0.803  0.691      2     2.693     2.586
+    TANK         36.000  47.943  47.000   0.943  0.831      2     2.783     2.676
+
+    From   To     Length   Fall   Slope  Worst steep  Worst flat
+    HOUSE  DRIVE   8.000  0.144  1:55.6       1:51.9      1:59.8
+    DRIVE  P1      6.000  0.140  1:42.9       1:40.0      1:46.2
+    P1     MH1     6.000  0.140  1:42.9       1:40.0      1:46.2
+    MH1    P2      6.000  0.140  1:42.9       1:40.0      1:46.2
+    P2     P3      6.000  0.140  1:42.9       1:40.0      1:46.2
+    P3     TANK    4.000  0.090  1:44.4       1:40.0      1:50.0
+
+    Backdrop   Drop  Least   Most
+    DRIVE     0.567  0.557  0.577
+    MH1       1.089  1.079  1.099
+
+    A reading only holds until its tripod is moved. After that, sight a surveyed
+    point and run this again with --backsight POINT METERS.
+
+    """
+  with_tool(() => {
+    expect run_command("plan -", input: hillside) == CommandResult { stdout }
+  })
+}
+
+// A new setup
 
 test "a new backsight gives readings from the new setup" with scenarios {
   backsight = each("TBM 1.5", "CP2 2.503")
@@ -267,6 +389,13 @@ test "a backsight needs a surveyed point and a real reading" with scenarios {
   })
 }
 
+test "a backsight with an exponent is refused" with scenarios {
+  with_tool(() => {
+    expect run_command("plan murphy.book --backsight TBM 1.5E0")
+      == stopped(2, "--backsight has to be a number with at most 3 decimal places (see --help)")
+  })
+}
+
 test "a second backsight is refused, even if it's the same" with scenarios {
   arguments = each(
     "murphy.book --backsight TBM 1.500 --backsight CP1 1.957",
@@ -278,6 +407,8 @@ test "a second backsight is refused, even if it's the same" with scenarios {
     expect run_command("plan {arguments}") == stopped(2, "--backsight was given twice (see --help)")
   })
 }
+
+// Points that were sighted more than once
 
 test "a check that finds a peg higher, or that's on no peg, leaves the plan alone" with scenarios {
   check = each("is P1 1.138", "is CP1 1.658")
@@ -328,15 +459,22 @@ test "a check that finds a peg a millimeter lower counts against its cover" with
   })
 }
 
-test "a backdrop has two rows, and a table of its own" with scenarios {
-  stepped = sample.replace("48.700", "48.290") + "backdrop P2 500mm 900mm"
+test "a check that finds a peg higher counts against its depth" with scenarios {
+  input = sample.replace("48.700", "48.290").replace("fs TBM", "is P2 1.377\nfs TBM")
+    + "max-depth 1232mm\nbackdrop P2 500mm 900mm"
   with_tool(() => {
-    sheet = run_command("plan -", input: stepped).stdout
-    expect table_rows(sheet, "Peg")[2..4] == [
-      "P2 in 12.000 49.717 49.005 0.712 0.600 2 1.647 1.540",
-      "P2 out 12.000 49.717 48.495 1.222 1.110 2 2.157 2.050",
-    ]
-    expect table_rows(sheet, "Backdrop") == ["P2 0.510 0.500 0.520"]
+    expect run_command("plan -", input: input) == refusals.too_deep("P2", 1)
+    expect run_command("plan -", input: input.replace("1232mm", "1233mm"))
+      == refusals.too_deep("P3", 99)
+  })
+}
+
+// When no pipe fits
+
+test "a section that's too short for the tolerance is refused" with scenarios {
+  with_tool(() => {
+    expect run_command("plan -", input: sample.replace("22.5", "20"))
+      == refusals.section_too_short("P3", "TANK")
   })
 }
 
@@ -347,75 +485,18 @@ test "a backdrop that's too tight for the tolerance is refused" with scenarios {
   })
 }
 
-test "a backdrop that isn't at a peg stops the plan, but not the levels" with scenarios {
-  input = "{sample}backdrop CP1 300mm 900mm"
+test "an inlet that's too high is refused, with the highest one that works" with scenarios {
   with_tool(() => {
-    expect run_command("plan -", input: input) == stopped(2, "line 33: CP1 isn't a peg")
-    expect run_command("levels -", input: input) == run_command("levels murphy.book")
+    expect run_command("plan -", input: sample.replace("48.700", "48.811"))
+      == refusals.inlet_too_high("P2", 1, "48.810")
+    expect run_command("plan -", input: sample.replace("48.700", "48.810")).exit_code == 0
   })
 }
 
-test "the pipe starts at the outlet" with scenarios {
-  stdout = """
-    Closing error +5 mm over 3 setups, within the limit of 10 mm.
-    Least cover and worst slopes allow for setting the pipe 5 mm high or low.
-
-                                     Invert  Least         Staff on  Staff on
-    Peg    Distance  Ground  Invert   depth  cover  Setup    invert  pipe top
-    HOUSE     0.000  50.113  49.150   0.963  0.851      1     2.273     2.166
-    P1        6.000  49.961  49.040   0.921  0.809      1     2.383     2.276
-    P2       12.000  49.717  48.930   0.787  0.675      2     1.722     1.615
-    P3       18.000  49.712  48.802   0.910  0.798      2     1.850     1.743
-    TANK     22.500  49.547  48.700   0.847  0.735      2     1.952     1.845
-
-    From   To    Length   Fall   Slope  Worst steep  Worst flat
-    HOUSE  P1     6.000  0.110  1:54.5       1:50.0      1:60.0
-    P1     P2     6.000  0.110  1:54.5       1:50.0      1:60.0
-    P2     P3     6.000  0.128  1:46.9       1:43.4      1:50.9
-    P3     TANK   4.500  0.102  1:44.1       1:40.1      1:49.0
-
-    A reading only holds until its tripod is moved. After that, sight a surveyed
-    point and run this again with --backsight POINT METERS.
-
-    """
+test "a backdrop can't give cover to the pipe that arrives at it" with scenarios {
   with_tool(() => {
-    expect run_command("plan -", input: "{sample}outlet 49.150") == CommandResult { stdout }
-  })
-}
-
-test "the first peg and the last may have backdrops" with scenarios {
-  input = sample.replace("48.700", "48.000")
-    + "outlet 49.350\nbackdrop HOUSE 100mm 600mm\nbackdrop TANK 0mm 500mm"
-  stdout = """
-    Closing error +5 mm over 3 setups, within the limit of 10 mm.
-    Least cover and worst slopes allow for setting the pipe 5 mm high or low.
-
-                                         Invert  Least         Staff on  Staff on
-    Peg        Distance  Ground  Invert   depth  cover  Setup    invert  pipe top
-    HOUSE in      0.000  50.113  49.350   0.763  0.651    new     2.150     2.043
-    HOUSE out     0.000  50.113  49.012   1.101  0.989    new     2.488     2.381
-    P1            6.000  49.961  48.872   1.089  0.977    new     2.628     2.521
-    P2           12.000  49.717  48.732   0.985  0.873    new     2.768     2.661
-    P3           18.000  49.712  48.592   1.120  1.008    new     2.908     2.801
-    TANK in      22.500  49.547  48.490   1.057  0.945    new     3.010     2.903
-    TANK out     22.500  49.547  48.000   1.547  1.435    new     3.500     3.393
-
-    From   To    Length   Fall   Slope  Worst steep  Worst flat
-    HOUSE  P1     6.000  0.140  1:42.9       1:40.0      1:46.2
-    P1     P2     6.000  0.140  1:42.9       1:40.0      1:46.2
-    P2     P3     6.000  0.140  1:42.9       1:40.0      1:46.2
-    P3     TANK   4.500  0.102  1:44.1       1:40.1      1:49.0
-
-    Backdrop   Drop  Least   Most
-    HOUSE     0.338  0.328  0.348
-    TANK      0.490  0.480  0.500
-
-    A reading only holds until its tripod is moved. After that, sight a surveyed
-    point and run this again with --backsight POINT METERS.
-
-    """
-  with_tool(() => {
-    expect run_command("plan - --backsight TBM 1.500", input: input) == CommandResult { stdout }
+    expect run_command("plan -", input: hillside.replace("750mm", "900mm"))
+      == refusals.too_shallow("DRIVE", 91)
   })
 }
 
@@ -433,67 +514,14 @@ test "an inlet that the outlet can't reach is refused, with the range that works
   })
 }
 
-test "on a hillside, the pipe steps down in its chambers" with scenarios {
-  stdout = """
-    Closing error -4 mm over 3 setups, within the limit of 10 mm.
-    Least cover and worst slopes allow for setting the pipe 5 mm high or low.
-
-                                         Invert  Least         Staff on  Staff on
-    Peg        Distance  Ground  Invert   depth  cover  Setup    invert  pipe top
-    HOUSE         0.000  50.121  49.450   0.671  0.559      1     1.371     1.264
-    DRIVE in      8.000  50.181  49.306   0.875  0.763      1     1.515     1.408
-    DRIVE out     8.000  50.181  48.739   1.442  1.330      1     2.082     1.975
-    P1           14.000  49.631  48.599   1.032  0.920      1     2.222     2.115
-    MH1 in       20.000  49.171  48.459   0.712  0.600      1     2.362     2.255
-    MH1 out      20.000  49.171  47.370   1.801  1.689      1     3.451     3.344
-    P2           26.000  48.303  47.230   1.073  0.961      2     2.553     2.446
-    P3           32.000  47.893  47.090   0.803  0.691      2     2.693     2.586
-    TANK         36.000  47.943  47.000   0.943  0.831      2     2.783     2.676
-
-    From   To     Length   Fall   Slope  Worst steep  Worst flat
-    HOUSE  DRIVE   8.000  0.144  1:55.6       1:51.9      1:59.8
-    DRIVE  P1      6.000  0.140  1:42.9       1:40.0      1:46.2
-    P1     MH1     6.000  0.140  1:42.9       1:40.0      1:46.2
-    MH1    P2      6.000  0.140  1:42.9       1:40.0      1:46.2
-    P2     P3      6.000  0.140  1:42.9       1:40.0      1:46.2
-    P3     TANK    4.000  0.090  1:44.4       1:40.0      1:50.0
-
-    Backdrop   Drop  Least   Most
-    DRIVE     0.567  0.557  0.577
-    MH1       1.089  1.079  1.099
-
-    A reading only holds until its tripod is moved. After that, sight a surveyed
-    point and run this again with --backsight POINT METERS.
-
-    """
-  with_tool(() => {
-    expect run_command("plan -", input: hillside) == CommandResult { stdout }
-  })
-}
-
-test "a backdrop can't give cover to the pipe that arrives at it" with scenarios {
-  with_tool(() => {
-    expect run_command("plan -", input: hillside.replace("750mm", "900mm"))
-      == refusals.too_shallow("DRIVE", 91)
-  })
-}
-
-test "a check that finds a peg higher counts against its depth" with scenarios {
-  input = sample.replace("48.700", "48.290").replace("fs TBM", "is P2 1.377\nfs TBM")
-    + "max-depth 1232mm\nbackdrop P2 500mm 900mm"
-  with_tool(() => {
-    expect run_command("plan -", input: input) == refusals.too_deep("P2", 1)
-    expect run_command("plan -", input: input.replace("1232mm", "1233mm"))
-      == refusals.too_deep("P3", 99)
-  })
-}
-
 test "a depth limit catches a mistyped inlet" with scenarios {
   with_tool(() => {
     expect run_command("plan -", input: sample.replace("48.700", "4.870") + "max-depth 1500mm")
       == refusals.inlet_out_of_range("48.115", "48.810")
   })
 }
+
+// Given levels
 
 test "invert-at replaces one peg's invert, and all that's worked out from it" with scenarios {
   input = "{sample}outlet 49.180\ninvert-at P1 49.060"
@@ -622,20 +650,6 @@ test "given levels may be negative" with scenarios {
   })
 }
 
-test "an invert-at with no peg of its own stops the plan, but not the levels" with scenarios {
-  stray = "{sample}invert-at CP1 49.000"
-  once = "{sample}invert-at HOUSE 49.200\n"
-  twice = "{once}invert-at HOUSE 49.200"
-  with_tool(() => {
-    expect run_command("plan -", input: stray) == stopped(2, "line 33: CP1 isn't a peg")
-    expect run_command("plan -", input: twice)
-      == stopped(2, "line 34: invert-at HOUSE was already given on line 33")
-    for input in [stray, once, twice] {
-      expect run_command("levels -", input: input) == run_command("levels murphy.book")
-    }
-  })
-}
-
 test "a peg is lowered if it would fall too steeply to a given level" with scenarios {
   with_tool(() => {
     sheet = run_command("plan -", input: "{sample}invert-at P1 49.060").stdout
@@ -698,6 +712,8 @@ test "a backdrop's in row is listed, even where its out was given" with scenario
       == ["HOUSE 0.032", "P1 0.032", "P2 in 0.032", "P3 0.002"]
   })
 }
+
+// Given levels that leave no pipe
 
 test "a refusal names the invert-at that caused it, and the levels that would do" with scenarios {
   with_tool(() => {
