@@ -196,6 +196,23 @@ test "an unknown keyword, or a wrong number of values, is refused" {
   expect parse("\n{line}") fails Mistake { line: some(2), .. }
 }
 
+test "of the mistakes on one line, the same one is always reported" {
+  // Each line also has as many of the later mistakes as it can.
+  (line, start) = each(
+    ("is gate\u{a0} 1e0 2# a\rb", "this name has the character"),
+    ("is gate 1e0 2# a\rb", "gate differs only in case"),
+    ("is GATE 1e0 2# a\rb", "this has an unusual line break"),
+    ("sight GATE 1e0 2# a\rb", "this has an unusual line break"),
+    ("is GATE 1e0 2# a", "a # touches"),
+    ("sight GATE 1e0 2# a", "a # touches"),
+    ("sight GATE 1e0 2", "a line can't begin with \"sight\""),
+    ("is GATE 1e0 2", "expected a line like"),
+    ("is GATE 1e0", "expected a figure with no exponent"),
+  )
+  expect parse("is GATE 1\n{line}") fails Mistake { line: some(2), message }
+    and message.starts_with(start)
+}
+
 test "a setting has to be given exactly once" {
   expect only(parse("bs A 1\nclosing-limit 1mm"), :closing_limit).line == 2
   expect only(parse("bs A 1"), :closing_limit) fails Mistake { line: none, .. }

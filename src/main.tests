@@ -38,6 +38,20 @@ test "an excessive closing error prints no figures" with scenarios {
   })
 }
 
+test "the loop's error is reported ahead of a bad check" with scenarios {
+  input = sample.replace("1.100", "1.116").replace("fs CP2", "is P1 0.792\nfs CP2")
+  with_tool(() => {
+    expect run_command("levels -", input: input) == refusals.bad_loop("-11 mm", limit: 10)
+  })
+}
+
+test "a check on the benchmark is refused a millimeter over the limit" with scenarios {
+  with_tool(() => {
+    expect run_command("plan -", input: sample.replace("fs CP2", "is TBM 0.644\nfs CP2"))
+      == refusals.bad_check(2, "the benchmark", "+11 mm", limit: 10)
+  })
+}
+
 test "two slips can't cancel out if a check on the benchmark shows one" with scenarios {
   command = each("levels -", "plan -")
   slipped = sample.replace("1.980", "1.880").replace("fs CP2   1.655", "is TBM 0.652\nfs CP2 1.755")
@@ -81,11 +95,8 @@ test "a name that only looks the same can't hide a bad check" with scenarios {
     ("TÓBAR", "TO\u{301}BAR", "U+0301"),
   )
   with_tool(() => {
-    expect run_command(command, input: slipped_book(first_name, second_name)) == stopped(
-      2,
-      "line 16: this name has the character {code} in it. "
-        + "Type it again, with only visible ASCII characters and ÁÉÍÓÚáéíóú",
-    )
+    expect run_command(command, input: slipped_book(first_name, second_name))
+      == refusals.odd_character(16, code)
   })
 }
 
@@ -181,7 +192,16 @@ test "a comment can't hide the peg in a hollow" with scenarios {
   with_tool(() => {
     expect run_command("plan -", input: hollow).stderr.contains("the cover at P2 is 55 mm short")
     expect run_command("plan -", input: hollow.replace("\npeg P2", " # the gate\u{2028}peg P2"))
-      == stopped(2, "line 29: this has an unusual line break in it. Type it again as plain lines")
+      == refusals.odd_line_break(29)
+  })
+}
+
+test "an odd character or line break is reported ahead of a # that touches" with scenarios {
+  odd_name = sample.replace("P1    1.462", "P1\u{a0}1.462# gate")
+  odd_break = sample.replace("\npeg P2", "# gate\u{2028}peg P2")
+  with_tool(() => {
+    expect run_command("levels -", input: odd_name) == refusals.odd_character(8, "U+00A0")
+    expect run_command("plan -", input: odd_break) == refusals.odd_line_break(29)
   })
 }
 
@@ -234,6 +254,35 @@ test "plan prints the readings to aim for, and each section's slopes" with scena
     """
   with_tool(() => {
     expect run_command("plan murphy.book") == CommandResult { stdout }
+  })
+}
+
+test "the benchmark may be a peg, and pegs may be just far enough apart" with scenarios {
+  input = sample.replace("peg HOUSE", "peg TBM").replace("22.5", "20.4")
+  stdout = """
+    Closing error +5 mm over 3 setups, within the limit of 10 mm.
+    Least cover and worst slopes allow for setting the pipe 5 mm high or low.
+
+                                    Invert  Least         Staff on  Staff on
+    Peg   Distance  Ground  Invert   depth  cover  Setup    invert  pipe top
+    TBM      0.000  50.000  49.170   0.830  0.718      3     1.930     1.823
+    P1       6.000  49.961  49.030   0.931  0.819      1     2.393     2.286
+    P2      12.000  49.717  48.890   0.827  0.715      2     1.762     1.655
+    P3      18.000  49.712  48.750   0.962  0.850      2     1.902     1.795
+    TANK    20.400  49.547  48.700   0.847  0.735      2     1.952     1.845
+
+    From  To    Length   Fall   Slope  Worst steep  Worst flat
+    TBM   P1     6.000  0.140  1:42.9       1:40.0      1:46.2
+    P1    P2     6.000  0.140  1:42.9       1:40.0      1:46.2
+    P2    P3     6.000  0.140  1:42.9       1:40.0      1:46.2
+    P3    TANK   2.400  0.050  1:48.0       1:40.0      1:60.0
+
+    A reading only holds until its tripod is moved. After that, sight a surveyed
+    point and run this again with --backsight POINT METERS.
+
+    """
+  with_tool(() => {
+    expect run_command("plan -", input: input) == CommandResult { stdout }
   })
 }
 
@@ -485,6 +534,16 @@ test "a backdrop that's too tight for the tolerance is refused" with scenarios {
   })
 }
 
+test "of a section and a backdrop with no safe fall, the one upstream is named" with scenarios {
+  short = sample.replace("22.5", "20.399")
+  with_tool(() => {
+    expect run_command("plan -", input: "{short}backdrop TANK 300mm 319mm")
+      == refusals.section_too_short("P3", "TANK")
+    expect run_command("plan -", input: "{short}backdrop P3 300mm 319mm")
+      == refusals.backdrop_too_tight("P3")
+  })
+}
+
 test "an inlet that's too high is refused, with the highest one that works" with scenarios {
   with_tool(() => {
     expect run_command("plan -", input: sample.replace("48.700", "48.811"))
@@ -710,6 +769,46 @@ test "a backdrop's in row is listed, even where its out was given" with scenario
   with_tool(() => {
     expect table_rows(run_command(command, input: input).stdout, "Moved")
       == ["HOUSE 0.032", "P1 0.032", "P2 in 0.032", "P3 0.002"]
+  })
+}
+
+test "both of a backdrop's rows are listed, even where they get no reading" with scenarios {
+  input = sample.replace("48.700", "48.290") + "backdrop P2 300mm 400mm\ninvert-at P3 48.380"
+  stdout = """
+    Closing error +5 mm over 3 setups, within the limit of 10 mm.
+    Least cover and worst slopes allow for setting the pipe 5 mm high or low.
+
+                                      Invert  Least         Staff on  Staff on
+    Peg     Distance  Ground  Invert   depth  cover  Setup    invert  pipe top
+    HOUSE      0.000  50.113  49.190   0.923  0.811    new         -         -
+    P1         6.000  49.961  49.050   0.911  0.799    new         -         -
+    P2 in     12.000  49.717  48.910   0.807  0.695    new         -         -
+    P2 out    12.000  49.717  48.520   1.197  1.085    new         -         -
+    P3        18.000  49.712  48.380   1.332  1.220    new     1.333     1.226
+    TANK      22.500  49.547  48.290   1.257  1.145    new     1.423     1.316
+
+    From   To    Length   Fall   Slope  Worst steep  Worst flat
+    HOUSE  P1     6.000  0.140  1:42.9       1:40.0      1:46.2
+    P1     P2     6.000  0.140  1:42.9       1:40.0      1:46.2
+    P2     P3     6.000  0.140  1:42.9       1:40.0      1:46.2
+    P3     TANK   4.500  0.090  1:50.0       1:45.0      1:56.3
+
+    Backdrop   Drop  Least   Most
+    P2        0.390  0.380  0.400
+
+    Moved for invert-at  Lowered by
+    HOUSE                     0.012
+    P1                        0.012
+    P2 in                     0.012
+    P2 out                    0.012
+
+    A reading only holds until its tripod is moved. After that, sight a surveyed
+    point and run this again with --backsight POINT METERS.
+    A peg marked - is above the line of sight, and needs a higher setup.
+
+    """
+  with_tool(() => {
+    expect run_command("plan - --backsight CP2 0.716", input: input) == CommandResult { stdout }
   })
 }
 

@@ -6,6 +6,18 @@ pub fn stopped(exit_code: u8, message: Str) -> CommandResult {
   CommandResult { exit_code, stderr: "drain-levels: {message}\n" }
 }
 
+pub fn odd_character(line: Int, code: Str) -> CommandResult {
+  stopped(
+    2,
+    "line {line}: this name has the character {code} in it. "
+      + "Type it again, with only visible ASCII characters and ÁÉÍÓÚáéíóú",
+  )
+}
+
+pub fn odd_line_break(line: Int) -> CommandResult {
+  stopped(2, "line {line}: this has an unusual line break in it. Type it again as plain lines")
+}
+
 pub fn bad_loop(error: Str, limit: Int) -> CommandResult {
   over_limit("the closing error", error, limit)
 }
