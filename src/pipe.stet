@@ -1,7 +1,7 @@
 // Chooses the pipe's level at each peg. That level is the invert: the bottom of the bore.
 import ./lengths { Length, Level }
 
-part blame, proofs/blame, proofs/pipe
+part pipe/blame, pipe/rules, proofs/blame, proofs/pipe
 
 // The N of a slope of 1 in N, so a larger one is flatter.
 pub type Gradient = Int where 1 <= it <= lengths.max_length
@@ -57,20 +57,6 @@ pub type Refusal =
   // It could end at any of these levels, but the inlet isn't among them.
   | inlet_out_of_range(lowest: Int, highest: Int)
 
-// The slope is within its limits, however each end is set within the tolerance.
-pub spec fn keeps_slope(design: Design, length: Int, fall: Int) -> Bool {
-  every upper_error in -design.tolerance..=design.tolerance {
-    every lower_error in -design.tolerance..=design.tolerance {
-      is_within_limits(design, length, fall + upper_error - lower_error)
-    }
-  }
-}
-
-// 1 / flattest <= fall / length <= 1 / steepest, with no division to round.
-spec fn is_within_limits(design: Design, length: Int, fall: Int) -> Bool {
-  fall * design.steepest <= length <= fall * design.flattest
-}
-
 // The falls that may be planned for a section. Its ends can be off in opposite directions, so the
 // tolerance counts twice against each limit.
 fn Design.safe_falls(self, length: Length) -> Falls {
@@ -84,19 +70,6 @@ fn Design.safe_falls(self, length: Length) -> Falls {
   }
 }
 
-// The drop is within its backdrop's limits, however each invert is set within the tolerance. With
-// no backdrop, there's no drop.
-pub spec fn keeps_drop(design: Design, peg: Peg, drop: Int) -> Bool {
-  backdrop = peg.backdrop else return drop == 0
-  every upper_error in -design.tolerance..=design.tolerance {
-    every lower_error in -design.tolerance..=design.tolerance {
-      backdrop.allows(drop + upper_error - lower_error)
-    }
-  }
-}
-
-spec fn Backdrop.allows(self, drop: Int) -> Bool { @least <= drop <= @most }
-
 // The drops that may be planned at a peg.
 fn Design.safe_drops(self, peg: Peg) -> Falls {
   claim every drop: Int {
@@ -107,14 +80,6 @@ fn Design.safe_drops(self, peg: Peg) -> Falls {
   Falls { least: backdrop.least + 2 * @tolerance, most: backdrop.most - 2 * @tolerance }
 }
 
-// Both inverts have their cover under this ground, even if they're set high by the tolerance.
-pub spec fn keeps_cover(design: Design, peg: Peg, ground: Int, inverts: Inverts) -> Bool {
-  invert = max(inverts.arriving, inverts.leaving)
-  ground - (invert + design.tolerance + design.pipe_height) >= required_cover(design, peg)
-}
-
-pub spec fn required_cover(design: Design, peg: Peg) -> Int { peg.cover else design.cover }
-
 fn Design.highest_covered_invert(self, peg: Peg) -> Int {
   claim every inverts: Inverts {
     keeps_cover(self, peg, peg.ground, inverts)
@@ -124,78 +89,9 @@ fn Design.highest_covered_invert(self, peg: Peg) -> Int {
   peg.ground - (peg.cover else @cover) - @pipe_height - @tolerance
 }
 
-// Neither invert is too far below this ground, even if they're set low by the tolerance.
-pub spec fn keeps_depth(design: Design, ground: Int, inverts: Inverts) -> Bool {
-  max_depth = design.max_depth else return true
-  ground - (min(inverts.arriving, inverts.leaving) - design.tolerance) <= max_depth
-}
-
 // This is none if there's no depth limit.
 fn Design.lowest_invert(self, peg: Peg) -> Int? {
   peg.highest_ground - (try @max_depth) + @tolerance
-}
-
-// All that's asked of a pipe.
-pub spec fn fits(run: Run, pipe: [Inverts]) -> Bool { ends_at(run, pipe, run.design.inlet) }
-
-// The pipe would fit if levels were only given at the first `kept` pegs.
-pub spec fn fits_keeping(run: Run, pipe: [Inverts], kept: Int) -> Bool {
-  pipe.size == run.pegs.size
-    and fits_so_far(run, pipe, kept)
-    and pipe[pipe.size - 1].leaving == run.design.inlet
-}
-
-spec fn fits_so_far(run: Run, pipe: [Inverts], kept: Int) -> Bool {
-  keeps_falls(run, pipe) and every at, inverts in pipe {
-    is_buried(run.design, run.pegs[at], inverts)
-      and (at >= kept or passes(run.design, run.pegs[at], inverts))
-  }
-}
-
-// The pipe would fit if the inlet were at this level.
-spec fn ends_at(run: Run, pipe: [Inverts], level: Int) -> Bool {
-  leaves(run, pipe, run.pegs.size - 1, level)
-}
-
-// The pipe goes as far as this peg and leaves it at this level, with every rule kept so far.
-spec fn leaves(run: Run, pipe: [Inverts], at: Int, level: Int) -> Bool {
-  comes_to(run, pipe, at)
-    and passes(run.design, run.pegs[at], pipe[at])
-    and pipe[at].leaving == level
-}
-
-// The pipe goes as far as this peg, with its slopes and drops, and passes every peg before it.
-spec fn comes_to(run: Run, pipe: [Inverts], at: Int) -> Bool {
-  pipe.size == at + 1
-    and keeps_falls(run, pipe)
-    and every upstream in 0..at { passes(run.design, run.pegs[upstream], pipe[upstream]) }
-}
-
-spec fn passes(design: Design, peg: Peg, inverts: Inverts) -> Bool {
-  is_buried(design, peg, inverts) and (peg.invert is none or peg.invert == inverts.leaving)
-}
-
-spec fn is_buried(design: Design, peg: Peg, inverts: Inverts) -> Bool {
-  keeps_cover(design, peg, peg.ground, inverts) and keeps_depth(design, peg.highest_ground, inverts)
-}
-
-// The pipe starts at the outlet, if there is one, and keeps its slopes and drops as far as it goes.
-spec fn keeps_falls(run: Run, pipe: [Inverts]) -> Bool {
-  0 < pipe.size <= run.pegs.size
-    and (run.design.outlet is none or run.design.outlet == pipe[0].arriving)
-    and (every at, inverts in pipe {
-      keeps_drop(run.design, run.pegs[at], inverts.arriving - inverts.leaving)
-    })
-    and every at in 1..pipe.size {
-      length = run.pegs[at].distance - run.pegs[at - 1].distance
-      keeps_slope(run.design, length, pipe[at - 1].leaving - pipe[at].arriving)
-    }
-}
-
-pub spec fn is_nowhere_above(low: [Inverts], high: [Inverts]) -> Bool {
-  low.size == high.size and every at in 0..low.size {
-    low[at].arriving <= high[at].arriving and low[at].leaving <= high[at].leaving
-  }
 }
 
 pub spec fn Refusal.is_true_of(self, run: Run) -> Bool {
