@@ -1,7 +1,7 @@
 // Chooses the pipe's level at each peg. That level is the invert: the bottom of the bore.
 import ./lengths { Length, Level }
 
-part pipe/blame, pipe/rules, proofs/blame, proofs/pipe
+part pipe/blame, pipe/refusals, pipe/rules, proofs/blame, proofs/pipe
 
 // The N of a slope of 1 in N, so a larger one is flatter.
 pub type Gradient = Int where 1 <= it <= lengths.max_length
@@ -40,23 +40,6 @@ pub data Inverts { arriving: Int, leaving: Int }
 // A range of falls over one section or backdrop. It's empty if `least` is above `most`.
 pub data Falls { least: Int, most: Int }
 
-// Why no pipe fits.
-pub type Refusal =
-  // No fall between these pegs survives the tolerance.
-  | section_too_short(upper: Peg, lower: Peg)
-  // No drop in this peg's backdrop does.
-  | backdrop_too_tight(peg: Peg)
-  // The pipe lacks `shortfall` of cover at this peg, even when it falls as little as it may.
-  | inlet_too_high(peg: Peg, shortfall: Int, highest_inlet: Int)
-  // It lacks `shortfall` of cover at this peg, even when it's as low as the limits upstream allow.
-  | too_shallow(peg: Peg, shortfall: Int)
-  // It's `excess` too deep at this peg, even when it's as high as they and its cover allow.
-  | too_deep(peg: Peg, excess: Int)
-  // It can't leave this peg at the `given` level. The limits there and upstream stop at `nearest`.
-  | invert_out_of_reach(peg: Peg, given: Int, nearest: Int)
-  // It could end at any of these levels, but the inlet isn't among them.
-  | inlet_out_of_range(lowest: Int, highest: Int)
-
 // The falls that may be planned for a section. Its ends can be off in opposite directions, so the
 // tolerance counts twice against each limit.
 fn Design.safe_falls(self, length: Length) -> Falls {
@@ -92,141 +75,6 @@ fn Design.highest_covered_invert(self, peg: Peg) -> Int {
 // This is none if there's no depth limit.
 fn Design.lowest_invert(self, peg: Peg) -> Int? {
   peg.highest_ground - (try @max_depth) + @tolerance
-}
-
-pub spec fn Refusal.is_true_of(self, run: Run) -> Bool {
-  match self {
-    :section_too_short(upper, lower) => has_no_fall(run, upper, lower)
-    :backdrop_too_tight(peg) => has_no_drop(run, peg)
-    :inlet_too_high(peg, shortfall, highest) => is_inlet_too_high(run, peg, shortfall, highest)
-    :too_shallow(peg, shortfall) => {
-      any at in 0..run.pegs.size { run.pegs[at] == peg and is_short_by(run, at, shortfall) }
-    }
-    :too_deep(peg, excess) => {
-      any at in 0..run.pegs.size { run.pegs[at] == peg and is_too_deep_by(run, at, excess) }
-    }
-    :invert_out_of_reach(peg, given, nearest) => {
-      peg.invert == given and any at in 0..run.pegs.size {
-        run.pegs[at] == peg and gets_no_nearer(run, at, given, nearest)
-      }
-    }
-    :inlet_out_of_range(lowest, highest) => is_inlet_out_of_range(run, lowest, highest)
-  }
-}
-
-// The pegs are neighbors, and no fall at all between them keeps the slope.
-spec fn has_no_fall(run: Run, upper: Peg, lower: Peg) -> Bool {
-  (any at in 1..run.pegs.size { run.pegs[at - 1] == upper and run.pegs[at] == lower })
-    and every fall: Int {
-      not keeps_slope(run.design, lower.distance - upper.distance, fall)
-    }
-}
-
-spec fn has_no_drop(run: Run, peg: Peg) -> Bool {
-  run.pegs.has(peg) and every drop: Int { not keeps_drop(run.design, peg, drop) }
-}
-
-// A pipe could end at `highest`, and none any higher. Raising that one to the inlet takes no more
-// than `shortfall` from its cover, and no pipe to the inlet lacks less at this peg.
-spec fn is_inlet_too_high(run: Run, peg: Peg, shortfall: Int, highest: Int) -> Bool {
-  is_bottomless(run, run.pegs.size - 1)
-    and shortfall > 0
-    and shortfall == run.design.inlet - highest
-    and can_end_at(run, highest)
-    and (every level: Int {
-      if can_end_at(run, level) { level <= highest }
-    })
-    and any at in 0..run.pegs.size {
-      run.pegs[at] == peg and inlet_leaves_short(run, at, shortfall)
-    }
-}
-
-// As far as this peg, nothing limits how low the pipe may be.
-spec fn is_bottomless(run: Run, at: Int) -> Bool {
-  require at < run.pegs.size
-
-  run.design.outlet is none
-    and run.design.max_depth is none
-    and every upstream in 0..=at { run.pegs[upstream].invert is none }
-}
-
-spec fn can_end_at(run: Run, level: Int) -> Bool {
-  any pipe: List<Inverts> { ends_at(run, pipe, level) }
-}
-
-// Every pipe that falls safely to the inlet lacks at least this much cover at this peg.
-spec fn inlet_leaves_short(run: Run, at: Int, shortfall: Int) -> Bool {
-  peg = run.pegs.get(at) else return false
-  every pipe: List<Inverts> {
-    if falls_to_inlet(run, pipe) {
-      not keeps_cover(run.design, peg, peg.ground + shortfall - 1, pipe[at])
-    }
-  }
-}
-
-spec fn falls_to_inlet(run: Run, pipe: [Inverts]) -> Bool {
-  pipe.size == run.pegs.size
-    and keeps_falls(run, pipe)
-    and pipe[pipe.size - 1].leaving == run.design.inlet
-}
-
-// Of the pipes that come to this peg, one would be covered by `shortfall` more soil, and none by
-// less.
-spec fn is_short_by(run: Run, at: Int, shortfall: Int) -> Bool {
-  peg = run.pegs.get(at) else return false
-  shortfall > 0
-    and (any pipe: List<Inverts> {
-      comes_to(run, pipe, at) and keeps_cover(run.design, peg, peg.ground + shortfall, pipe[at])
-    })
-    and every pipe: List<Inverts> {
-      if comes_to(run, pipe, at) {
-        not keeps_cover(run.design, peg, peg.ground + shortfall - 1, pipe[at])
-      }
-    }
-}
-
-// Of the pipes that come to this peg and have their cover there, one would be within the depth
-// limit if the ground were lower by `excess`, and none if it were lower by less.
-spec fn is_too_deep_by(run: Run, at: Int, excess: Int) -> Bool {
-  peg = run.pegs.get(at) else return false
-  excess > 0
-    and (any pipe: List<Inverts> {
-      comes_covered(run, pipe, at)
-        and keeps_depth(run.design, peg.highest_ground - excess, pipe[at])
-    })
-    and every pipe: List<Inverts> {
-      if comes_covered(run, pipe, at) {
-        not keeps_depth(run.design, peg.highest_ground - excess + 1, pipe[at])
-      }
-    }
-}
-
-spec fn comes_covered(run: Run, pipe: [Inverts], at: Int) -> Bool {
-  comes_to(run, pipe, at) and keeps_cover(run.design, run.pegs[at], run.pegs[at].ground, pipe[at])
-}
-
-// Of the pipes that come to this peg and keep its cover and depth, one leaves it at `nearest`, and
-// none on the side of that where the given level is.
-spec fn gets_no_nearer(run: Run, at: Int, given: Int, nearest: Int) -> Bool {
-  given != nearest
-    and (any pipe: List<Inverts> { comes_buried(run, pipe, at) and pipe[at].leaving == nearest })
-    and every pipe: List<Inverts> {
-      if comes_buried(run, pipe, at) {
-        if given > nearest { pipe[at].leaving <= nearest } else { pipe[at].leaving >= nearest }
-      }
-    }
-}
-
-spec fn comes_buried(run: Run, pipe: [Inverts], at: Int) -> Bool {
-  comes_to(run, pipe, at) and is_buried(run.design, run.pegs[at], pipe[at])
-}
-
-// A pipe could end at every level in the range, and at no other.
-spec fn is_inlet_out_of_range(run: Run, lowest: Int, highest: Int) -> Bool {
-  not is_bottomless(run, run.pegs.size - 1)
-    and lowest <= highest
-    and not (lowest <= run.design.inlet <= highest)
-    and every level: Int { can_end_at(run, level) == (lowest <= level <= highest) }
 }
 
 // The safe falls of the section that ends at this peg.
@@ -292,16 +140,6 @@ pub fn choose_unmoved_inverts(run: Run) -> List<Inverts> {
 
   choose_inverts(plain) catch _ {
     panic("a pipe that meets the given levels fits without them")
-  }
-}
-
-// Move the inlet to any level in a range that was given, and there's a plan. Anywhere else, there
-// isn't.
-pub proof fn range_is_exact(run: Run, moved: Run) {
-  require moved.pegs == run.pegs
-    and moved.design == Design { ..run.design, inlet: moved.design.inlet }
-  claim if choose_inverts(run) fails Refusal(:inlet_out_of_range(lowest, highest)) {
-    (choose_inverts(moved) succeeds) == (lowest <= moved.design.inlet <= highest)
   }
 }
 
