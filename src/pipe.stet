@@ -1,7 +1,10 @@
 // Chooses the pipe's level at each peg. That level is the invert: the bottom of the bore.
+//
+// The method is in this file. pipe/rules.stet says what it is for a pipe to fit, and
+// pipe/refusals.stet what each refusal means.
 import ./lengths { Length, Level }
 
-part pipe/blame, pipe/refusals, pipe/rules, proofs/blame, proofs/pipe
+part pipe/blame, pipe/given_levels, pipe/refusals, pipe/rules, proofs/blame, proofs/pipe
 
 // The N of a slope of 1 in N, so a larger one is flatter.
 pub type Gradient = Int where 1 <= it <= lengths.max_length
@@ -37,62 +40,9 @@ pub data Run { design: Design, pegs: List<Peg> }
 // A pipe has these at each peg. They're the same unless the peg has a backdrop.
 pub data Inverts { arriving: Int, leaving: Int }
 
-// A range of falls over one section or backdrop. It's empty if `least` is above `most`.
-pub data Falls { least: Int, most: Int }
-
-// The falls that may be planned for a section. Its ends can be off in opposite directions, so the
-// tolerance counts twice against each limit.
-fn Design.safe_falls(self, length: Length) -> Falls {
-  claim every fall: Int {
-    keeps_slope(self, length, fall) == (result.least <= fall <= result.most)
-  }
-
-  Falls {
-    least: length.ceil_div(@flattest) + 2 * @tolerance,
-    most: length / @steepest - 2 * @tolerance,
-  }
-}
-
-// The drops that may be planned at a peg.
-fn Design.safe_drops(self, peg: Peg) -> Falls {
-  claim every drop: Int {
-    keeps_drop(self, peg, drop) == (result.least <= drop <= result.most)
-  }
-
-  backdrop = peg.backdrop else return Falls { least: 0, most: 0 }
-  Falls { least: backdrop.least + 2 * @tolerance, most: backdrop.most - 2 * @tolerance }
-}
-
-fn Design.highest_covered_invert(self, peg: Peg) -> Int {
-  claim every inverts: Inverts {
-    keeps_cover(self, peg, peg.ground, inverts)
-      == (max(inverts.arriving, inverts.leaving) <= result)
-  }
-
-  peg.ground - (peg.cover else @cover) - @pipe_height - @tolerance
-}
-
-// This is none if there's no depth limit.
-fn Design.lowest_invert(self, peg: Peg) -> Int? {
-  peg.highest_ground - (try @max_depth) + @tolerance
-}
-
-// The safe falls of the section that ends at this peg.
-fn Run.falls_to(self, at: Int) -> Falls {
-  require 1 <= at < @pegs.size
-
-  @design.safe_falls(@pegs[at].distance - @pegs[at - 1].distance)
-}
-
-fn Run.drops_at(self, at: Int) -> Falls {
-  require 0 <= at < @pegs.size
-
-  @design.safe_drops(@pegs[at])
-}
-
-fn Falls.is_empty(self) -> Bool { @least > @most }
-
-// Returns the inverts of the shallowest pipe that fits.
+// Returns the inverts of the shallowest pipe that fits. It works downstream to find the range of
+// levels that the pipe can leave each peg at. If the inlet is in the last range, it then climbs
+// back from there, keeping as high as it may.
 pub fn choose_inverts(run: Run) -> List<Inverts> {
   claim if succeeds { fits(run, result) }
 
@@ -120,70 +70,6 @@ pub fn choose_inverts(run: Run) -> List<Inverts> {
   }
 
   run.climb_from_inlet(reaches)
-}
-
-// This would be the shallowest pipe that fits, if no levels were given.
-pub spec fn is_unmoved(run: Run, pipe: [Inverts]) -> Bool {
-  fits_keeping(run, pipe, 0) and every other: List<Inverts> {
-    if fits_keeping(run, other, 0) { is_nowhere_above(other, pipe) }
-  }
-}
-
-pub fn Run.has_given_levels(self) -> Bool { @pegs.any(peg => peg.invert is not none) }
-
-// The inverts that would be chosen if no levels were given, for a run that has a pipe with them.
-pub fn choose_unmoved_inverts(run: Run) -> List<Inverts> {
-  claim is_unmoved(run, result)
-
-  plain = Run { design: run.design, pegs: run.pegs.map(peg => Peg { ..peg, invert: none }) }
-  prove every pipe: List<Inverts> { fits(plain, pipe) == fits_keeping(run, pipe, 0) }
-
-  choose_inverts(plain) catch _ {
-    panic("a pipe that meets the given levels fits without them")
-  }
-}
-
-// Take the pipe that's chosen with no given levels, and write those levels in by pen. If that pipe
-// fits, it's the plan, so no other invert has moved.
-pub proof fn others_keep_their_inverts(run: Run, plain: Run, amended: List<Inverts>) {
-  require is_without_given_levels(run, plain)
-  claim if choose_inverts(plain) returns chosen {
-    if is_amended(run.pegs, chosen, amended) and fits(run, amended) {
-      choose_inverts(run) returns planned and planned == amended
-    }
-  }
-
-  prove every pipe: List<Inverts> {
-    if fits(run, pipe) { fits(plain, pipe) }
-  } by {
-    fits_without_given_levels(run, plain, pipe)
-  }
-
-  prove every chosen: List<Inverts> {
-    every pipe: List<Inverts> {
-      if is_amended(run.pegs, chosen, amended)
-          and fits(run, pipe)
-          and is_nowhere_above(amended, pipe)
-          and is_nowhere_above(pipe, chosen) {
-        pipe == amended
-      }
-    }
-  }
-}
-
-spec fn is_without_given_levels(run: Run, plain: Run) -> Bool {
-  plain.design == run.design and plain.pegs == run.pegs.map(peg => Peg { ..peg, invert: none })
-}
-
-spec fn is_amended(pegs: [Peg], chosen: [Inverts], amended: [Inverts]) -> Bool {
-  chosen.size == pegs.size
-    and amended.size == pegs.size
-    and every at, peg in pegs { amended[at] == with_given_level(peg, chosen[at]) }
-}
-
-spec fn with_given_level(peg: Peg, inverts: Inverts) -> Inverts {
-  given = peg.invert else return inverts
-  Inverts { arriving: if peg.backdrop is none { given } else { inverts.arriving }, leaving: given }
 }
 
 // Refuses the first section or backdrop where no fall survives the tolerance.
@@ -223,14 +109,6 @@ fn Run.reaches(self) -> List<Reach> {
   for at in 0..@pegs.size { reaches.push(@departure(reaches, at)) }
 
   reaches
-}
-
-// The levels that the pipe can arrive at this peg with, given the reaches before it.
-fn Run.arrival(self, upstream: [Reach], at: Int) -> Reach {
-  if at > 0 { return upstream[at - 1].lowered(@falls_to(at)) }
-  if @design.outlet is some(outlet) { return Reach { lowest: outlet, highest: outlet } }
-
-  Reach { lowest: none, highest: @design.highest_covered_invert(@pegs[0]) }
 }
 
 // The levels that it can leave with.
@@ -288,6 +166,14 @@ fn Run.free_departure(self, upstream: [Reach], at: Int) -> Reach {
   }
 
   leaving
+}
+
+// The levels that the pipe can arrive at this peg with, given the reaches before it.
+fn Run.arrival(self, upstream: [Reach], at: Int) -> Reach {
+  if at > 0 { return upstream[at - 1].lowered(@falls_to(at)) }
+  if @design.outlet is some(outlet) { return Reach { lowest: outlet, highest: outlet } }
+
+  Reach { lowest: none, highest: @design.highest_covered_invert(@pegs[0]) }
 }
 
 // The index of the peg whose cover sets the highest inlet.
@@ -353,4 +239,59 @@ fn Run.climb_from_inlet(self, reaches: [Reach]) -> List<Inverts> {
   }
 
   pipe
+}
+
+// A range of falls over one section or backdrop. It's empty if `least` is above `most`.
+pub data Falls { least: Int, most: Int }
+
+fn Falls.is_empty(self) -> Bool { @least > @most }
+
+// The safe falls of the section that ends at this peg.
+fn Run.falls_to(self, at: Int) -> Falls {
+  require 1 <= at < @pegs.size
+
+  @design.safe_falls(@pegs[at].distance - @pegs[at - 1].distance)
+}
+
+// The falls that may be planned for a section. Its ends can be off in opposite directions, so the
+// tolerance counts twice against each limit.
+fn Design.safe_falls(self, length: Length) -> Falls {
+  claim every fall: Int {
+    keeps_slope(self, length, fall) == (result.least <= fall <= result.most)
+  }
+
+  Falls {
+    least: length.ceil_div(@flattest) + 2 * @tolerance,
+    most: length / @steepest - 2 * @tolerance,
+  }
+}
+
+fn Run.drops_at(self, at: Int) -> Falls {
+  require 0 <= at < @pegs.size
+
+  @design.safe_drops(@pegs[at])
+}
+
+// The drops that may be planned at a peg.
+fn Design.safe_drops(self, peg: Peg) -> Falls {
+  claim every drop: Int {
+    keeps_drop(self, peg, drop) == (result.least <= drop <= result.most)
+  }
+
+  backdrop = peg.backdrop else return Falls { least: 0, most: 0 }
+  Falls { least: backdrop.least + 2 * @tolerance, most: backdrop.most - 2 * @tolerance }
+}
+
+fn Design.highest_covered_invert(self, peg: Peg) -> Int {
+  claim every inverts: Inverts {
+    keeps_cover(self, peg, peg.ground, inverts)
+      == (max(inverts.arriving, inverts.leaving) <= result)
+  }
+
+  peg.ground - (peg.cover else @cover) - @pipe_height - @tolerance
+}
+
+// This is none if there's no depth limit.
+fn Design.lowest_invert(self, peg: Peg) -> Int? {
+  peg.highest_ground - (try @max_depth) + @tolerance
 }

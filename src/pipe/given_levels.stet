@@ -1,0 +1,67 @@
+// A given level is one that an `invert-at` line sets. This finds the pipe that would be chosen
+// without them, to show what they moved.
+part of pipe
+
+pub fn Run.has_given_levels(self) -> Bool { @pegs.any(peg => peg.invert is not none) }
+
+// The inverts that would be chosen if no levels were given, for a run that has a pipe with them.
+pub fn choose_unmoved_inverts(run: Run) -> List<Inverts> {
+  claim is_unmoved(run, result)
+
+  plain = Run { design: run.design, pegs: run.pegs.map(peg => Peg { ..peg, invert: none }) }
+  prove every pipe: List<Inverts> { fits(plain, pipe) == fits_keeping(run, pipe, 0) }
+
+  choose_inverts(plain) catch _ {
+    panic("a pipe that meets the given levels fits without them")
+  }
+}
+
+// This would be the shallowest pipe that fits, if no levels were given.
+pub spec fn is_unmoved(run: Run, pipe: [Inverts]) -> Bool {
+  fits_keeping(run, pipe, 0) and every other: List<Inverts> {
+    if fits_keeping(run, other, 0) { is_nowhere_above(other, pipe) }
+  }
+}
+
+// Take the pipe that's chosen with no given levels, and write those levels in by pen. If that pipe
+// fits, it's the plan, so no other invert has moved.
+pub proof fn others_keep_their_inverts(run: Run, plain: Run, amended: List<Inverts>) {
+  require is_without_given_levels(run, plain)
+  claim if choose_inverts(plain) returns chosen {
+    if is_amended(run.pegs, chosen, amended) and fits(run, amended) {
+      choose_inverts(run) returns planned and planned == amended
+    }
+  }
+
+  prove every pipe: List<Inverts> {
+    if fits(run, pipe) { fits(plain, pipe) }
+  } by {
+    fits_without_given_levels(run, plain, pipe)
+  }
+
+  prove every chosen: List<Inverts> {
+    every pipe: List<Inverts> {
+      if is_amended(run.pegs, chosen, amended)
+          and fits(run, pipe)
+          and is_nowhere_above(amended, pipe)
+          and is_nowhere_above(pipe, chosen) {
+        pipe == amended
+      }
+    }
+  }
+}
+
+spec fn is_without_given_levels(run: Run, plain: Run) -> Bool {
+  plain.design == run.design and plain.pegs == run.pegs.map(peg => Peg { ..peg, invert: none })
+}
+
+spec fn is_amended(pegs: [Peg], chosen: [Inverts], amended: [Inverts]) -> Bool {
+  chosen.size == pegs.size
+    and amended.size == pegs.size
+    and every at, peg in pegs { amended[at] == with_given_level(peg, chosen[at]) }
+}
+
+spec fn with_given_level(peg: Peg, inverts: Inverts) -> Inverts {
+  given = peg.invert else return inverts
+  Inverts { arriving: if peg.backdrop is none { given } else { inverts.arriving }, leaving: given }
+}
