@@ -219,7 +219,7 @@ pub spec fn states_peg_limits(book: [Entry], pegs: [Peg]) -> Bool {
 }
 
 spec fn states_limits_at(book: [Entry], peg: Peg) -> Bool {
-  states_cover(book, peg) and states_backdrop(book, peg) and states_invert(book, peg)
+  states_cover(book, peg) and states_backdrop(book, peg) and states_given_level(book, peg)
 }
 
 spec fn states_cover(book: [Entry], peg: Peg) -> Bool {
@@ -236,10 +236,11 @@ spec fn states_backdrop(book: [Entry], peg: Peg) -> Bool {
   }
 }
 
-spec fn states_invert(book: [Entry], peg: Peg) -> Bool {
-  invert = peg.invert else return every line in book { not line.is_about(:invert_at, peg.name) }
+spec fn states_given_level(book: [Entry], peg: Peg) -> Bool {
+  given_level = peg.given_level
+    else return every line in book { not line.is_about(:invert_at, peg.name) }
   (any line in book { line.is_about(:invert_at, peg.name) }) and every line in book {
-    if line.is_about(:invert_at, peg.name) { line.written_meters() == invert }
+    if line.is_about(:invert_at, peg.name) { line.written_meters() == given_level }
   }
 }
 
@@ -267,7 +268,7 @@ fn read_pegs(book: [Entry], surveyed: Points) -> List<Peg> {
 
   covers = entries.by_point(book, :cover_at)
   backdrops = entries.by_point(book, :backdrop)
-  inverts = entries.by_point(book, :invert_at)
+  given_levels = entries.by_point(book, :invert_at)
   var pegs = List<Peg>(), names = Set<Text>()
   for done, entry in book {
     invariant states_pegs(book[..done], surveyed.setups, pegs)
@@ -292,8 +293,16 @@ fn read_pegs(book: [Entry], surveyed: Points) -> List<Peg> {
     highest_ground = surveyed.highest_level(name) catch e { fail entry.mistake(e.message) }
     cover = covers.get(name)?.length_with_unit()
     backdrop = backdrops.get(name)?.backdrop()
-    invert = inverts.get(name)?.level()
-    pegs.push(Peg { name, distance, ground: point.level, highest_ground, cover, backdrop, invert })
+    given_level = given_levels.get(name)?.level()
+    pegs.push(Peg {
+      name,
+      distance,
+      ground: point.level,
+      highest_ground,
+      cover,
+      backdrop,
+      given_level,
+    })
   }
 
   for entry in book {

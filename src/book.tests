@@ -156,7 +156,7 @@ test "a backdrop needs a peg of its own, and two lengths with the least first" {
 
 test "invert-at is a level, and may come before its peg or after it" {
   text = "invert-at P3 -0.5\n{sample}INVERT-AT P1 49.06"
-  expect run_from(text).pegs.map(peg => peg.invert) == [none, 49_060, none, -500, none]
+  expect run_from(text).pegs.map(peg => peg.given_level) == [none, 49_060, none, -500, none]
 }
 
 test "invert-at refuses a figure just as the inlet does" {

@@ -30,7 +30,7 @@ pub data Peg {
   highest_ground: Int,    // by its highest, which is the worst for depth
   cover: Length? = none,  // replaces the design's cover here
   backdrop: Backdrop? = none,
-  invert: Level? = none,  // where the pipe has to leave this peg
+  given_level: Level? = none,  // where the pipe has to leave this peg
 }
 
 // The pegs go downstream, and the last one is at the tank's inlet.
@@ -55,21 +55,21 @@ pub fn choose_inverts(run: Run) -> List<Inverts> {
 
   run.refuse_missing_falls()
 
-  reaches = run.reaches()
-  proof reaches_are_exact(run, reaches)
-  proof has_lowest_if_limited(run, reaches, reaches.size - 1)
-  inlets = reaches[reaches.size - 1]
+  upstream = run.upstream_ranges()
+  proof ranges_are_exact(run, upstream)
+  proof has_lowest_if_limited(run, upstream, upstream.size - 1)
+  inlets = upstream[upstream.size - 1]
   inlet = run.design.inlet
   if inlets.lowest is some(lowest) and not (lowest <= inlet <= inlets.highest) {
     fail Refusal.inlet_out_of_range(lowest, inlets.highest)
   }
 
   if inlet > inlets.highest {
-    peg = run.pegs[run.limiting_peg(reaches)]
+    peg = run.pegs[run.limiting_peg(upstream)]
     fail Refusal.inlet_too_high(peg, inlet - inlets.highest, inlets.highest)
   }
 
-  run.climb_from_inlet(reaches)
+  run.climb_from_inlet(upstream)
 }
 
 // Refuses the first section or backdrop where no fall survives the tolerance.
@@ -88,32 +88,40 @@ fn Run.refuse_missing_falls(self) {
 
 // The levels that the pipe can have at one place, by the rules upstream of it. `lowest` is none if
 // it can be as low as you like.
-data Reach { lowest: Int?, highest: Int }
+data UpstreamRange { lowest: Int?, highest: Int }
 
-fn Reach.lowered(self, falls: Falls) -> Reach {
-  Reach { lowest: @lowest.map(level => level - falls.most), highest: @highest - falls.least }
+fn UpstreamRange.lowered(self, falls: Falls) -> UpstreamRange {
+  UpstreamRange {
+    lowest: @lowest.map(level => level - falls.most),
+    highest: @highest - falls.least,
+  }
 }
 
-fn Reach.nearest_to(self, level: Int) -> Int { min(max(level, @lowest else level), @highest) }
+fn UpstreamRange.nearest_to(self, level: Int) -> Int {
+  min(max(level, @lowest else level), @highest)
+}
 
 // Works downstream, to find the levels that the pipe can leave each peg at.
-fn Run.reaches(self) -> List<Reach> {
+fn Run.upstream_ranges(self) -> List<UpstreamRange> {
   proved require has_safe_falls(self)
-  claim if succeeds { result.size == @pegs.size and are_reaches(self, result) }
+  claim if succeeds {
+    result.size == @pegs.size and are_upstream_ranges(self, result)
+  }
+
   claim if fails Refusal(refusal) { refusal.is_true_of(self) }
   claim if fails {
     every pipe: List<Inverts> { not fits(self, pipe) }
   }
 
-  var reaches = List<Reach>()
-  for at in 0..@pegs.size { reaches.push(@departure(reaches, at)) }
+  var upstream = List<UpstreamRange>()
+  for at in 0..@pegs.size { upstream.push(@departure(upstream, at)) }
 
-  reaches
+  upstream
 }
 
 // The levels that it can leave with.
-fn Run.departure(self, upstream: [Reach], at: Int) -> Reach {
-  proved require at == upstream.size and at < @pegs.size and are_reaches(self, upstream)
+fn Run.departure(self, upstream: [UpstreamRange], at: Int) -> UpstreamRange {
+  proved require at == upstream.size and at < @pegs.size and are_upstream_ranges(self, upstream)
   claim if succeeds { follows(self, upstream, at, result) }
   claim if fails Refusal(refusal) { refusal.is_true_of(self) }
   claim if fails {
@@ -122,21 +130,21 @@ fn Run.departure(self, upstream: [Reach], at: Int) -> Reach {
 
   peg = @pegs[at]
   leaving = @free_departure(upstream, at)
-  given = peg.invert else return leaving
+  given = peg.given_level else return leaving
   nearest = leaving.nearest_to(given)
   if nearest != given {
     proof nearest_is_best(self, upstream, at, leaving, given)
     fail Refusal.invert_out_of_reach(peg, given, nearest)
   }
 
-  Reach { lowest: given, highest: given }
+  UpstreamRange { lowest: given, highest: given }
 }
 
 // The same, if no level were given for this peg. The cover is tightest where the pipe arrives, and
 // the depth limit where it leaves.
-fn Run.free_departure(self, upstream: [Reach], at: Int) -> Reach {
-  proved require at == upstream.size and at < @pegs.size and are_reaches(self, upstream)
-  claim if succeeds { is_free_reach(self, upstream, at, result) }
+fn Run.free_departure(self, upstream: [UpstreamRange], at: Int) -> UpstreamRange {
+  proved require at == upstream.size and at < @pegs.size and are_upstream_ranges(self, upstream)
+  claim if succeeds { is_free_range(self, upstream, at, result) }
   claim if fails {
     every level: Int { not can_leave(self, upstream, at, level) }
   }
@@ -149,7 +157,7 @@ fn Run.free_departure(self, upstream: [Reach], at: Int) -> Reach {
   peg = @pegs[at]
   ceiling = @design.highest_covered_invert(peg)
   arriving = @arrival(upstream, at)
-  covered = Reach { ..arriving, highest: min(arriving.highest, ceiling) }
+  covered = UpstreamRange { ..arriving, highest: min(arriving.highest, ceiling) }
   var leaving = covered.lowered(@drops_at(at))
   if arriving.lowest is some(lowest) and lowest > ceiling {
     proof shortfall_is_least(self, upstream, at, lowest)
@@ -168,42 +176,44 @@ fn Run.free_departure(self, upstream: [Reach], at: Int) -> Reach {
   leaving
 }
 
-// The levels that the pipe can arrive at this peg with, given the reaches before it.
-fn Run.arrival(self, upstream: [Reach], at: Int) -> Reach {
+// The levels that the pipe can arrive at this peg with, given the ranges before it.
+fn Run.arrival(self, upstream: [UpstreamRange], at: Int) -> UpstreamRange {
   if at > 0 { return upstream[at - 1].lowered(@falls_to(at)) }
-  if @design.outlet is some(outlet) { return Reach { lowest: outlet, highest: outlet } }
+  if @design.outlet is some(outlet) { return UpstreamRange { lowest: outlet, highest: outlet } }
 
-  Reach { lowest: none, highest: @design.highest_covered_invert(@pegs[0]) }
+  UpstreamRange { lowest: none, highest: @design.highest_covered_invert(@pegs[0]) }
 }
 
 // The index of the peg whose cover sets the highest inlet.
-fn Run.limiting_peg(self, reaches: [Reach]) -> Size {
-  require reaches.size == @pegs.size
-  proved require are_reaches(self, reaches) and is_bottomless(self, @pegs.size - 1)
+fn Run.limiting_peg(self, upstream: [UpstreamRange]) -> Size {
+  require upstream.size == @pegs.size
+  proved require are_upstream_ranges(self, upstream) and is_bottomless(self, @pegs.size - 1)
   claim result < @pegs.size
-  claim inlet_leaves_short(self, result, @design.inlet - reaches[reaches.size - 1].highest)
+  claim inlet_leaves_short(self, result, @design.inlet - upstream[upstream.size - 1].highest)
 
-  spec shortfall = @design.inlet - reaches[reaches.size - 1].highest
+  spec shortfall = @design.inlet - upstream[upstream.size - 1].highest
   for at in reverse 1..@pegs.size {
     // Downstream of the limiting peg, no pipe can win back any of the shortfall.
     invariant every pipe: List<Inverts> {
-      if falls_to_inlet(self, pipe) { pipe[at - 1].leaving >= reaches[at - 1].highest + shortfall }
+      if falls_to_inlet(self, pipe) { pipe[at - 1].leaving >= upstream[at - 1].highest + shortfall }
     }
 
-    arriving = reaches[at].highest + @drops_at(at).least
+    arriving = upstream[at].highest + @drops_at(at).least
     if arriving == @design.highest_covered_invert(@pegs[at]) { return at }
   }
 
   0
 }
 
-// Works upstream from the tank, rising as steeply as the slopes, the drops and the reaches allow.
-fn Run.climb_from_inlet(self, reaches: [Reach]) -> List<Inverts> {
-  require reaches.size == @pegs.size
-  proved require are_reaches(self, reaches) and reaches[reaches.size - 1].has(@design.inlet)
+// Works upstream from the tank, rising as steeply as the slopes, the drops and the upstream ranges
+// allow.
+fn Run.climb_from_inlet(self, upstream: [UpstreamRange]) -> List<Inverts> {
+  require upstream.size == @pegs.size
+  proved require are_upstream_ranges(self, upstream)
+    and upstream[upstream.size - 1].has(@design.inlet)
   claim fits(self, result)
   claim every other: List<Inverts> {
-    if fits(self, other) and is_under_reaches(self, reaches, other) {
+    if fits(self, other) and is_under_ranges(self, upstream, other) {
       is_nowhere_above(other, result)
     }
   }
@@ -211,13 +221,13 @@ fn Run.climb_from_inlet(self, reaches: [Reach]) -> List<Inverts> {
   var pipe = List.filled(@pegs.size, Inverts { arriving: @design.inlet, leaving: @design.inlet })
   for at in reverse 0..@pegs.size {
     invariant pipe.size == @pegs.size and pipe[pipe.size - 1].leaving == @design.inlet
-    invariant every done in at..@pegs.size { is_in_reach(self, reaches, done, pipe[done]) }
+    invariant every done in at..@pegs.size { is_in_range(self, upstream, done, pipe[done]) }
     invariant every done in at + 1..@pegs.size {
       @falls_to(done).least <= pipe[done - 1].leaving - pipe[done].arriving <= @falls_to(done).most
     }
 
     invariant every other: List<Inverts> {
-      if fits(self, other) and is_under_reaches(self, reaches, other) {
+      if fits(self, other) and is_under_ranges(self, upstream, other) {
         every done in at..@pegs.size {
           other[done].arriving <= pipe[done].arriving and other[done].leaving <= pipe[done].leaving
         }
@@ -227,15 +237,15 @@ fn Run.climb_from_inlet(self, reaches: [Reach]) -> List<Inverts> {
     leaving = if at == @pegs.size - 1 {
       @design.inlet
     } else {
-      min(reaches[at].highest, pipe[at + 1].arriving + @falls_to(at + 1).most)
+      min(upstream[at].highest, pipe[at + 1].arriving + @falls_to(at + 1).most)
     }
 
-    highest = min(@arrival(reaches, at).highest, @design.highest_covered_invert(@pegs[at]))
-    prove highest == highest_arrival(self, reaches, at)
+    highest = min(@arrival(upstream, at).highest, @design.highest_covered_invert(@pegs[at]))
+    prove highest == highest_arrival(self, upstream, at)
     arriving = min(highest, leaving + @drops_at(at).most)
-    prove follows(self, reaches, at, reaches[at])
+    prove follows(self, upstream, at, upstream[at])
     pipe[at] = Inverts { arriving, leaving }
-    prove is_in_reach(self, reaches, at, pipe[at])
+    prove is_in_range(self, upstream, at, pipe[at])
   }
 
   pipe

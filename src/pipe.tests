@@ -147,55 +147,55 @@ test "a depth limit that leaves no room for the cover is refused at the first pe
   expect refusal_of(run) == :too_deep(run.pegs[0], 17)
 }
 
-fn with_invert(take run: Run, at: Int, level: Level) -> Run {
-  run.pegs[at].invert = level
+fn with_given_level(take run: Run, at: Int, level: Level) -> Run {
+  run.pegs[at].given_level = level
   run
 }
 
 test "a given level leaves the other inverts alone, if the pipe then fits" {
   run = run_over([51_000, 51_000, 51_000], Design { ..usual, outlet: 49_240 })
   level: Level = each(49_110, 49_121, 49_130)
-  expect choose_inverts(with_invert(run, 1, level)) == unbroken([49_240, level, 49_000])
+  expect choose_inverts(with_given_level(run, 1, level)) == unbroken([49_240, level, 49_000])
 }
 
 test "a given level lowers the pipe upstream by just enough that it isn't too steep" {
-  run = with_invert(run_over([51_000, 51_000, 51_000]), 1, 49_139)
+  run = with_given_level(run_over([51_000, 51_000, 51_000]), 1, 49_139)
   expect choose_inverts(run) == unbroken([49_279, 49_139, 49_000])
 }
 
 test "a given level lowers the pipe downstream by just enough that it isn't too flat" {
-  run = with_invert(run_over([51_000, 51_000, 51_000, 51_000]), 0, 49_389)
+  run = with_given_level(run_over([51_000, 51_000, 51_000, 51_000]), 0, 49_389)
   expect choose_inverts(run) == unbroken([49_389, 49_279, 49_140, 49_000])
 }
 
 test "at a backdrop, the pipe leaves at the given level, and arrives as high as it may" {
   (ground, arriving) = each((52_000, 50_010), (50_500, 49_788))
-  run = with_invert(stepped([52_000, ground, 52_000], 300, 900), 1, 49_120)
+  run = with_given_level(stepped([52_000, ground, 52_000], 300, 900), 1, 49_120)
   expect choose_inverts(run)[1] == Inverts { arriving, leaving: 49_120 }
 }
 
 test "a given level is refused a millimeter beyond its cover or the depth limit" {
   (given, nearest): (Level, Int) = each((49_131, 49_130), (49_119, 49_120))
-  run = with_invert(run_over([49_842, 49_712], Design { ..usual, max_depth: 727 }), 0, given)
+  run = with_given_level(run_over([49_842, 49_712], Design { ..usual, max_depth: 727 }), 0, given)
   expect refusal_of(run) == :invert_out_of_reach(run.pegs[0], given, nearest)
-  expect choose_inverts(with_invert(run, 0, nearest)) == unbroken([nearest, 49_000])
+  expect choose_inverts(with_given_level(run, 0, nearest)) == unbroken([nearest, 49_000])
 }
 
 test "a given level can't leave a backdrop less than twice the tolerance" {
-  run = with_invert(stepped([52_000, 49_842, 52_000], 0, 900), 1, 49_121)
+  run = with_given_level(stepped([52_000, 49_842, 52_000], 0, 900), 1, 49_121)
   expect refusal_of(run) == :invert_out_of_reach(run.pegs[1], 49_121, 49_120)
 }
 
 test "of two given levels that no slope joins, the one downstream is refused" {
   (given, nearest): (Level, Int) = each((49_141, 49_140), (49_109, 49_110))
-  run = with_invert(with_invert(run_over([51_000, 51_000, 51_000]), 0, 49_250), 1, given)
+  run = with_given_level(with_given_level(run_over([51_000, 51_000, 51_000]), 0, 49_250), 1, given)
   expect refusal_of(run) == :invert_out_of_reach(run.pegs[1], given, nearest)
 }
 
 test "a given level can hold the pipe too high for a hollow, or too low for the inlet" {
   run = run_over([51_000, 49_832, 51_000])
-  expect refusal_of(with_invert(run, 0, 49_261)) == :too_shallow(run.pegs[1], 1)
-  expect refusal_of(with_invert(run, 0, 49_219)) == :inlet_out_of_range(48_939, 48_999)
+  expect refusal_of(with_given_level(run, 0, 49_261)) == :too_shallow(run.pegs[1], 1)
+  expect refusal_of(with_given_level(run, 0, 49_219)) == :inlet_out_of_range(48_939, 48_999)
 }
 
 // The model tries every pipe in a small world, with every setting error.

@@ -175,7 +175,7 @@ proof fn given_levels_are_shown(written: [Entry], run: Run, stations: [Station])
 
   prove every at, peg in run.pegs {
     stations[at].peg == peg
-      and (peg.invert is none or peg.invert == stations[at].leaving.invert)
+      and (peg.given_level is none or peg.given_level == stations[at].leaving.invert)
       and (peg.backdrop is not none or stations[at].arriving.invert == stations[at].leaving.invert)
   }
 }

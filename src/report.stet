@@ -148,7 +148,7 @@ fn moved_table(stations: [Station]) -> Text? {
       rows.push(["{peg.name} in", meters(station.arriving.lowered_by)])
     }
 
-    if peg.invert is none and station.leaving.lowered_by > 0 {
+    if peg.given_level is none and station.leaving.lowered_by > 0 {
       label: Text = if peg.backdrop is none { peg.name } else { "{peg.name} out" }
       rows.push([label, meters(station.leaving.lowered_by)])
     }

@@ -7,12 +7,12 @@ pub data Blame { peg: Peg, lowest: Int, highest: Int, has_levels_downstream: Boo
 
 // The range isn't empty, so the levels upstream leave a pipe, and this is the first that doesn't.
 pub spec fn Blame.is_true_of(self, run: Run) -> Bool {
-  given = @peg.invert else return false
+  given = @peg.given_level else return false
   @lowest <= @highest and not (@lowest <= given <= @highest) and any at in 0..run.pegs.size {
     run.pegs[at] == @peg
       and has_range(run, at, @lowest, @highest)
       and @has_levels_downstream
-        == any later in at + 1..run.pegs.size { run.pegs[later].invert is not none }
+        == any later in at + 1..run.pegs.size { run.pegs[later].given_level is not none }
   }
 }
 
@@ -44,27 +44,31 @@ pub fn find_blame(run: Run) -> Blame? {
 
   proof pipe_has_safe_falls(run)
   run.refuse_missing_falls() catch _ { return none }
-  spans = try run.spans_to_inlet()
-  var reaches = List<Reach>()
+  downstream = try run.downstream_ranges()
+  var upstream = List<UpstreamRange>()
   for at, peg in run.pegs {
-    invariant reaches.size == at and are_reaches(run, reaches)
+    invariant upstream.size == at and are_upstream_ranges(run, upstream)
     invariant if has_pipe_keeping(run, 0) { has_pipe_keeping(run, at) }
 
-    proof only_can_leave_does(run, reaches, at)
-    free = run.free_departure(reaches, at) catch _ { return none }
-    lowest = max(free.lowest else spans[at].lowest, spans[at].lowest)
-    highest = min(free.highest, spans[at].highest)
-    proof overlap_is_range(run, reaches, spans, at, free, lowest, highest)
+    proof only_can_leave_does(run, upstream, at)
+    free = run.free_departure(upstream, at) catch _ { return none }
+    lowest = max(free.lowest else downstream[at].lowest, downstream[at].lowest)
+    highest = min(free.highest, downstream[at].highest)
+    proof overlap_is_range(run, upstream, downstream, at, free, lowest, highest)
     if lowest > highest { return none }
 
-    if peg.invert is some(given) and not (lowest <= given <= highest) {
-      has_levels_downstream = run.pegs[at + 1..].any(later => later.invert is not none)
+    if peg.given_level is some(given) and not (lowest <= given <= highest) {
+      has_levels_downstream = run.pegs[at + 1..].any(later => later.given_level is not none)
       return Blame { peg, lowest, highest, has_levels_downstream }
     }
 
-    proof next_is_kept(run, at, peg.invert else lowest)
-    reaches.push(
-      if peg.invert is some(given) { Reach { lowest: given, highest: given } } else { free }
+    proof next_is_kept(run, at, peg.given_level else lowest)
+    upstream.push(
+      if peg.given_level is some(given) {
+        UpstreamRange { lowest: given, highest: given }
+      } else {
+        free
+      }
     )
   }
 
@@ -76,8 +80,15 @@ pub fn find_blame(run: Run) -> Blame? {
 pub proof fn blame_is_exact(run: Run, amended: Run, at: Int, level: Level) {
   require 0 <= at < run.pegs.size and amended.design == run.design
   require amended.pegs.size == run.pegs.size and every index, peg in run.pegs {
-    invert: Level? = if index < at { peg.invert } else if index == at { level } else { none }
-    amended.pegs[index] == Peg { ..peg, invert }
+    given_level: Level? = if index < at {
+      peg.given_level
+    } else if index == at {
+      level
+    } else {
+      none
+    }
+
+    amended.pegs[index] == Peg { ..peg, given_level }
   }
 
   claim if find_blame(run) is some(blame) and blame.peg == run.pegs[at] {
@@ -100,31 +111,36 @@ pub proof fn blame_is_exact(run: Run, amended: Run, at: Int, level: Level) {
 
 // The levels that the pipe can leave a peg at and still end at the inlet, by the limits downstream.
 // No given level counts.
-data Span { lowest: Int, highest: Int }
+data DownstreamRange { lowest: Int, highest: Int }
 
 // Works upstream from the tank. Returns none if no pipe can get from some peg to the inlet.
-fn Run.spans_to_inlet(self) -> List<Span>? {
+fn Run.downstream_ranges(self) -> List<DownstreamRange>? {
   proved require has_safe_falls(self)
-  claim if result is some(spans) { are_spans(self, spans) } else { not has_pipe_keeping(self, 0) }
-
-  var spans = List.filled(@pegs.size, Span { lowest: @design.inlet, highest: @design.inlet })
-  for at in reverse 1..@pegs.size {
-    invariant are_spans_from(self, spans, at - 1)
-
-    spans[at - 1] = try @span_before(at, spans[at])
+  claim if result is some(downstream) {
+    are_downstream_ranges(self, downstream)
+  } else {
+    not has_pipe_keeping(self, 0)
   }
 
-  spans
+  var downstream =
+    List.filled(@pegs.size, DownstreamRange { lowest: @design.inlet, highest: @design.inlet })
+  for at in reverse 1..@pegs.size {
+    invariant are_downstream_ranges_from(self, downstream, at - 1)
+
+    downstream[at - 1] = try @downstream_range_before(at, downstream[at])
+  }
+
+  downstream
 }
 
-// The span of the peg before this one, given this one's.
-fn Run.span_before(self, at: Int, span: Span) -> Span? {
+// The downstream range of the peg before this one, given this one's.
+fn Run.downstream_range_before(self, at: Int, range: DownstreamRange) -> DownstreamRange? {
   require 1 <= at < @pegs.size
   proved require has_safe_falls(self)
-  claim if result is some(before) { leads_to(self, at, before, span) }
+  claim if result is some(before) { leads_to(self, at, before, range) }
   claim every level: Int {
     every inverts: Inverts {
-      if is_step(self, at, level, inverts) and span.has(inverts.leaving) {
+      if is_step(self, at, level, inverts) and range.has(inverts.leaving) {
         result is some(before) and before.has(level)
       }
     }
@@ -132,17 +148,17 @@ fn Run.span_before(self, at: Int, span: Span) -> Span? {
 
   peg = @pegs[at]
   drops = @drops_at(at)
-  lowest_out = max(span.lowest, @design.lowest_invert(peg) else span.lowest)
+  lowest_out = max(range.lowest, @design.lowest_invert(peg) else range.lowest)
   lowest_in = lowest_out + drops.least
-  highest_in = min(span.highest + drops.most, @design.highest_covered_invert(peg))
-  if lowest_out > span.highest or lowest_in > highest_in { return none }
+  highest_in = min(range.highest + drops.most, @design.highest_covered_invert(peg))
+  if lowest_out > range.highest or lowest_in > highest_in { return none }
 
   falls = @falls_to(at)
   prove every level in lowest_in + falls.least..=highest_in + falls.most {
     arriving = min(highest_in, level - falls.least)
-    leaving = min(span.highest, arriving - drops.least)
-    is_step(self, at, level, Inverts { arriving, leaving }) and span.has(leaving)
+    leaving = min(range.highest, arriving - drops.least)
+    is_step(self, at, level, Inverts { arriving, leaving }) and range.has(leaving)
   }
 
-  Span { lowest: lowest_in + falls.least, highest: highest_in + falls.most }
+  DownstreamRange { lowest: lowest_in + falls.least, highest: highest_in + falls.most }
 }

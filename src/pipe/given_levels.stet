@@ -2,13 +2,13 @@
 // without them, to show what they moved.
 part of pipe
 
-pub fn Run.has_given_levels(self) -> Bool { @pegs.any(peg => peg.invert is not none) }
+pub fn Run.has_given_levels(self) -> Bool { @pegs.any(peg => peg.given_level is not none) }
 
 // The inverts that would be chosen if no levels were given, for a run that has a pipe with them.
 pub fn choose_unmoved_inverts(run: Run) -> List<Inverts> {
   claim is_unmoved(run, result)
 
-  plain = Run { design: run.design, pegs: run.pegs.map(peg => Peg { ..peg, invert: none }) }
+  plain = Run { design: run.design, pegs: run.pegs.map(peg => Peg { ..peg, given_level: none }) }
   prove every pipe: List<Inverts> { fits(plain, pipe) == fits_keeping(run, pipe, 0) }
 
   choose_inverts(plain) catch _ {
@@ -52,7 +52,7 @@ pub proof fn others_keep_their_inverts(run: Run, plain: Run, amended: List<Inver
 }
 
 spec fn is_without_given_levels(run: Run, plain: Run) -> Bool {
-  plain.design == run.design and plain.pegs == run.pegs.map(peg => Peg { ..peg, invert: none })
+  plain.design == run.design and plain.pegs == run.pegs.map(peg => Peg { ..peg, given_level: none })
 }
 
 spec fn is_amended(pegs: [Peg], chosen: [Inverts], amended: [Inverts]) -> Bool {
@@ -62,6 +62,6 @@ spec fn is_amended(pegs: [Peg], chosen: [Inverts], amended: [Inverts]) -> Bool {
 }
 
 spec fn with_given_level(peg: Peg, inverts: Inverts) -> Inverts {
-  given = peg.invert else return inverts
+  given = peg.given_level else return inverts
   Inverts { arriving: if peg.backdrop is none { given } else { inverts.arriving }, leaving: given }
 }

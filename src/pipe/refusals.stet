@@ -29,7 +29,7 @@ pub spec fn Refusal.is_true_of(self, run: Run) -> Bool {
       any at in 0..run.pegs.size { run.pegs[at] == peg and is_too_deep_by(run, at, excess) }
     }
     :invert_out_of_reach(peg, given, nearest) => {
-      peg.invert == given and any at in 0..run.pegs.size {
+      peg.given_level == given and any at in 0..run.pegs.size {
         run.pegs[at] == peg and gets_no_nearer(run, at, given, nearest)
       }
     }
@@ -70,7 +70,7 @@ spec fn is_bottomless(run: Run, at: Int) -> Bool {
 
   run.design.outlet is none
     and run.design.max_depth is none
-    and every upstream in 0..=at { run.pegs[upstream].invert is none }
+    and every upstream in 0..=at { run.pegs[upstream].given_level is none }
 }
 
 spec fn can_end_at(run: Run, level: Int) -> Bool {

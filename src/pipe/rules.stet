@@ -39,7 +39,8 @@ spec fn comes_to(run: Run, pipe: [Inverts], at: Int) -> Bool {
 }
 
 spec fn passes(design: Design, peg: Peg, inverts: Inverts) -> Bool {
-  is_buried(design, peg, inverts) and (peg.invert is none or peg.invert == inverts.leaving)
+  is_buried(design, peg, inverts)
+    and (peg.given_level is none or peg.given_level == inverts.leaving)
 }
 
 // The pipe starts at the outlet, if there is one, and keeps its slopes and drops as far as it goes.

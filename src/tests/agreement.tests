@@ -45,12 +45,12 @@ fn check_refusal(site: Site, refusal: CommandResult, planned: CommandResult) {
     site.pegs[at].spot.name,
     meters(lowest),
     meters(highest),
-    has_levels_downstream: site.pegs[at + 1..].any(peg => peg.invert is not none),
+    has_levels_downstream: site.pegs[at + 1..].any(peg => peg.given_level is not none),
   )
 
   var amended = site.keeping_given_levels(at)
   for (level, exit_code) in [(lowest - 1, 1), (lowest, 0), (highest, 0), (highest + 1, 1)] {
-    amended.pegs[at].invert = level
+    amended.pegs[at].given_level = level
     expect run_command("plan -", input: amended.book()).exit_code == exit_code
   }
 }
@@ -132,8 +132,8 @@ test "the made-up sites reach every outcome, and every way to sight a peg" with 
   })
 
   expect planned.any(site => {
-    site.pegs.count(peg => peg.invert is not none) > 1
-      and site.pegs.any(peg => peg.backdrop is not none and peg.invert is not none)
+    site.pegs.count(peg => peg.given_level is not none) > 1
+      and site.pegs.any(peg => peg.backdrop is not none and peg.given_level is not none)
   })
 
   for side in [" in ", " out "] {
@@ -152,9 +152,9 @@ test "the made-up sites blame every kind of given level" {
     at = model.blame(site)?.at else continue
     kinds.add(
       (
-        site.pegs[..at].any(peg => peg.invert is not none),
+        site.pegs[..at].any(peg => peg.given_level is not none),
         site.pegs[at].backdrop is not none,
-        site.pegs[at + 1..].any(peg => peg.invert is not none),
+        site.pegs[at + 1..].any(peg => peg.given_level is not none),
       )
     )
   }

@@ -117,7 +117,7 @@ pub fn site_with_given_levels(seed: u32) -> Site {
       planned[at] - margin(edit rng),
       flattest + margin(edit rng),
     ]
-    peg.invert = levels[rng.below(levels.size)]
+    peg.given_level = levels[rng.below(levels.size)]
   }
 
   site
@@ -139,7 +139,7 @@ pub fn site_with_slack(seed: u32) -> Site {
     for edit peg in site.pegs {
       at = model.leaving_row(rows, peg)
       if rng.below(3) == 0 {
-        peg.invert = between(edit rng, deepest[at] - 1, shallowest[at] + 1)
+        peg.given_level = between(edit rng, deepest[at] - 1, shallowest[at] + 1)
       }
     }
 

@@ -149,7 +149,7 @@ pub fn expected_moves(site: Site) -> List<Text> {
   unmoved = shallowest_pipe(site.keeping_given_levels(0))
   var moves = List<Text>()
   for at, row in rows_of(site.limits, site.pegs) {
-    if row.given() is none and inverts[at] != unmoved[at] {
+    if row.given_level() is none and inverts[at] != unmoved[at] {
       moves.push("{row.peg.spot.name}{row.side.suffix} {meters(unmoved[at] - inverts[at])}")
     }
   }
@@ -223,8 +223,8 @@ pub table Side | suffix: Str {
 // One invert of the pipe. `falls` are the safe ones from the row before, which the first lacks.
 pub data Row { peg: SitePeg, side: Side, falls: List<Int> }
 
-fn Row.given(self) -> Int? {
-  if @side == :arriving { none } else { @peg.invert }
+fn Row.given_level(self) -> Int? {
+  if @side == :arriving { none } else { @peg.given_level }
 }
 
 pub fn rows_of(limits: Limits, pegs: [SitePeg]) -> List<Row> {
@@ -277,7 +277,7 @@ fn highest_at(limits: Limits, rows: [Row], at: Int, kept: Int) -> Int {
   )
   if limits.outlet is some(outlet) { levels.push(outlet - least_fall(rows, 0, at)) }
   for from, row in rows[..kept] {
-    if row.given() is some(level) { levels.push(level - least_fall(rows, from, at)) }
+    if row.given_level() is some(level) { levels.push(level - least_fall(rows, from, at)) }
   }
 
   levels.min() else panic("the row has its own cover")
@@ -289,7 +289,7 @@ fn lowest_at(limits: Limits, rows: [Row], at: Int, kept: Int) -> Int? {
   var levels = List<Int>()
   if limits.outlet is some(outlet) { levels.push(outlet - most_fall(rows, 0, at)) }
   for from, row in rows[..kept] {
-    if row.given() is some(level) { levels.push(level - most_fall(rows, from, at)) }
+    if row.given_level() is some(level) { levels.push(level - most_fall(rows, from, at)) }
     if limits.lowest_invert(row.peg) is some(level) {
       levels.push(level - most_fall(rows, from, at))
     }
@@ -339,7 +339,7 @@ fn first_obstacle(limits: Limits, rows: [Row]) -> Obstacle? {
       return :deep(name, level - leaving)
     }
 
-    given = row.peg.invert else continue
+    given = row.peg.given_level else continue
     if given > leaving { return :given_high(name, given, leaving) }
 
     floors = [lowest_at(limits, rows, out, kept: at), limits.lowest_invert(row.peg)]
@@ -364,7 +364,7 @@ pub fn has_pipe(site: Site) -> Bool {
 // fall is out of limits.
 pub fn shallowest_pipe(site: Site) -> List<Int> {
   rows = rows_of(site.limits, site.pegs)
-  var inverts = rows.map(row => row.given() else site.limits.highest_invert(row.peg))
+  var inverts = rows.map(row => row.given_level() else site.limits.highest_invert(row.peg))
   if site.limits.outlet is some(outlet) { inverts[0] = outlet }
   inverts[inverts.size - 1] = site.inlet
   loop {
@@ -383,7 +383,8 @@ pub fn shallowest_pipe(site: Site) -> List<Int> {
 // or too great.
 pub fn deepest_pipe(site: Site) -> List<Int> {
   rows = rows_of(site.limits, site.pegs)
-  var inverts = rows.map(row => row.given() else site.limits.lowest_invert(row.peg) else site.inlet)
+  var inverts =
+    rows.map(row => row.given_level() else site.limits.lowest_invert(row.peg) else site.inlet)
   if site.limits.outlet is some(outlet) { inverts[0] = outlet }
   inverts[inverts.size - 1] = site.inlet
   loop {

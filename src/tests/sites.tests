@@ -21,7 +21,7 @@ pub data SitePeg {
   distance: Int,
   cover: Int? = none,
   backdrop: (Int, Int)? = none,
-  invert: Int? = none,
+  given_level: Int? = none,
 }
 
 pub data SiteSetup { line_of_sight: Int, intermediates: List<Spot>, fore: Spot }
@@ -43,7 +43,7 @@ pub data Site {
 // The same site with only the levels that are given at its first `count` pegs.
 pub fn Site.keeping_given_levels(self, count: Int) -> Site {
   var site = self
-  for at in count..site.pegs.size { site.pegs[at].invert = none }
+  for at in count..site.pegs.size { site.pegs[at].given_level = none }
   site
 }
 
@@ -84,7 +84,7 @@ pub fn Site.book(self) -> Text {
       + "pipe-wall {@limits.wall}mm\ntolerance {@limits.tolerance}mm\n"
   if @limits.outlet is some(outlet) { text.add("outlet {meters(outlet)}\n") }
   for peg in reverse @pegs {
-    if peg.invert is some(level) { text.add("invert-at {peg.spot.name} {meters(level)}\n") }
+    if peg.given_level is some(level) { text.add("invert-at {peg.spot.name} {meters(level)}\n") }
     if peg.backdrop is some((least, most)) {
       text.add("backdrop {peg.spot.name} {least}mm {meters(most)}m\n")
     }
