@@ -327,7 +327,7 @@ fn set_out(run: Run, tripods: [Tripod]) -> List<Station> {
     inverts
   }
 
-  prove pipe.fits_keeping(run, inverts, 0)
+  prove pipe.fits_without_given_levels(run, inverts)
   prove pipe.is_unmoved(run, unmoved)
   List.filled_by(inverts.size, at => {
     station_at(run.design, run.pegs[at], inverts[at], unmoved[at], tripods[at])

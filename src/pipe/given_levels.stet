@@ -9,7 +9,7 @@ pub fn choose_unmoved_inverts(run: Run) -> List<Inverts> {
   claim is_unmoved(run, result)
 
   plain = Run { design: run.design, pegs: run.pegs.map(peg => Peg { ..peg, given_level: none }) }
-  prove every pipe: List<Inverts> { fits(plain, pipe) == fits_keeping(run, pipe, 0) }
+  prove every pipe: List<Inverts> { fits(plain, pipe) == fits_without_given_levels(run, pipe) }
 
   choose_inverts(plain) catch _ {
     panic("a pipe that meets the given levels fits without them")
@@ -18,8 +18,8 @@ pub fn choose_unmoved_inverts(run: Run) -> List<Inverts> {
 
 // This would be the shallowest pipe that fits, if no levels were given.
 pub spec fn is_unmoved(run: Run, pipe: [Inverts]) -> Bool {
-  fits_keeping(run, pipe, 0) and every other: List<Inverts> {
-    if fits_keeping(run, other, 0) { is_nowhere_above(other, pipe) }
+  fits_without_given_levels(run, pipe) and every other: List<Inverts> {
+    if fits_without_given_levels(run, other) { is_nowhere_above(other, pipe) }
   }
 }
 
@@ -36,7 +36,7 @@ pub proof fn others_keep_their_inverts(run: Run, plain: Run, amended: List<Inver
   prove every pipe: List<Inverts> {
     if fits(run, pipe) { fits(plain, pipe) }
   } by {
-    fits_without_given_levels(run, plain, pipe)
+    still_fits(run, plain, pipe)
   }
 
   prove every chosen: List<Inverts> {

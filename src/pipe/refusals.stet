@@ -73,8 +73,11 @@ spec fn is_bottomless(run: Run, at: Int) -> Bool {
     and every upstream in 0..=at { run.pegs[upstream].given_level is none }
 }
 
+// Some pipe would fit if the inlet were at this level.
 spec fn can_end_at(run: Run, level: Int) -> Bool {
-  any pipe: List<Inverts> { ends_at(run, pipe, level) }
+  any pipe: List<Inverts> {
+    fits_so_far(run, pipe, run.pegs.size) and ends_at(run, pipe, level)
+  }
 }
 
 // Every pipe that falls safely to the inlet lacks at least this much cover at this peg.
@@ -88,9 +91,18 @@ spec fn inlet_leaves_short(run: Run, at: Int, shortfall: Int) -> Bool {
 }
 
 spec fn falls_to_inlet(run: Run, pipe: [Inverts]) -> Bool {
-  pipe.size == run.pegs.size
+  keeps_falls(run, pipe) and ends_at(run, pipe, run.design.inlet)
+}
+
+// The pipe goes as far as this peg, with its slopes and drops, and passes every peg before it.
+spec fn comes_to(run: Run, pipe: [Inverts], at: Int) -> Bool {
+  pipe.size == at + 1
     and keeps_falls(run, pipe)
-    and pipe[pipe.size - 1].leaving == run.design.inlet
+    and every upstream in 0..at { passes(run.design, run.pegs[upstream], pipe[upstream]) }
+}
+
+spec fn passes(design: Design, peg: Peg, inverts: Inverts) -> Bool {
+  is_buried(design, peg, inverts) and keeps_given_level(peg, inverts)
 }
 
 // Of the pipes that come to this peg, one would be covered by `shortfall` more soil, and none by

@@ -3,44 +3,32 @@
 part of pipe
 
 // All that's asked of a pipe.
-pub spec fn fits(run: Run, pipe: [Inverts]) -> Bool { ends_at(run, pipe, run.design.inlet) }
+pub spec fn fits(run: Run, pipe: [Inverts]) -> Bool { fits_keeping(run, pipe, run.pegs.size) }
 
-// The pipe would fit if levels were only given at the first `kept` pegs.
-pub spec fn fits_keeping(run: Run, pipe: [Inverts], kept: Int) -> Bool {
-  pipe.size == run.pegs.size
-    and fits_so_far(run, pipe, kept)
-    and pipe[pipe.size - 1].leaving == run.design.inlet
+pub spec fn fits_without_given_levels(run: Run, pipe: [Inverts]) -> Bool {
+  fits_keeping(run, pipe, kept: 0)
 }
 
+// The pipe would fit if levels were only given at the first `kept` pegs.
+spec fn fits_keeping(run: Run, pipe: [Inverts], kept: Int) -> Bool {
+  fits_so_far(run, pipe, kept) and ends_at(run, pipe, run.design.inlet)
+}
+
+// The same, for a pipe that may stop short of the inlet.
 spec fn fits_so_far(run: Run, pipe: [Inverts], kept: Int) -> Bool {
   keeps_falls(run, pipe) and every at, inverts in pipe {
     is_buried(run.design, run.pegs[at], inverts)
-      and (at >= kept or passes(run.design, run.pegs[at], inverts))
+      and (at >= kept or keeps_given_level(run.pegs[at], inverts))
   }
 }
 
-// The pipe would fit if the inlet were at this level.
+// The pipe goes as far as the last peg, and leaves it at this level.
 spec fn ends_at(run: Run, pipe: [Inverts], level: Int) -> Bool {
-  leaves(run, pipe, run.pegs.size - 1, level)
+  pipe.size == run.pegs.size and pipe[pipe.size - 1].leaving == level
 }
 
-// The pipe goes as far as this peg and leaves it at this level, with every rule kept so far.
-spec fn leaves(run: Run, pipe: [Inverts], at: Int, level: Int) -> Bool {
-  comes_to(run, pipe, at)
-    and passes(run.design, run.pegs[at], pipe[at])
-    and pipe[at].leaving == level
-}
-
-// The pipe goes as far as this peg, with its slopes and drops, and passes every peg before it.
-spec fn comes_to(run: Run, pipe: [Inverts], at: Int) -> Bool {
-  pipe.size == at + 1
-    and keeps_falls(run, pipe)
-    and every upstream in 0..at { passes(run.design, run.pegs[upstream], pipe[upstream]) }
-}
-
-spec fn passes(design: Design, peg: Peg, inverts: Inverts) -> Bool {
-  is_buried(design, peg, inverts)
-    and (peg.given_level is none or peg.given_level == inverts.leaving)
+spec fn keeps_given_level(peg: Peg, inverts: Inverts) -> Bool {
+  peg.given_level is none or peg.given_level == inverts.leaving
 }
 
 // The pipe starts at the outlet, if there is one, and keeps its slopes and drops as far as it goes.

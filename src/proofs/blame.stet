@@ -38,7 +38,7 @@ spec fn are_downstream_ranges_from(run: Run, downstream: [DownstreamRange], firs
       leads_to(run, at, downstream[at - 1], downstream[at])
     })
     and every pipe: List<Inverts> {
-      if fits_keeping(run, pipe, 0) {
+      if fits_without_given_levels(run, pipe) {
         every at in first..downstream.size { downstream[at].has(pipe[at].leaving) }
       }
     }

@@ -189,7 +189,9 @@ proof fn ends_in_last_range(run: Run, upstream: [UpstreamRange], level: Int) {
 
   last = upstream.size - 1
   prove every pipe: List<Inverts> {
-    if ends_at(run, pipe, level) { upstream[last].has(level) }
+    if fits_so_far(run, pipe, run.pegs.size) and ends_at(run, pipe, level) {
+      upstream[last].has(level)
+    }
   } by {
     stays_in_range(run, upstream, pipe, last)
   }
@@ -280,7 +282,7 @@ proof fn nearest_is_best(
   all_arrive_in_range(run, upstream, at)
 }
 
-proof fn fits_without_given_levels(run: Run, plain: Run, pipe: [Inverts]) {
+proof fn still_fits(run: Run, plain: Run, pipe: [Inverts]) {
   require is_without_given_levels(run, plain) and fits(run, pipe)
   claim fits(plain, pipe)
 }
