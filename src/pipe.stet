@@ -129,7 +129,7 @@ fn Run.departure(self, upstream: [UpstreamRange], at: Int) -> UpstreamRange {
   }
 
   peg = @pegs[at]
-  leaving = @free_departure(upstream, at)
+  leaving = @departure_without_given_level(upstream, at)
   given = peg.given_level else return leaving
   nearest = leaving.nearest_to(given)
   if nearest != given {
@@ -142,9 +142,9 @@ fn Run.departure(self, upstream: [UpstreamRange], at: Int) -> UpstreamRange {
 
 // The same, if no level were given for this peg. The cover is tightest where the pipe arrives, and
 // the depth limit where it leaves.
-fn Run.free_departure(self, upstream: [UpstreamRange], at: Int) -> UpstreamRange {
+fn Run.departure_without_given_level(self, upstream: [UpstreamRange], at: Int) -> UpstreamRange {
   proved require at == upstream.size and at < @pegs.size and are_upstream_ranges(self, upstream)
-  claim if succeeds { is_free_range(self, upstream, at, result) }
+  claim if succeeds { follows_without_given_level(self, upstream, at, result) }
   claim if fails {
     every level: Int { not can_leave(self, upstream, at, level) }
   }

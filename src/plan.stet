@@ -39,7 +39,7 @@ spec fn NoPipe.is_true_of(self, run: Run) -> Bool {
     and if @blame is some(blame) {
       blame.is_true_of(run)
     } else {
-      not pipe.has_pipe_keeping(run, 0)
+      not pipe.has_pipe_without_given_levels(run)
     }
 }
 
@@ -139,12 +139,12 @@ spec fn is_shallowest(run: Run, sheet: Sheet) -> Bool {
 // Each invert is below the one that would be chosen with no given levels by just its `lowered_by`,
 // and none is above.
 spec fn has_exact_moves(run: Run, stations: [Station]) -> Bool {
-  any unmoved: List<Inverts> {
-    pipe.is_unmoved(run, unmoved)
-      and unmoved.size == stations.size
+  any without_given: List<Inverts> {
+    pipe.is_choice_without_given_levels(run, without_given)
+      and without_given.size == stations.size
       and every at, station in stations {
-        station.arriving.is_lowered_from(unmoved[at].arriving)
-          and station.leaving.is_lowered_from(unmoved[at].leaving)
+        station.arriving.is_lowered_from(without_given[at].arriving)
+          and station.leaving.is_lowered_from(without_given[at].leaving)
       }
   }
 }
@@ -321,16 +321,16 @@ fn set_out(run: Run, tripods: [Tripod]) -> List<Station> {
     fail NoPipe { refusal, blame: pipe.find_blame(run) }
   }
 
-  unmoved: [Inverts] = if run.has_given_levels() {
-    pipe.choose_unmoved_inverts(run)
+  without_given: [Inverts] = if run.has_given_levels() {
+    pipe.choose_without_given_levels(run)
   } else {
     inverts
   }
 
   prove pipe.fits_without_given_levels(run, inverts)
-  prove pipe.is_unmoved(run, unmoved)
+  prove pipe.is_choice_without_given_levels(run, without_given)
   List.filled_by(inverts.size, at => {
-    station_at(run.design, run.pegs[at], inverts[at], unmoved[at], tripods[at])
+    station_at(run.design, run.pegs[at], inverts[at], without_given[at], tripods[at])
   })
 }
 
@@ -374,18 +374,24 @@ fn station_at(
   design: pipe.Design,
   peg: Peg,
   inverts: Inverts,
-  unmoved: Inverts,
+  without_given: Inverts,
   tripod: Tripod,
 ) -> Station {
   Station {
     peg,
     tripod,
-    arriving: target_at(design, peg, inverts.arriving, unmoved.arriving, tripod),
-    leaving: target_at(design, peg, inverts.leaving, unmoved.leaving, tripod),
+    arriving: target_at(design, peg, inverts.arriving, without_given.arriving, tripod),
+    leaving: target_at(design, peg, inverts.leaving, without_given.leaving, tripod),
   }
 }
 
-fn target_at(design: pipe.Design, peg: Peg, invert: Int, unmoved: Int, tripod: Tripod) -> Target {
+fn target_at(
+  design: pipe.Design,
+  peg: Peg,
+  invert: Int,
+  without_given: Int,
+  tripod: Tripod,
+) -> Target {
   top = invert + design.pipe_height
   aim: Aim? = if tripod.line_of_sight < peg.ground {
     none
@@ -397,6 +403,6 @@ fn target_at(design: pipe.Design, peg: Peg, invert: Int, unmoved: Int, tripod: T
     invert,
     least_cover: peg.ground - top - design.tolerance,
     aim,
-    lowered_by: unmoved - invert,
+    lowered_by: without_given - invert,
   }
 }

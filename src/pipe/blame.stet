@@ -29,14 +29,10 @@ spec fn would_do(run: Run, at: Int, level: Int) -> Bool {
   any pipe: List<Inverts> { fits_keeping(run, pipe, at) and pipe[at].leaving == level }
 }
 
-pub spec fn has_pipe_keeping(run: Run, kept: Int) -> Bool {
-  any pipe: List<Inverts> { fits_keeping(run, pipe, kept) }
-}
-
 // Returns none if a pipe fits, or if none would even with no levels given.
 pub fn find_blame(run: Run) -> Blame? {
   claim if result is some(blame) { blame.is_true_of(run) }
-  claim if result is none and has_pipe_keeping(run, 0) {
+  claim if result is none and has_pipe_without_given_levels(run) {
     any pipe: List<Inverts> { fits(run, pipe) }
   }
 
@@ -48,13 +44,13 @@ pub fn find_blame(run: Run) -> Blame? {
   var upstream = List<UpstreamRange>()
   for at, peg in run.pegs {
     invariant upstream.size == at and are_upstream_ranges(run, upstream)
-    invariant if has_pipe_keeping(run, 0) { has_pipe_keeping(run, at) }
+    invariant if has_pipe_without_given_levels(run) { has_pipe_keeping(run, at) }
 
     proof only_can_leave_does(run, upstream, at)
-    free = run.free_departure(upstream, at) catch _ { return none }
-    lowest = max(free.lowest else downstream[at].lowest, downstream[at].lowest)
-    highest = min(free.highest, downstream[at].highest)
-    proof overlap_is_range(run, upstream, downstream, at, free, lowest, highest)
+    without_given = run.departure_without_given_level(upstream, at) catch _ { return none }
+    lowest = max(without_given.lowest else downstream[at].lowest, downstream[at].lowest)
+    highest = min(without_given.highest, downstream[at].highest)
+    proof overlap_is_range(run, upstream, downstream, at, without_given, lowest, highest)
     if lowest > highest { return none }
 
     if peg.given_level is some(given) and not (lowest <= given <= highest) {
@@ -67,7 +63,7 @@ pub fn find_blame(run: Run) -> Blame? {
       if peg.given_level is some(given) {
         UpstreamRange { lowest: given, highest: given }
       } else {
-        free
+        without_given
       }
     )
   }
@@ -119,7 +115,7 @@ fn Run.downstream_ranges(self) -> List<DownstreamRange>? {
   claim if result is some(downstream) {
     are_downstream_ranges(self, downstream)
   } else {
-    not has_pipe_keeping(self, 0)
+    not has_pipe_without_given_levels(self)
   }
 
   var downstream =

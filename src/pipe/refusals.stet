@@ -166,10 +166,10 @@ spec fn is_inlet_out_of_range(run: Run, lowest: Int, highest: Int) -> Bool {
 
 // Move the inlet to any level in a range that was given, and there's a plan. Anywhere else, there
 // isn't.
-pub proof fn range_is_exact(run: Run, moved: Run) {
-  require moved.pegs == run.pegs
-    and moved.design == Design { ..run.design, inlet: moved.design.inlet }
+pub proof fn range_is_exact(run: Run, amended: Run) {
+  require amended.pegs == run.pegs
+    and amended.design == Design { ..run.design, inlet: amended.design.inlet }
   claim if choose_inverts(run) fails Refusal(:inlet_out_of_range(lowest, highest)) {
-    (choose_inverts(moved) succeeds) == (lowest <= moved.design.inlet <= highest)
+    (choose_inverts(amended) succeeds) == (lowest <= amended.design.inlet <= highest)
   }
 }

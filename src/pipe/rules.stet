@@ -89,6 +89,10 @@ pub spec fn keeps_depth(design: Design, ground: Int, inverts: Inverts) -> Bool {
   ground - (min(inverts.arriving, inverts.leaving) - design.tolerance) <= max_depth
 }
 
+pub spec fn has_pipe_without_given_levels(run: Run) -> Bool {
+  any pipe: List<Inverts> { fits_without_given_levels(run, pipe) }
+}
+
 pub spec fn is_nowhere_above(low: [Inverts], high: [Inverts]) -> Bool {
   low.size == high.size and every at in 0..low.size {
     low[at].arriving <= high[at].arriving and low[at].leaving <= high[at].leaving

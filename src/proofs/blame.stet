@@ -44,8 +44,12 @@ spec fn are_downstream_ranges_from(run: Run, downstream: [DownstreamRange], firs
     }
 }
 
+spec fn has_pipe_keeping(run: Run, kept: Int) -> Bool {
+  any pipe: List<Inverts> { fits_keeping(run, pipe, kept) }
+}
+
 proof fn pipe_has_safe_falls(run: Run) {
-  claim if has_pipe_keeping(run, 0) { has_safe_falls(run) }
+  claim if has_pipe_without_given_levels(run) { has_safe_falls(run) }
 }
 
 proof fn only_can_leave_does(run: Run, upstream: [UpstreamRange], at: Int) {
@@ -106,14 +110,15 @@ proof fn overlap_is_range(
   upstream: [UpstreamRange],
   downstream: [DownstreamRange],
   at: Int,
-  free: UpstreamRange,
+  without_given: UpstreamRange,
   lowest: Int,
   highest: Int,
 ) {
   require are_upstream_ranges(run, upstream) and at == upstream.size and at < run.pegs.size
-  require are_downstream_ranges(run, downstream) and is_free_range(run, upstream, at, free)
-  require lowest == max(free.lowest else downstream[at].lowest, downstream[at].lowest)
-  require highest == min(free.highest, downstream[at].highest)
+  require are_downstream_ranges(run, downstream)
+    and follows_without_given_level(run, upstream, at, without_given)
+  require lowest == max(without_given.lowest else downstream[at].lowest, downstream[at].lowest)
+  require highest == min(without_given.highest, downstream[at].highest)
   claim has_range(run, at, lowest, highest)
   claim if has_pipe_keeping(run, at) { lowest <= highest }
 

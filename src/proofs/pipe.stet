@@ -54,12 +54,17 @@ spec fn are_upstream_ranges(run: Run, upstream: [UpstreamRange]) -> Bool {
 spec fn follows(run: Run, upstream: [UpstreamRange], at: Int, range: UpstreamRange) -> Bool {
   require 0 <= at <= upstream.size and at < run.pegs.size
 
-  given = run.pegs[at].given_level else return is_free_range(run, upstream, at, range)
+  given = run.pegs[at].given_level else return follows_without_given_level(run, upstream, at, range)
   can_leave(run, upstream, at, given) and range.lowest == given and range.highest == given
 }
 
 // This would be the peg's upstream range if no level were given for it.
-spec fn is_free_range(run: Run, upstream: [UpstreamRange], at: Int, range: UpstreamRange) -> Bool {
+spec fn follows_without_given_level(
+  run: Run,
+  upstream: [UpstreamRange],
+  at: Int,
+  range: UpstreamRange,
+) -> Bool {
   require 0 <= at <= upstream.size and at < run.pegs.size
 
   range.highest == highest_arrival(run, upstream, at) - run.drops_at(at).least
@@ -267,22 +272,22 @@ proof fn nearest_is_best(
   run: Run,
   upstream: [UpstreamRange],
   at: Int,
-  free: UpstreamRange,
+  without_given: UpstreamRange,
   given: Int,
 ) {
   require are_upstream_ranges(run, upstream) and at == upstream.size and at < run.pegs.size
-  require is_free_range(run, upstream, at, free)
-  require run.pegs[at].given_level == given and not free.has(given)
-  claim gets_no_nearer(run, at, given, free.nearest_to(given))
+  require follows_without_given_level(run, upstream, at, without_given)
+  require run.pegs[at].given_level == given and not without_given.has(given)
+  claim gets_no_nearer(run, at, given, without_given.nearest_to(given))
   claim every pipe: List<Inverts> { not fits(run, pipe) }
 
-  nearest = free.nearest_to(given)
+  nearest = without_given.nearest_to(given)
   arriving = min(highest_arrival(run, upstream, at), nearest + run.drops_at(at).most)
   some_pipe_arrives(run, upstream, at, arriving, nearest)
   all_arrive_in_range(run, upstream, at)
 }
 
-proof fn still_fits(run: Run, plain: Run, pipe: [Inverts]) {
-  require is_without_given_levels(run, plain) and fits(run, pipe)
-  claim fits(plain, pipe)
+proof fn still_fits(run: Run, without_given: Run, pipe: [Inverts]) {
+  require is_without_given_levels(run, without_given) and fits(run, pipe)
+  claim fits(without_given, pipe)
 }

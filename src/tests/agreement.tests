@@ -9,8 +9,8 @@ import ./tool { table_rows, with_tool }
 // Runs both commands on the site's book, and compares all their figures with the model's.
 fn check_site(site: Site) -> Outcome {
   var command: Text = "plan -"
-  if site.moved is some(move) {
-    command.add(" --backsight {move.mark.name} {meters(move.line_of_sight - move.mark.level)}")
+  if site.new_setup is some(setup) {
+    command.add(" --backsight {setup.mark.name} {meters(setup.line_of_sight - setup.mark.level)}")
   }
 
   reduced = run_command("levels -", input: site.book())
@@ -105,18 +105,20 @@ test "the made-up sites reach every outcome, and every way to sight a peg" with 
   })
 
   expect outcomes.size == Outcome.all.size
-  unmoved = planned.filter(site => site.moved is none)
-  expect unmoved.any(site => has_peg(site, spot => spot == site.benchmark and site.setups.size > 1))
-  expect unmoved.any(site => has_peg(site, spot => site.setups[0].intermediates.has(spot)))
-  expect unmoved.any(site => has_peg(site, spot => site.setups[0].fore == spot))
-  expect unmoved.any(site => has_peg(site, spot => {
+  as_surveyed = planned.filter(site => site.new_setup is none)
+  expect as_surveyed.any(
+    site => has_peg(site, spot => spot == site.benchmark and site.setups.size > 1)
+  )
+  expect as_surveyed.any(site => has_peg(site, spot => site.setups[0].intermediates.has(spot)))
+  expect as_surveyed.any(site => has_peg(site, spot => site.setups[0].fore == spot))
+  expect as_surveyed.any(site => has_peg(site, spot => {
     site.setups.count(setup => setup.intermediates.has(spot)) > 1
   }))
 
   // A peg's or a mark's lowest sight may be its first, or a later one.
   for sign in [-1, 1] {
-    expect unmoved.any(site => has_peg(site, spot => is_checked(site, spot, sign)))
-    expect planned.any(site => site.moved is some(move) and is_checked(site, move.mark, sign))
+    expect as_surveyed.any(site => has_peg(site, spot => is_checked(site, spot, sign)))
+    expect planned.any(site => site.new_setup is some(setup) and is_checked(site, setup.mark, sign))
   }
 
   for name in ["BM", "GATE"] {
@@ -140,8 +142,10 @@ test "the made-up sites reach every outcome, and every way to sight a peg" with 
     expect planned.any(site => model.expected_moves(site).any(row => row.contains(side)))
   }
 
-  expect planned.any(site => site.moved is not none and not model.expected_moves(site).is_empty())
-  expect planned.any(site => site.moved?.mark == site.benchmark)
+  expect planned.any(
+    site => site.new_setup is not none and not model.expected_moves(site).is_empty()
+  )
+  expect planned.any(site => site.new_setup?.mark == site.benchmark)
   expect planned.any(site => has_peg(site, spot => spot.level > model.tripod(site, spot).1))
 }
 

@@ -1,7 +1,7 @@
 // Makes up sites from a seed, with many of their figures at the edge of what gets a plan.
 import random
 import ./model
-import ./sites { Limits, Move, Site, SitePeg, SiteSetup, Spot }
+import ./sites { Limits, NewSetup, Site, SitePeg, SiteSetup, Spot }
 
 pub fn basic_site(seed: u32) -> Site {
   var rng = random.new(seed)
@@ -56,7 +56,7 @@ pub fn basic_site(seed: u32) -> Site {
 
   chosen = marks[rng.below(marks.size)]
   mark = Spot { ..chosen, level: level_range(setups, chosen).0 }
-  move = Move { mark, line_of_sight: mark.level + between(edit rng, 0, 900) }
+  new_setup = NewSetup { mark, line_of_sight: mark.level + between(edit rng, 0, 900) }
 
   closing_error = between(edit rng, -20, 20)
   limits = made_up_limits(edit rng)
@@ -69,7 +69,7 @@ pub fn basic_site(seed: u32) -> Site {
     inlet: model.highest_inlet(limits, pegs)
       + [0, 1, -1, between(edit rng, -900, 200)][rng.below(4)],
     pegs,
-    moved: if rng.below(2) == 0 { move } else { none },
+    new_setup: if rng.below(2) == 0 { new_setup } else { none },
   }
 }
 

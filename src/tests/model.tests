@@ -146,11 +146,11 @@ fn expected_section_row(site: Site, rows: [Row], inverts: [Int], at: Int) -> Tex
 // Each row whose level wasn't given, and isn't what it would be if none were.
 pub fn expected_moves(site: Site) -> List<Text> {
   inverts = shallowest_pipe(site)
-  unmoved = shallowest_pipe(site.keeping_given_levels(0))
+  without_given = shallowest_pipe(site.without_given_levels())
   var moves = List<Text>()
   for at, row in rows_of(site.limits, site.pegs) {
-    if row.given_level() is none and inverts[at] != unmoved[at] {
-      moves.push("{row.peg.spot.name}{row.side.suffix} {meters(unmoved[at] - inverts[at])}")
+    if row.given_level() is none and inverts[at] != without_given[at] {
+      moves.push("{row.peg.spot.name}{row.side.suffix} {meters(without_given[at] - inverts[at])}")
     }
   }
 
@@ -184,7 +184,7 @@ pub fn checks(site: Site) -> List<SiteCheck> {
 
 // The name and the line of sight of the setup that a peg is set out from.
 pub fn tripod(site: Site, spot: Spot) -> (Text, Int) {
-  if site.moved is some(move) { return ("new", move.line_of_sight) }
+  if site.new_setup is some(setup) { return ("new", setup.line_of_sight) }
 
   first = site.setups.find_where(setup => setup.fore == spot or setup.intermediates.has(spot))
     else panic("every peg is sighted")
@@ -404,7 +404,7 @@ pub data Blame { at: Int, lowest: Int, highest: Int }
 
 // Puts the given levels back one at a time, until one leaves no pipe.
 pub fn blame(site: Site) -> Blame? {
-  if not has_pipe(site.keeping_given_levels(0)) { return none }
+  if not has_pipe(site.without_given_levels()) { return none }
 
   for at, peg in site.pegs {
     if has_pipe(site.keeping_given_levels(at + 1)) { continue }

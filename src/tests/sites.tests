@@ -27,7 +27,7 @@ pub data SitePeg {
 pub data SiteSetup { line_of_sight: Int, intermediates: List<Spot>, fore: Spot }
 
 // Where the tripod stands after the survey, and the point that it looks back to.
-pub data Move { mark: Spot, line_of_sight: Int }
+pub data NewSetup { mark: Spot, line_of_sight: Int }
 
 pub data Site {
   benchmark: Spot,
@@ -37,7 +37,7 @@ pub data Site {
   limits: Limits,
   inlet: Int,
   pegs: List<SitePeg>,
-  moved: Move?,
+  new_setup: NewSetup?,
 }
 
 // The same site with only the levels that are given at its first `count` pegs.
@@ -46,6 +46,8 @@ pub fn Site.keeping_given_levels(self, count: Int) -> Site {
   for at in count..site.pegs.size { site.pegs[at].given_level = none }
   site
 }
+
+pub fn Site.without_given_levels(self) -> Site { @keeping_given_levels(0) }
 
 pub fn meters(millimeters: Int) -> Text {
   sign = if millimeters < 0 { "-" } else { "" }
