@@ -101,6 +101,12 @@ fn UpstreamRange.nearest_to(self, level: Int) -> Int {
   min(max(level, @lowest else level), @highest)
 }
 
+// Narrows the range to the peg's given level, if it has one.
+fn UpstreamRange.with_given_level(self, peg: Peg) -> UpstreamRange {
+  given = peg.given_level else return self
+  UpstreamRange { lowest: given, highest: given }
+}
+
 // Works downstream, to find the levels that the pipe can leave each peg at.
 fn Run.upstream_ranges(self) -> List<UpstreamRange> {
   proved require has_safe_falls(self)
@@ -119,7 +125,7 @@ fn Run.upstream_ranges(self) -> List<UpstreamRange> {
   upstream
 }
 
-// The levels that it can leave with.
+// The levels that the pipe can leave this peg with, given the ranges before it.
 fn Run.departure(self, upstream: [UpstreamRange], at: Int) -> UpstreamRange {
   proved require at == upstream.size and at < @pegs.size and are_upstream_ranges(self, upstream)
   claim if succeeds { follows(self, upstream, at, result) }
@@ -129,15 +135,13 @@ fn Run.departure(self, upstream: [UpstreamRange], at: Int) -> UpstreamRange {
   }
 
   peg = @pegs[at]
-  leaving = @departure_without_given_level(upstream, at)
-  given = peg.given_level else return leaving
-  nearest = leaving.nearest_to(given)
-  if nearest != given {
-    proof nearest_is_best(self, upstream, at, leaving, given)
-    fail Refusal.invert_out_of_reach(peg, given, nearest)
+  without_given = @departure_without_given_level(upstream, at)
+  if peg.given_level is some(given) and without_given.nearest_to(given) != given {
+    proof nearest_is_best(self, upstream, at, without_given, given)
+    fail Refusal.invert_out_of_reach(peg, given, without_given.nearest_to(given))
   }
 
-  UpstreamRange { lowest: given, highest: given }
+  without_given.with_given_level(peg)
 }
 
 // The same, if no level were given for this peg. The cover is tightest where the pipe arrives, and

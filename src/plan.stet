@@ -318,7 +318,7 @@ fn set_out(run: Run, tripods: [Tripod]) -> List<Station> {
   claim if fails NoPipe(failure) { failure.is_true_of(run) }
 
   inverts = pipe.choose_inverts(run) catch refusal {
-    fail NoPipe { refusal, blame: pipe.find_blame(run) }
+    fail NoPipe { refusal, blame: blame_for(run) }
   }
 
   without_given: [Inverts] = if run.has_given_levels() {
@@ -332,6 +332,11 @@ fn set_out(run: Run, tripods: [Tripod]) -> List<Station> {
   List.filled_by(inverts.size, at => {
     station_at(run.design, run.pegs[at], inverts[at], without_given[at], tripods[at])
   })
+}
+
+// A run with no given levels has none to blame, so it's spared the search.
+fn blame_for(run: Run) -> pipe.Blame? {
+  if run.has_given_levels() and pipe.find_blame(run) is :blamed(blame) { blame } else { none }
 }
 
 spec fn is_readable(design: pipe.Design, peg: Peg, target: Target) -> Bool {

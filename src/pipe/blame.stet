@@ -29,80 +29,45 @@ spec fn would_do(run: Run, at: Int, level: Int) -> Bool {
   any pipe: List<Inverts> { fits_keeping(run, pipe, at) and pipe[at].leaving == level }
 }
 
-// Returns none if a pipe fits, or if none would even with no levels given.
-pub fn find_blame(run: Run) -> Blame? {
-  claim if result is some(blame) { blame.is_true_of(run) }
-  claim if result is none and has_pipe_without_given_levels(run) {
+pub type Verdict = pipe_fits | blamed(Blame) | no_pipe_without_given_levels
+
+// Puts the given levels back one at a time, going downstream. A pipe can leave a peg at just the
+// levels that are in both its upstream range and its downstream one.
+pub fn find_blame(run: Run) -> Verdict {
+  claim if result is :blamed(blame) { blame.is_true_of(run) }
+  claim if result is :no_pipe_without_given_levels { not has_pipe_without_given_levels(run) }
+  claim if result is :pipe_fits {
     any pipe: List<Inverts> { fits(run, pipe) }
   }
 
-  if not run.has_given_levels() { return none }
-
   proof pipe_has_safe_falls(run)
-  run.refuse_missing_falls() catch _ { return none }
-  downstream = try run.downstream_ranges()
+  run.refuse_missing_falls() catch _ { return :no_pipe_without_given_levels }
+  downstream = run.downstream_ranges() else return :no_pipe_without_given_levels
   var upstream = List<UpstreamRange>()
   for at, peg in run.pegs {
     invariant upstream.size == at and are_upstream_ranges(run, upstream)
-    invariant if has_pipe_without_given_levels(run) { has_pipe_keeping(run, at) }
+    invariant if at > 0 or has_pipe_without_given_levels(run) { has_pipe_keeping(run, at) }
 
     proof only_can_leave_does(run, upstream, at)
-    without_given = run.departure_without_given_level(upstream, at) catch _ { return none }
+    without_given = run.departure_without_given_level(upstream, at) catch _ {
+      return :no_pipe_without_given_levels
+    }
+
     lowest = max(without_given.lowest else downstream[at].lowest, downstream[at].lowest)
     highest = min(without_given.highest, downstream[at].highest)
     proof overlap_is_range(run, upstream, downstream, at, without_given, lowest, highest)
-    if lowest > highest { return none }
+    if lowest > highest { return :no_pipe_without_given_levels }
 
     if peg.given_level is some(given) and not (lowest <= given <= highest) {
       has_levels_downstream = run.pegs[at + 1..].any(later => later.given_level is not none)
-      return Blame { peg, lowest, highest, has_levels_downstream }
+      return :blamed(Blame { peg, lowest, highest, has_levels_downstream })
     }
 
     proof next_is_kept(run, at, peg.given_level else lowest)
-    upstream.push(
-      if peg.given_level is some(given) {
-        UpstreamRange { lowest: given, highest: given }
-      } else {
-        without_given
-      }
-    )
+    upstream.push(without_given.with_given_level(peg))
   }
 
-  none
-}
-
-// Take the advice: put a level in the blamed one's place, and leave out those downstream. There's a
-// plan if that level is in the range, and not otherwise.
-pub proof fn blame_is_exact(run: Run, amended: Run, at: Int, level: Level) {
-  require 0 <= at < run.pegs.size and amended.design == run.design
-  require amended.pegs.size == run.pegs.size and every index, peg in run.pegs {
-    given_level: Level? = if index < at {
-      peg.given_level
-    } else if index == at {
-      level
-    } else {
-      none
-    }
-
-    amended.pegs[index] == Peg { ..peg, given_level }
-  }
-
-  claim if find_blame(run) is some(blame) and blame.peg == run.pegs[at] {
-    (choose_inverts(amended) succeeds) == (blame.lowest <= level <= blame.highest)
-  }
-
-  prove every pipe: List<Inverts> {
-    fits(amended, pipe) == (fits_keeping(run, pipe, at) and pipe[at].leaving == level)
-  }
-
-  prove would_do(run, at, level) == any pipe: List<Inverts> { fits(amended, pipe) }
-  prove every index in 0..run.pegs.size {
-    if index < at {
-      run.pegs[index].distance < run.pegs[at].distance
-    } else {
-      index == at or run.pegs[index].distance > run.pegs[at].distance
-    }
-  }
+  :pipe_fits
 }
 
 // The levels that the pipe can leave a peg at and still end at the inlet, by the limits downstream.
@@ -157,4 +122,38 @@ fn Run.downstream_range_before(self, at: Int, range: DownstreamRange) -> Downstr
   }
 
   DownstreamRange { lowest: lowest_in + falls.least, highest: highest_in + falls.most }
+}
+
+// Take the advice: put a level in the blamed one's place, and leave out those downstream. There's a
+// plan if that level is in the range, and not otherwise.
+pub proof fn blame_is_exact(run: Run, amended: Run, at: Int, level: Level) {
+  require 0 <= at < run.pegs.size and amended.design == run.design
+  require amended.pegs.size == run.pegs.size and every index, peg in run.pegs {
+    given_level: Level? = if index < at {
+      peg.given_level
+    } else if index == at {
+      level
+    } else {
+      none
+    }
+
+    amended.pegs[index] == Peg { ..peg, given_level }
+  }
+
+  claim if find_blame(run) is :blamed(blame) and blame.peg == run.pegs[at] {
+    (choose_inverts(amended) succeeds) == (blame.lowest <= level <= blame.highest)
+  }
+
+  prove every pipe: List<Inverts> {
+    fits(amended, pipe) == (fits_keeping(run, pipe, at) and pipe[at].leaving == level)
+  }
+
+  prove would_do(run, at, level) == any pipe: List<Inverts> { fits(amended, pipe) }
+  prove every index in 0..run.pegs.size {
+    if index < at {
+      run.pegs[index].distance < run.pegs[at].distance
+    } else {
+      index == at or run.pegs[index].distance > run.pegs[at].distance
+    }
+  }
 }
