@@ -40,59 +40,67 @@ pub fn Mistake.describe(self) -> Text {
 pub fn parse(text: Str) -> List<Entry> {
   var entries = List<Entry>(), spellings = Map<Text, Str>()
   for index, content in text.lines() {
-    line = index + 1
-    (written, comment) = content.cut('#')
-    var words = written.words()
-    first_word = words.next()
-    values = words.list()
-    known = if first_word is some(word) { keyword_of(word) } else { none }
+    line = split_line(index + 1, content)
 
-    // This goes first, since an odd space or a line break in a name would also break a later rule.
-    if known is some(:benchmark | :backsight | :intermediate | :foresight)
-        and values.first() is some(name) {
-      refuse_odd_characters(line, name)
-      earlier = spellings.get_or_insert(unicode.fold_simple(name), name)
-      if earlier != name { fail change_of_case(line, earlier, name) }
+    // The order of these checks decides which of a line's mistakes is reported. The name's go
+    // first, since an odd space or a line break in a name would also break a later rule.
+    if line.surveyed_name() is some(name) {
+      line.refuse_odd_characters(name)
+      line.refuse_change_of_case(name, spellings.get_or_insert(unicode.fold_simple(name), name))
     }
 
-    if content.bytes.any(may_start_line_end) and unicode.trim(content).chars.any(may_end_line) {
-      fail Mistake {
-        line,
-        message: "this has an unusual line break in it. Type it again as plain lines",
-      }
-    }
+    line.refuse_odd_line_break()
+    line.refuse_touching_comment()
+    line.refuse_unknown_keyword()
+    keyword = line.keyword else continue  // The line is blank, or only a comment.
+    line.refuse_wrong_value_count(keyword)
 
-    if comment is not none and written.chars.last() is some(before) and not before.is_space() {
-      fail Mistake {
-        line,
-        message: "a # touches the word before it. To start a comment, put a space first",
-      }
-    }
-
-    first = first_word else continue
-    keyword = known else {
-      choices = Keyword.all.map(choice => choice.word).join(", ")
-      fail Mistake { line, message: "a line can't begin with \"{first}\". Use one of: {choices}" }
-    }
-
-    if values.size != value_counts[Int(keyword)] {
-      fail Mistake { line, message: "expected a line like \"{keyword.sample_line()}\"" }
-    }
-
-    // This is refused here because `levels` never reads the pipe's figures.
-    entry = Entry { line, keyword, values }
-    for figure in entry.figures() {
-      if has_exponent(figure) { fail entry.expected("a figure with no exponent", figure) }
-    }
-
+    entry = Entry { line: line.number, keyword, values: take line.values }
+    entry.refuse_exponents()
     entries.push(entry)
   }
 
   entries
 }
 
+// A line of the book that has been split up, but not yet checked.
+data Line {
+  number: Int,
+  content: Str,
+  before_comment: Str,
+  first_word: Str?,
+  keyword: Keyword?,
+  values: List<Str>,
+}
+
+fn split_line(number: Int, content: Str) -> Line {
+  (before_comment, _) = content.cut('#')
+  var words = before_comment.words()
+  first_word = words.next()
+  keyword = if first_word is some(word) { keyword_of(word) } else { none }
+  Line { number, content, before_comment, first_word, keyword, values: words.list() }
+}
+
 fn keyword_of(word: Str) -> Keyword? {
   Keyword.all.first_where(keyword => word.equals_no_case_ascii(keyword.word))
+}
+
+fn Line.mistake(self, message: Str) -> Mistake { Mistake { line: @number, message } }
+
+fn Line.surveyed_name(self) -> Str? {
+  if @keyword is not some(:benchmark | :backsight | :intermediate | :foresight) { return none }
+  try @values.first()
+}
+
+fn Line.refuse_odd_characters(self, name: Str) {
+  for character in name.chars {
+    if may_be_in_name(character) { continue }
+
+    fail @mistake(
+      "this name has the character U+{Int(character).hex(4).upper_ascii()} in it. "
+        + "Type it again, with only visible ASCII characters and ÁÉÍÓÚáéíóú"
+    )
+  }
 }
 
 // With any other character, two names could look the same and be taken for two points. A sight on
@@ -101,33 +109,56 @@ fn may_be_in_name(character: Char) -> Bool {
   character is '!'..='~' | 'Á' | 'É' | 'Í' | 'Ó' | 'Ú' | 'á' | 'é' | 'í' | 'ó' | 'ú'
 }
 
-fn refuse_odd_characters(line: Int, name: Str) {
-  for character in name.chars {
-    if may_be_in_name(character) { continue }
-
-    fail Mistake {
-      line,
-      message: "this name has the character U+{Int(character).hex(4).upper_ascii()} in it. "
-        + "Type it again, with only visible ASCII characters and ÁÉÍÓÚáéíóú",
-    }
-  }
-}
-
-fn change_of_case(line: Int, earlier: Str, later: Str) -> Mistake {
-  Mistake {
-    line,
-    message: "{later} differs only in case from {earlier}. "
-      + "Spell them alike if they're one point, or else rename one",
+fn Line.refuse_change_of_case(self, name: Str, first_spelling: Str) {
+  if name != first_spelling {
+    fail @mistake(
+      "{name} differs only in case from {first_spelling}. "
+        + "Spell them alike if they're one point, or else rename one"
+    )
   }
 }
 
 // Only some editors start a new line at these, so there's no telling where a comment was to end.
-fn may_end_line(character: Char) -> Bool {
-  character is '\r' | '\u{b}' | '\u{c}' | '\u{85}' | '\u{2028}' | '\u{2029}'
+const odd_line_breaks = "\r\u{b}\u{c}\u{85}\u{2028}\u{2029}".char_list()
+
+// Whether each byte is the first of one of those. Few lines have one, and it's quicker to look for.
+const starts_odd_line_break = List.filled_by(256, byte => {
+  odd_line_breaks.any(character => "{character}".bytes[0] == byte)
+})
+
+fn Line.refuse_odd_line_break(self) {
+  if @content.bytes.any(byte => starts_odd_line_break[byte])
+      and unicode.trim(@content).chars.any(character => odd_line_breaks.has(character)) {
+    fail @mistake("this has an unusual line break in it. Type it again as plain lines")
+  }
 }
 
-// The first byte of any of those. Few lines have one, and it's quicker to look for.
-fn may_start_line_end(byte: u8) -> Bool { byte is 0x0b..=0x0d | 0xc2 | 0xe2 }
+fn Line.refuse_touching_comment(self) {
+  has_comment = @before_comment.size < @content.size
+  if has_comment and @before_comment.chars.last() is some(before) and not before.is_space() {
+    fail @mistake("a # touches the word before it. To start a comment, put a space first")
+  }
+}
+
+fn Line.refuse_unknown_keyword(self) {
+  if @keyword is none and @first_word is some(word) {
+    choices = Keyword.all.map(choice => choice.word).join(", ")
+    fail @mistake("a line can't begin with \"{word}\". Use one of: {choices}")
+  }
+}
+
+fn Line.refuse_wrong_value_count(self, keyword: Keyword) {
+  if @values.size != value_counts[Int(keyword)] {
+    fail @mistake("expected a line like \"{keyword.sample_line()}\"")
+  }
+}
+
+// This can't wait until a figure is read, because `levels` never reads the pipe's.
+fn Entry.refuse_exponents(self) {
+  for figure in @figures() {
+    if has_exponent(figure) { fail @expected("a figure with no exponent", figure) }
+  }
+}
 
 // As in 1.4e0, 6E-1m or 1:4e1.
 fn has_exponent(figure: Str) -> Bool {
