@@ -44,14 +44,29 @@ pub fn setting_out(sheet: Sheet) -> Text {
     peg_table(stations),
     section_table(design, stations),
   ]
-  if stations.any(station => station.peg.backdrop is not none) {
-    parts.push(backdrop_table(design, stations))
-  }
-
+  if backdrop_table(design, stations) is some(backdrops) { parts.push(backdrops) }
   if moved_table(stations) is some(moved) { parts.push(moved) }
 
   parts.push(tripod_advice(stations))
   parts.join("\n")
+}
+
+// One invert at a peg. `is_given` is true if an invert-at set its level.
+data PegRow { station: read Station, suffix: Str, target: read Target, is_given: Bool }
+
+fn PegRow.label(self) -> Text { "{@station.peg.name}{@suffix}" }
+
+// A peg has one row, or two if it has a backdrop.
+fn for_each_peg_row(stations: [Station], visit: fn(PegRow)) {
+  for station in stations {
+    is_given = station.peg.given_level is not none
+    if station.peg.backdrop is none {
+      visit(PegRow { station, suffix: "", target: station.leaving, is_given })
+    } else {
+      visit(PegRow { station, suffix: " in", target: station.arriving, is_given: false })
+      visit(PegRow { station, suffix: " out", target: station.leaving, is_given })
+    }
+  }
 }
 
 fn peg_table(stations: [Station]) -> Text {
@@ -59,22 +74,15 @@ fn peg_table(stations: [Station]) -> Text {
     ["", "", "", "", "Invert", "Least", "", "Staff on", "Staff on"],
     ["Peg", "Distance", "Ground", "Invert", "depth", "cover", "Setup", "invert", "pipe top"],
   ]
-  for station in stations {
-    name = station.peg.name
-    if station.peg.backdrop is none {
-      rows.push(peg_row(name, station, station.arriving))
-    } else {
-      rows.push(peg_row("{name} in", station, station.arriving))
-      rows.push(peg_row("{name} out", station, station.leaving))
-    }
-  }
+  for_each_peg_row(stations, row => rows.push(peg_cells(row)))
 
   tabulate(rows, name_columns: 1)
 }
 
-fn peg_row(label: Str, station: Station, target: Target) -> List<Text> {
+fn peg_cells(row: PegRow) -> List<Text> {
+  PegRow { station, target, .. } = row
   [
-    label,
+    row.label(),
     meters(station.peg.distance),
     meters(station.peg.ground),
     meters(target.invert),
@@ -126,7 +134,7 @@ fn section_table(design: Design, stations: [Station]) -> Text {
   tabulate(rows, name_columns: 2)
 }
 
-fn backdrop_table(design: Design, stations: [Station]) -> Text {
+fn backdrop_table(design: Design, stations: [Station]) -> Text? {
   var rows: List<List<Text>> = [["Backdrop", "Drop", "Least", "Most"]]
   margin = 2 * design.tolerance
   for station in stations {
@@ -136,25 +144,19 @@ fn backdrop_table(design: Design, stations: [Station]) -> Text {
     rows.push([station.peg.name, meters(drop), meters(drop - margin), meters(drop + margin)])
   }
 
-  tabulate(rows, name_columns: 1)
+  tabulate_if_any(rows, name_columns: 1)
 }
 
-// The rows of the pegs' table that were lowered by a level given for another, if there are any.
+// The rows of the pegs' table that were lowered by a level given for another.
 fn moved_table(stations: [Station]) -> Text? {
   var rows: List<List<Text>> = [["Moved for invert-at", "Lowered by"]]
-  for station in stations {
-    peg = station.peg
-    if peg.backdrop is not none and station.arriving.lowered_by > 0 {
-      rows.push(["{peg.name} in", meters(station.arriving.lowered_by)])
+  for_each_peg_row(stations, row => {
+    if not row.is_given and row.target.lowered_by > 0 {
+      rows.push([row.label(), meters(row.target.lowered_by)])
     }
+  })
 
-    if peg.given_level is none and station.leaving.lowered_by > 0 {
-      label: Text = if peg.backdrop is none { peg.name } else { "{peg.name} out" }
-      rows.push([label, meters(station.leaving.lowered_by)])
-    }
-  }
-
-  if rows.size > 1 { tabulate(rows, name_columns: 1) } else { none }
+  tabulate_if_any(rows, name_columns: 1)
 }
 
 type Tenths = Decimal(1)
@@ -215,6 +217,11 @@ fn tabulate(rows: [List<Text>], name_columns: Int) -> Text {
   alignments: List<unicode.Align> =
     List.filled_by(rows[0].size, column => if column < name_columns { :left } else { :right })
   unicode.format_table(rows, alignments)
+}
+
+// Returns none if there's nothing but the one row of headings.
+fn tabulate_if_any(rows: [List<Text>], name_columns: Int) -> Text? {
+  if rows.size > 1 { tabulate(rows, name_columns) } else { none }
 }
 
 fn closure(reduction: Reduction) -> Text {
