@@ -289,19 +289,15 @@ fn read_pegs(book: [Entry], surveyed: Points) -> List<Peg> {
       fail entry.mistake("{name} has to be further along the run than {previous.name}")
     }
 
-    point = surveyed.find(name) catch e { fail entry.mistake(e.message) }
-    highest_ground = surveyed.highest_level(name) catch e { fail entry.mistake(e.message) }
-    cover = covers.get(name)?.length_with_unit()
-    backdrop = backdrops.get(name)?.backdrop()
-    given_level = given_levels.get(name)?.level()
+    ground = surveyed.extremes(name) catch e { fail entry.mistake(e.message) }
     pegs.push(Peg {
       name,
       distance,
-      ground: point.level,
-      highest_ground,
-      cover,
-      backdrop,
-      given_level,
+      ground: ground.lowest.level,
+      highest_ground: ground.highest_level,
+      cover: covers.get(name)?.length_with_unit(),
+      backdrop: backdrops.get(name)?.backdrop(),
+      given_level: given_levels.get(name)?.level(),
     })
   }
 

@@ -189,7 +189,7 @@ spec fn is_safe_by_every_sight(sheet: Sheet, benchmark_level: Int, station: Stat
   }
 
   every setup in setups {
-    every sight in points.forward_sights(setup) {
+    every sight in setup.sights.forward_sights() {
       if sight.point == station.peg.name {
         is_safe_under(sheet.design, setup.line_of_sight - sight.reading, station)
       }
@@ -207,7 +207,7 @@ spec fn is_safe_under(design: pipe.Design, ground: Int, station: Station) -> Boo
 spec fn is_aimed_below_ground(sheet: Sheet, station: Station, target: Target) -> Bool {
   aim = target.aim else return false
   any index, setup in sheet.reduction.setups {
-    station.tripod.name == "{index + 1}" and any sight in points.forward_sights(setup) {
+    station.tripod.name == "{index + 1}" and any sight in setup.sights.forward_sights() {
       sight.point == station.peg.name
         and aim.on_top - sight.reading
           >= pipe.required_cover(sheet.design, station.peg) + sheet.design.tolerance
@@ -246,7 +246,7 @@ fn survey_tripods(reduction: Reduction, surveyed: Points, pegs: [Peg]) -> List<T
     and every at, peg in pegs { is_tripod_for(reduction.setups, none, peg, result[at]) }
 
   pegs.map(peg => {
-    index = surveyed.find(peg.name).setup
+    index = surveyed.extremes(peg.name).lowest.setup
     Tripod { name: "{index + 1}", line_of_sight: reduction.setups[index].line_of_sight }
   })
 }
@@ -258,7 +258,8 @@ fn new_tripod(surveyed: Points, backsight: Sight) -> Tripod {
     every mark: Point { not points.locates(surveyed.setups, backsight.point, mark) }
   }
 
-  Tripod { name: "new", line_of_sight: surveyed.find(backsight.point).level + backsight.reading }
+  mark = surveyed.extremes(backsight.point).lowest
+  Tripod { name: "new", line_of_sight: mark.level + backsight.reading }
 }
 
 // Plans the run, given a tripod for each peg.

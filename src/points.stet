@@ -1,8 +1,12 @@
-// Finds a surveyed point's corrected level by its name.
+// Finds a surveyed point's corrected levels by its name.
 import ./survey { ReducedSetup, Reduction, Sight }
 
 // `setup` is the index of the setup that the level was measured from.
 pub data Point { level: Int, setup: Size }
+
+// A point's sightings have passed their checks, but may differ. The lowest never flatters the
+// cover, and the highest never flatters the depth.
+pub data Extremes { lowest: Point, highest_level: Int }
 
 // A loop that comes back the way it went sights some points more than once.
 pub type Points {
@@ -11,7 +15,7 @@ pub type Points {
 }
   claim @setups.size > 0 and has_only_sightings(@sightings, @setups)
   claim every index, setup in @setups {
-    every sight in forward_sights(setup) {
+    every sight in setup.sights.forward_sights() {
       sight.point == closing_point(@setups) or has_sighting(@sightings, index, setup, sight)
     }
   }
@@ -27,7 +31,7 @@ pub spec fn locates(setups: [ReducedSetup], name: Str, point: Point) -> Bool {
   if name == closing_point(setups) { return is_closing(setups, point) }
 
   is_sighting(setups, name, point) and every index, setup in setups {
-    every sight in forward_sights(setup) {
+    every sight in setup.sights.forward_sights() {
       if sight.point == name {
         level = setup.line_of_sight - sight.reading
         level > point.level or (level == point.level and index >= point.setup)
@@ -44,7 +48,7 @@ pub spec fn is_highest_level(setups: [ReducedSetup], name: Str, level: Int) -> B
 
   (any point: Point { point.level == level and is_sighting(setups, name, point) })
     and every setup in setups {
-      every sight in forward_sights(setup) {
+      every sight in setup.sights.forward_sights() {
         if sight.point == name { setup.line_of_sight - sight.reading <= level }
       }
     }
@@ -60,12 +64,10 @@ spec fn is_closing(setups: [ReducedSetup], point: Point) -> Bool {
 // The point's setup took a reading on this name, which gives the point's level.
 spec fn is_sighting(setups: [ReducedSetup], name: Str, point: Point) -> Bool {
   setup = setups.get(point.setup) else return false
-  any sight in forward_sights(setup) {
+  any sight in setup.sights.forward_sights() {
     sight.point == name and gives_level(setup, sight, point.level)
   }
 }
-
-pub spec fn forward_sights(setup: ReducedSetup) -> [Sight] { setup.sights.forward_sights() }
 
 spec fn gives_level(setup: ReducedSetup, sight: Sight, level: Int) -> Bool {
   level + sight.reading == setup.line_of_sight
@@ -97,7 +99,7 @@ pub fn Points.new(reduction: Reduction) -> Points {
   for index, setup in reduction.setups {
     invariant has_only_sightings(sightings, reduction.setups)
     invariant every done in 0..index {
-      every sight in forward_sights(reduction.setups[done]) {
+      every sight in reduction.setups[done].sights.forward_sights() {
         has_sighting(sightings, done, reduction.setups[done], sight)
       }
     }
@@ -105,13 +107,13 @@ pub fn Points.new(reduction: Reduction) -> Points {
     for at in 0..setup.sights.intermediates.size + 1 {
       invariant has_only_sightings(sightings, reduction.setups)
       invariant every done in 0..index {
-        every earlier in forward_sights(reduction.setups[done]) {
+        every earlier in reduction.setups[done].sights.forward_sights() {
           has_sighting(sightings, done, reduction.setups[done], earlier)
         }
       }
 
       invariant every done in 0..at {
-        has_sighting(sightings, index, setup, forward_sights(setup)[done])
+        has_sighting(sightings, index, setup, setup.sights.forward_sights()[done])
       }
 
       sight = setup.sights.forward_sight(at)
@@ -129,33 +131,20 @@ pub fn Points.new(reduction: Reduction) -> Points {
   Points { sightings, setups: proof_only(reduction.setups) }
 }
 
-// A point's sightings have passed their checks, but may differ. The lowest never flatters the
-// cover.
-pub fn Points.find(self, name: Str) -> Point {
+pub fn Points.extremes(self, name: Str) -> Extremes {
   claim succeeds == any setup in @setups {
-    any sight in forward_sights(setup) { sight.point == name }
+    any sight in setup.sights.forward_sights() { sight.point == name }
   }
 
-  claim if succeeds { locates(@setups, name, result) }
+  claim if succeeds { locates(@setups, name, result.lowest) }
+  claim if succeeds { is_highest_level(@setups, name, result.highest_level) }
   claim every point: Point {
-    if locates(@setups, name, point) { succeeds and result == point }
+    if locates(@setups, name, point) { succeeds and result.lowest == point }
   }
 
-  sightings = @sightings.get(name) else fail never_sighted(name)
-  sightings.min_by(sighting => (sighting.level, sighting.setup))
+  sightings = @sightings.get(name) else fail NoLevel { message: "no reading was taken on {name}" }
+  lowest = sightings.min_by(sighting => (sighting.level, sighting.setup))
     else panic("every name has a sighting")
+  highest = sightings.max_by(sighting => sighting.level) else panic("every name has a sighting")
+  Extremes { lowest, highest_level: highest.level }
 }
-
-// The highest of a point's levels never flatters the depth.
-pub fn Points.highest_level(self, name: Str) -> Int {
-  claim succeeds == any setup in @setups {
-    any sight in forward_sights(setup) { sight.point == name }
-  }
-
-  claim if succeeds { is_highest_level(@setups, name, result) }
-
-  sightings = @sightings.get(name) else fail never_sighted(name)
-  sightings.max_by(sighting => sighting.level)?.level else panic("every name has a sighting")
-}
-
-fn never_sighted(name: Str) -> NoLevel { NoLevel { message: "no reading was taken on {name}" } }

@@ -21,22 +21,22 @@ fn sample() -> Points {
 }
 
 test "a point has its corrected level, and the setup that it was sighted from" {
-  expect sample().find("Q") == Point { level: 49_200, setup: 1 }
+  expect sample().extremes("Q").lowest == Point { level: 49_200, setup: 1 }
 }
 
 test "a point that's sighted twice has its lowest level, and the first setup that gave it" {
-  expect sample().find("B") == Point { level: 49_500, setup: 0 }
-  expect sample().find("P") == Point { level: 50_297, setup: 2 }
+  expect sample().extremes("B").lowest == Point { level: 49_500, setup: 0 }
+  expect sample().extremes("P").lowest == Point { level: 50_297, setup: 2 }
 }
 
 test "a point's highest level is by any sight, but the benchmark's is its stated one" {
-  expect sample().highest_level("P") == 50_300
-  expect sample().highest_level("Q") == 49_200
-  expect sample().highest_level("A") == 50_000
+  expect sample().extremes("P").highest_level == 50_300
+  expect sample().extremes("Q").highest_level == 49_200
+  expect sample().extremes("A").highest_level == 50_000
 }
 
-test "the benchmark keeps its stated level" { expect sample().find("A").level == 50_000 }
+test "the benchmark keeps its stated level" { expect sample().extremes("A").lowest.level == 50_000 }
 
 test "a name has to match exactly" {
-  expect sample().find("q") fails NoLevel { message: "no reading was taken on q" }
+  expect sample().extremes("q") fails NoLevel { message: "no reading was taken on q" }
 }
