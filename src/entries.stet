@@ -38,6 +38,9 @@ pub fn Mistake.describe(self) -> Text {
 }
 
 pub fn parse(text: Str) -> List<Entry> {
+  // Most books have none, and one search of the whole is quicker than one of each line.
+  odd_breaks_in_book = odd_line_breaks.filter(line_break => text.contains(line_break))
+
   var entries = List<Entry>(), spellings = Map<Text, Str>()
   for index, content in text.lines() {
     line = split_line(index + 1, content)
@@ -49,7 +52,7 @@ pub fn parse(text: Str) -> List<Entry> {
       line.refuse_change_of_case(name, spellings.get_or_insert(unicode.fold_simple(name), name))
     }
 
-    line.refuse_odd_line_break()
+    line.refuse_odd_line_break(odd_breaks_in_book)
     line.refuse_touching_comment()
     line.refuse_unknown_keyword()
     keyword = line.keyword else continue  // The line is blank, or only a comment.
@@ -119,17 +122,13 @@ fn Line.refuse_change_of_case(self, name: Str, first_spelling: Str) {
 }
 
 // Only some editors start a new line at these, so there's no telling where a comment was to end.
-const odd_line_breaks = "\r\u{b}\u{c}\u{85}\u{2028}\u{2029}".char_list()
+const odd_line_breaks: List<Text> = ["\r", "\u{b}", "\u{c}", "\u{85}", "\u{2028}", "\u{2029}"]
 
-// Whether each byte is the first of one of those. Few lines have one, and it's quicker to look for.
-const starts_odd_line_break = List.filled_by(256, byte => {
-  odd_line_breaks.any(character => "{character}".bytes[0] == byte)
-})
-
-fn Line.refuse_odd_line_break(self) {
-  if @content.bytes.any(byte => starts_odd_line_break[byte])
-      and unicode.trim(@content).chars.any(character => odd_line_breaks.has(character)) {
-    fail @mistake("this has an unusual line break in it. Type it again as plain lines")
+fn Line.refuse_odd_line_break(self, line_breaks: [Text]) {
+  for line_break in line_breaks {
+    if @content.contains(line_break) and unicode.trim(@content).contains(line_break) {
+      fail @mistake("this has an unusual line break in it. Type it again as plain lines")
+    }
   }
 }
 
