@@ -4,6 +4,7 @@ import ./tests/refusals { stopped }
 import ./tests/tool { aim_at, sample, table_rows, with_tool }
 
 const hillside: Str = embed "../examples/hillside.book"
+const readme: Str = embed "../README.md"
 
 // The loop and its checks
 
@@ -254,6 +255,17 @@ test "plan prints the readings to aim for, and each section's slopes" with scena
     """
   with_tool(() => {
     expect run_command("plan murphy.book") == CommandResult { stdout }
+  })
+}
+
+fn indented(text: Str) -> Text {
+  text.lines().map(line => if line.is_empty() { "\n" } else { "    {line}\n" }).join("")
+}
+
+test "README.md shows the whole of that book and its sheet" with scenarios {
+  expect readme.contains(indented(sample))
+  with_tool(() => {
+    expect readme.contains(indented(run_command("plan murphy.book").stdout))
   })
 }
 
