@@ -208,7 +208,7 @@ piped to a program that stops reading, such as `head`, the command ends quietly 
 
 ## What's proved
 These hold for every book. The proofs start once its lines have been split into words, and stop at
-the figures that are to be printed.
+the figures that are to be printed. They take the corrected levels as the true ones.
 - **The book.** The loop has each of your readings once, in order. The plan uses your own limits and
   pegs, and each `backdrop`, `cover-at` and `invert-at` applies to just the peg that it names.
 - **The survey.** A loop is reduced to levels if, and only if, its closing error and every check are
@@ -218,11 +218,13 @@ the figures that are to be printed.
   limits, and every peg has its cover and is within any depth limit. That holds by every sight on
   the peg, or for the benchmark, by its stated level. The least cover that's reported is exact.
 - **Your levels.** The pipe is at exactly the inlet, any outlet and each `invert-at`. An `invert-at`
-  raises no invert, and moves no other if the pipe fits without that. Each lowering is exact.
+  raises no invert, and moves no other if the pipe keeps your limits with only the given levels
+  changed. Each lowering is exact.
 - **The choice.** Once the book and any `--backsight` are accepted, you get a pipe whenever one
   keeps those rules in whole millimeters. No other that keeps them is shallower at any invert.
 - **The readings.** They put the pipe at its planned level, from the setup that's named beside them.
-  A peg has readings unless its ground is above the line of sight, which takes a `--backsight`.
+  With `--backsight`, that's if the mark is at its lowest corrected level, or the benchmark at its
+  stated one. Every peg has readings, unless its ground is above a new setup's line of sight.
 - **The worst slopes.** For a given length and fall, they never look better than they are.
 - **The refusals.** When a loop, a check or a pipe is refused, the place and the figures in the
   reason are true. Of the levels that a book can hold, every one in a range that you're given gets a
